@@ -1,0 +1,12 @@
+# Notes
+
+## Open questions
+- Should an address that was freed be refused for good? SPEC.md doesn't say. Addresses are reused,
+  as malloc's are, so an old one is refused only until a new object gets it.
+
+## Rules that must always hold
+1. My object keeps its address and its contents until I free it, through any number of merges.
+2. No two live objects share a physical byte, even when later allocations go into meshed pages.
+3. A frame is released only when no page maps to it, and no frame is kept once it holds nothing.
+4. A meshing pass tries no more pairs than I allowed, and never makes the footprint larger.
+5. A call with a bad address or range is refused and changes nothing, so it can't reach a neighbor.
