@@ -89,6 +89,15 @@ pub fn Memory.vacate(edit self, object: Object) {
   }
 }
 
+// Returns the physical address of the byte that's `at` bytes into an object.
+pub fn Memory.translate(self, object: Object, at: Size) -> Int {
+  require at < object.size
+
+  Int(@page(PageId(page_number(object.address))).frame) * page_size
+    + page_offset(object.address)
+    + at
+}
+
 // Copies bytes into an object, starting `at` bytes into it.
 pub fn Memory.store(edit self, object: Object, at: Size, bytes: [u8]) {
   require bytes.size <= object.size - at

@@ -1,0 +1,80 @@
+test "an object starts as zeros, and keeps what's written to it" {
+  var heap = Allocator.new()
+  address = heap.allocate(11)
+  expect heap.size_of(address) == 16
+  expect heap.read(address, 16) == List.filled(16, u8(0))
+
+  heap.write(address, "hello world")
+  heap.write(address, "there", at: 6)
+  expect heap.read(address, 11).utf8() == "hello there"
+
+  var word = [u8(0); 3]
+  heap.read_into(address, edit word, at: 6)
+  expect word[..].utf8() == "the"
+  expect heap.footprint() == Footprint { objects: 1, object_bytes: 16, pages: 1, frames: 1 }
+
+  heap.free(address)
+  expect heap.footprint() == Footprint { objects: 0, object_bytes: 0, pages: 0, frames: 0 }
+}
+
+test "empty objects have addresses of their own" {
+  var heap = Allocator.new()
+  first = heap.allocate(0)
+  expect heap.allocate(0) != first and heap.read(first, 0).is_empty()
+}
+
+test "an address where no live object starts is refused" {
+  var heap = Allocator.new()
+  live = heap.allocate(64)
+  freed = heap.allocate(64)
+  heap.free(freed)
+  before = heap.footprint()
+
+  bad = each(freed, live + 1, live + 16, live + 4096, Address(0), Address(u64.max_value()))
+  expect heap.free(bad) fails :not_allocated
+  expect heap.write(bad, "x") fails :not_allocated
+  expect heap.read(bad, 1) fails :not_allocated
+  expect heap.size_of(bad) fails :not_allocated
+  expect heap.physical_address(bad) fails :not_allocated
+  expect heap.footprint() == before and heap.read(live, 64) == List.filled(64, u8(0))
+}
+
+test "a range that leaves the object is refused, and nothing is written" {
+  var heap = Allocator.new(), buffer = [u8(9); 2]
+  address = heap.allocate(32)
+  at = each(-1, 31, 32, 33, Int.min_value(), Int.max_value())
+  expect heap.write(address, "ab", at) fails :out_of_bounds
+  expect heap.read(address, 2, at) fails :out_of_bounds
+  expect heap.read_into(address, edit buffer, at) fails :out_of_bounds
+  expect heap.read(address, each(-1, 33, Int.max_value())) fails :out_of_bounds
+  expect heap.physical_address(address, 32) fails :out_of_bounds
+  expect heap.read(address, 32) == List.filled(32, u8(0)) and buffer == [9, 9]
+}
+
+fn first_address(seed: Int) -> Address {
+  var heap = Allocator.new(seed)
+  heap.allocate(256)
+}
+
+test "slots are chosen evenly at random, and a seed repeats them" {
+  var hits = Map<Address, Int>()
+  for seed in 0..1600 { hits.increment(first_address(seed)) }
+  expect hits.size == 16 and hits.all((_, count) => 60 <= count <= 140)
+  expect first_address(5) == first_address(5)
+}
+
+test "every slot of a frame is used before another frame is taken" {
+  var heap = Allocator.new()
+  size = size_class.slot_size(u8(each(0..size_class.class_count)))
+  for _ in 0..4096 / size { _ = heap.allocate(size) }
+  expect heap.footprint().frames == 1
+  _ = heap.allocate(size)
+  expect heap.footprint().frames == 2
+}
+
+test "a failure says what went wrong" {
+  expect "{AllocateError.out_of_addresses}"
+    == "the virtual address space has no room for the object"
+  expect "{AccessError.not_allocated}" == "no live object starts at that address"
+  expect "{AccessError.out_of_bounds}" == "the bytes aren't all inside the object"
+}
