@@ -1,0 +1,134 @@
+// Compares the allocator with a plain version, in which each object is a list of its own. This sees
+// only what a user of the package does.
+import meshing { Address, Allocator }
+import random
+
+type Pair {
+  heap: Allocator,
+  plain: Map<Address, List<u8>> = Map(),
+  freed: List<Address> = [],
+  rng: random.Rng,
+}
+
+fn Pair.new(seed: Int) -> Pair { Pair { heap: Allocator.new(seed), rng: random.new(seed) } }
+
+// With only a few sizes, the steps often meet in one size class.
+table Kind | size: Size {
+  tiny     | 1
+  short    | 100
+  medium   | 330
+  quarter  | 1024
+  half     | 2048
+}
+
+type Count = u8 where it <= 40
+
+type Step =
+  | allocate(Kind, Count)
+  | free_about(one_in: Count)
+  | keep_about(one_in: Count)
+  | overwrite
+
+type Steps = List<Step> where it.size <= 24
+
+fn Pair.apply(edit self, step: Step) {
+  match step {
+    :allocate(kind, count) => for _ in 0..count { @allocate(kind.size) }
+    :free_about(one_in) => for address in @plain.keys() {
+      if @rng.below(one_in + 1) == 0 { @free(address) }
+    }
+    :keep_about(one_in) => for address in @plain.keys() {
+      if @rng.below(one_in + 1) != 0 { @free(address) }
+    }
+    :overwrite => for address in @plain.keys() { @overwrite_part(address) }
+  }
+
+  @check_contents()
+  @check_physical_memory()
+  @check_bad_addresses()
+}
+
+fn Pair.allocate(edit self, size: Size) {
+  address = @heap.allocate(size)
+  usable = @heap.size_of(address)
+  expect not @plain.has(address) and usable >= size
+  expect address != 0 and u64(address) % 16 == 0
+  expect @heap.read(address, usable) == List.filled(usable, u8(0))
+
+  contents = @rng.bytes(usable)
+  @heap.write(address, contents)
+  @plain[address] = contents
+}
+
+fn Pair.free(edit self, address: Address) {
+  @heap.free(address)
+  _ = @plain.swap_remove(address)
+  @freed.push(address)
+}
+
+fn Pair.overwrite_part(edit self, address: Address) {
+  edit contents = @plain.get(address) else panic("the object is live")
+  at = @rng.between(0, contents.size)
+  bytes = @rng.bytes(@rng.between(0, contents.size - at))
+  @heap.write(address, bytes, at)
+  contents[at..at + bytes.size].copy_from(bytes)
+  expect @heap.read(address, bytes.size, at) == bytes
+}
+
+// Rule 1: every object is at its address, with its contents.
+fn Pair.check_contents(self) {
+  for address, contents in @plain {
+    expect @heap.size_of(address) == contents.size
+    expect @heap.read(address, contents.size) == contents
+  }
+}
+
+// Rules 2 and 3: no physical byte is shared, and the frames held are exactly those with an object.
+fn Pair.check_physical_memory(self) {
+  var ranges = List<(Int, Int)>(), pages = Set<Int>(), frames = Set<Int>()
+  for address, contents in @plain {
+    for at in 0..contents.size by 4096 {
+      size = min(4096, contents.size - at)
+      start = @heap.physical_address(address, at)
+      expect start % 4096 == Int(address) % 4096 and start % 4096 + size <= 4096
+      expect @heap.physical_address(address, at + size - 1) == start + size - 1
+      ranges.push((start, start + size))
+      pages.add((Int(address) + at) / 4096)
+      frames.add(start / 4096)
+    }
+  }
+
+  ranges.sort()
+  for i in 1..ranges.size { expect ranges[i - 1].1 <= ranges[i].0 }
+
+  expect @heap.footprint() == meshing.Footprint {
+    objects: @plain.size,
+    object_bytes: ranges.sum(((start, end)) => end - start),
+    pages: pages.size,
+    frames: frames.size,
+  }
+}
+
+// Rule 5: an address works only if a live object has it. This tries those that were freed, and each
+// live object's offset in the page of some other object.
+fn Pair.check_bad_addresses(edit self) {
+  live = @plain.keys()
+  var candidates = replace(edit @freed, [])
+  for address in live {
+    other = live[@rng.below(live.size)]
+    candidates.push(Address(u64(other) / 4096 * 4096 + u64(address) % 4096))
+  }
+
+  for address in candidates {
+    if @plain.has(address) { continue }
+    expect @heap.write(address, "x") fails :not_allocated
+    expect @heap.free(address) fails :not_allocated
+  }
+}
+
+test "the allocator agrees with the plain version" (seed: Int, steps: Steps) {
+  var pair = Pair.new(seed)
+  for step in steps { pair.apply(step) }
+  pair.apply(:free_about(0))
+  expect pair.heap.footprint().frames == 0
+}
