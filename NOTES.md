@@ -10,3 +10,7 @@
 3. A frame is released only when no page maps to it, and no frame is kept once it holds nothing.
 4. A meshing pass tries no more pairs than I allowed, and never makes the footprint larger.
 5. A call with a bad address or range is refused and changes nothing, so it can't reach a neighbor.
+
+## Other rules
+- The address space has 2^32 pages. A large object reserves a run of them whose length is a power
+  of two, so the largest object is 8 TiB. A freed run is reused only for a run of the same length.

@@ -64,9 +64,12 @@ pub fn Allocator.new(seed: Int = 0) -> Allocator {
 
 // Returns the address of a new object of at least `size` bytes, which are all zero.
 pub fn Allocator.allocate(edit self, size: Size) -> Address fails AllocateError {
-  require size <= max_small_size
+  address = if size <= max_small_size {
+    @allocate_small(size_class.of(size))
+  } else {
+    @allocate_large(size.ceil_div(page_size))
+  }
 
-  address = @allocate_small(size_class.of(size))
   @objects += 1
   address
 }
@@ -74,7 +77,7 @@ pub fn Allocator.allocate(edit self, size: Size) -> Address fails AllocateError 
 // Ends an object's life. A later object may be given the same address.
 pub fn Allocator.free(edit self, address: Address) fails AccessError {
   object = @find(address)
-  @free_small(object)
+  if object.size <= max_small_size { @free_small(object) } else { @memory.unmap_large(object) }
   @objects -= 1
   @object_bytes -= object.size
 }
@@ -143,6 +146,12 @@ fn Allocator.add_frame(edit self, class: SizeClass) -> FrameId {
   frame = @memory.map_slots(size_class.slot_size(class)) else fail AllocateError.out_of_addresses
   @open.add(class, frame)
   frame
+}
+
+fn Allocator.allocate_large(edit self, page_count: Size) -> Address {
+  address = @memory.map_large(page_count) else fail AllocateError.out_of_addresses
+  @object_bytes += page_count * page_size
+  address
 }
 
 fn Allocator.free_small(edit self, object: Object) {

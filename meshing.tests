@@ -51,6 +51,43 @@ test "a range that leaves the object is refused, and nothing is written" {
   expect heap.read(address, 32) == List.filled(32, u8(0)) and buffer == [9, 9]
 }
 
+test "a large object spans pages whose frames needn't be side by side" {
+  var heap = Allocator.new()
+  gaps = List.filled_by(6, _ => heap.allocate(4096))
+  for index in 0..6 by 2 { heap.free(gaps[index]) }
+
+  address = heap.allocate(10_000)
+  expect heap.size_of(address) == 3 * 4096
+  expect heap.physical_address(address, 4096) != heap.physical_address(address, 4095) + 1
+  expect heap.free(address + 4096) fails :not_allocated
+
+  bytes = List.filled_by(8000, index => u8(index % 251))
+  heap.write(address, bytes, at: 4000)
+  expect heap.read(address, 3 * 4096) == List.filled(4000, u8(0)) + bytes + List.filled(288, u8(0))
+
+  heap.free(address)
+  expect heap.footprint() == Footprint { objects: 3, object_bytes: 3 * 4096, pages: 3, frames: 3 }
+}
+
+test "a steady turnover of objects needs no more addresses" {
+  var heap = Allocator.new(), pages = Set<u64>()
+  for size in [16, 2048, 4096, 9000, 16_384] {
+    for _ in 0..50 {
+      address = heap.allocate(size)
+      pages.add(u64(address) / 4096)
+      heap.free(address)
+    }
+  }
+
+  expect pages.size == 2
+}
+
+test "an object that the address space can't hold is refused" {
+  var heap = Allocator.new()
+  expect heap.allocate(each((1 << 43) + 1, 1 << 44, 1 << 56)) fails :out_of_addresses
+  expect heap.footprint() == Footprint { objects: 0, object_bytes: 0, pages: 0, frames: 0 }
+}
+
 fn first_address(seed: Int) -> Address {
   var heap = Allocator.new(seed)
   heap.allocate(256)

@@ -9,12 +9,16 @@ pub type Address = distinct u64
 pub type FrameId = index of Memory.frames
 type PageId = index of Memory.pages
 
+// A page's number has to fit in a u32, so the address space has 16 TiB.
+const order_count = 32
+const max_pages = 1 << order_count
+
 // An entry of the page table.
 type Page {
   frame: FrameId,
   object_size: Size,
   // The objects whose addresses are in this page. Without this, an object in a shared frame could
-  // also be reached through the frame's other pages.
+  // also be reached through the frame's other pages. A large object is only in its first page.
   objects: Bitmap = Bitmap.empty(),
   // The next page that maps to the same frame.
   next: PageId? = none,
@@ -23,7 +27,7 @@ type Page {
 // A released frame keeps its number for reuse, but has no bytes, so an access to it would panic.
 type Frame {
   bytes: List<u8> = [],
-  // The objects of all the pages that map to this frame.
+  // The small objects of all the pages that map to this frame.
   occupied: Bitmap = Bitmap.empty(),
   first_page: PageId? = none,
 }
@@ -31,7 +35,8 @@ type Frame {
 pub type Memory {
   pages: List<Page?> = [none],  // Page 0 is never mapped.
   frames: List<Frame> = [],
-  spare_pages: List<PageId> = [],
+  // The first page of each run that's no longer in use, by the run's order.
+  spare_runs: List<List<PageId>> = List.filled(order_count, List<PageId>()),
   spare_frames: List<FrameId> = [],
   pub readonly mapped_pages: Size = 0,
 }
@@ -42,6 +47,9 @@ pub type Object {
   pub readonly size: Size,
   pub readonly frame: FrameId,
 }
+
+// Some consecutive bytes of one frame.
+data Piece { frame: FrameId, start: Int, size: Int }
 
 pub fn Memory.new() -> Memory { Memory {} }
 
@@ -59,7 +67,7 @@ pub fn Memory.find(self, address: Address) -> Object? {
 
 // Maps a new page of empty slots to a new frame. Returns none if the page numbers are used up.
 pub fn Memory.map_slots(edit self, slot_size: Size) -> FrameId? {
-  @map(try @reserve_page(), slot_size)
+  @map(try @reserve_run(1), slot_size)
 }
 
 // Creates an object of zeros in a vacant slot.
@@ -76,8 +84,8 @@ pub fn Memory.occupy(edit self, id: FrameId, granule: Granule) -> Address {
   Address(Int(page_id) * page_size + offset)
 }
 
-// Removes an object. Its page is unmapped with its last object, and its frame is released with its
-// last page.
+// Removes a small object. Its page is unmapped with its last object, and its frame is released with
+// its last page.
 pub fn Memory.vacate(edit self, object: Object) {
   id = PageId(page_number(object.address))
   granule = page_offset(object.address) / granule_size
@@ -85,33 +93,71 @@ pub fn Memory.vacate(edit self, object: Object) {
   @page(id).objects.remove(granule)
   if @page(id).objects.is_empty() {
     @unmap(id)
-    @spare_pages.push(id)
+    @spare_runs[0].push(id)
   }
+}
+
+// Creates an object of zeros in consecutive pages, each with a frame to itself. Returns none if the
+// page numbers are used up.
+pub fn Memory.map_large(edit self, page_count: Size) -> Address? {
+  first = try @reserve_run(page_count)
+  for index in 0..page_count { _ = @map(PageId(Int(first) + index), page_count * page_size) }
+  @page(first).objects.add(0)
+  Address(Int(first) * page_size)
+}
+
+pub fn Memory.unmap_large(edit self, object: Object) {
+  first = page_number(object.address)
+  page_count = object.size / page_size
+  for index in 0..page_count { @unmap(PageId(first + index)) }
+  @spare_runs[run_order(page_count)].push(PageId(first))
 }
 
 // Returns the physical address of the byte that's `at` bytes into an object.
 pub fn Memory.translate(self, object: Object, at: Size) -> Int {
   require at < object.size
 
-  Int(@page(PageId(page_number(object.address))).frame) * page_size
-    + page_offset(object.address)
-    + at
+  piece = @piece(object, at, 1)
+  Int(piece.frame) * page_size + piece.start
 }
 
 // Copies bytes into an object, starting `at` bytes into it.
 pub fn Memory.store(edit self, object: Object, at: Size, bytes: [u8]) {
   require bytes.size <= object.size - at
 
-  start = page_offset(object.address) + at
-  @frames[object.frame].bytes[start..start + bytes.size].copy_from(bytes)
+  var done = 0
+  while done < bytes.size {
+    decreases bytes.size - done
+
+    Piece { frame, start, size } = @piece(object, at + done, bytes.size - done)
+    @frames[frame].bytes[start..start + size].copy_from(bytes[done..done + size])
+    done += size
+  }
 }
 
 // Fills `out` from an object, starting `at` bytes into it.
 pub fn Memory.load(self, object: Object, at: Size, edit out: [u8]) {
   require out.size <= object.size - at
 
-  start = page_offset(object.address) + at
-  out.copy_from(@frames[object.frame].bytes[start..start + out.size])
+  var done = 0
+  while done < out.size {
+    decreases out.size - done
+
+    Piece { frame, start, size } = @piece(object, at + done, out.size - done)
+    out[done..done + size].copy_from(@frames[frame].bytes[start..start + size])
+    done += size
+  }
+}
+
+// Looks up a range of an object's bytes in the page table, as far as the end of its first page.
+inline fn Memory.piece(self, object: Object, at: Size, size: Size) -> Piece {
+  address = object.address + Address(at)
+  start = page_offset(address)
+  Piece {
+    frame: @page(PageId(page_number(address))).frame,
+    start,
+    size: min(size, page_size - start),
+  }
 }
 
 fn page_number(address: Address) -> Int { Int(u64(address) / page_size) }
@@ -120,12 +166,22 @@ fn page_offset(address: Address) -> Int { Int(u64(address) % page_size) }
 
 fn Memory.page(self, id: PageId) -> edit Page { @pages[id] else panic("the page is mapped") }
 
-fn Memory.reserve_page(edit self) -> PageId? {
-  if @spare_pages.pop() is some(id) { return id }
-  id = PageId(try u32.of(@pages.size))
-  @pages.push(none)
-  id
+// Returns the first of some consecutive pages that aren't in use.
+fn Memory.reserve_run(edit self, count: Size) -> PageId? {
+  order = run_order(count)
+  if order >= order_count { return none }
+  if @spare_runs[order].pop() is some(first) { return first }
+
+  first = @pages.size
+  end = first + (1 << order)
+  if end > max_pages { return none }
+  @pages.grow_to(end, none)
+  PageId(first)
 }
+
+// A run's length is rounded up to 2 to this power, so that it can be reused without a search. The
+// extra pages aren't mapped, and so take no frames.
+fn run_order(count: Size) -> Int { u64(count - 1).bit_width() }
 
 // Maps a reserved page to a new frame of zeros.
 fn Memory.map(edit self, page: PageId, object_size: Size) -> FrameId {

@@ -19,6 +19,8 @@ table Kind | size: Size {
   medium   | 330
   quarter  | 1024
   half     | 2048
+  page     | 2049
+  pages    | 9000
 }
 
 type Count = u8 where it <= 40
