@@ -70,10 +70,11 @@ pub fn Memory.map_slots(edit self, slot_size: Size) -> FrameId? {
   @map(try @reserve_run(1), slot_size)
 }
 
-// Creates an object of zeros in a vacant slot.
+// Creates an object of zeros in a vacant slot. In a shared frame, it gets an address in the first
+// page, so that the others empty over time.
 pub fn Memory.occupy(edit self, id: FrameId, granule: Granule) -> Address {
+  page_id = @first_page(id)
   edit frame = @frames[id]
-  page_id = frame.first_page else panic("a frame in use has a page")
   edit page = @pages[page_id] else panic("a frame lists only mapped pages")
   if frame.occupied.has(granule) { panic("a new object's slot is vacant") }
 
@@ -111,6 +112,35 @@ pub fn Memory.unmap_large(edit self, object: Object) {
   page_count = object.size / page_size
   for index in 0..page_count { @unmap(PageId(first + index)) }
   @spare_runs[run_order(page_count)].push(PageId(first))
+}
+
+// Copies one frame's objects into another at the same offsets, points its pages there, and releases
+// it. Returns the number of bytes copied.
+pub fn Memory.merge(edit self, source: FrameId, target: FrameId) -> Int {
+  // These are tested on every merge, so a mistake in the search can't overwrite an object.
+  require source != target, @slot_size(source) == @slot_size(target)
+  require not @occupied(source).overlaps(@occupied(target))
+
+  size = @slot_size(source)
+  moved = @occupied(source)
+  @frames.edit_two(Int(source), Int(target), (edit giver, edit taker) => {
+    moved.each(granule => {
+      start = granule * granule_size
+      taker.bytes[start..start + size].copy_from(giver.bytes[start..start + size])
+    })
+
+    taker.occupied = taker.occupied.union(moved)
+  })
+
+  while @frames[source].first_page is some(id) {
+    edit page = @pages[id] else panic("a frame lists only mapped pages")
+    @frames[source].first_page = page.next
+    page.frame = target
+    page.next = replace(edit @frames[target].first_page, id)
+  }
+
+  @release(source)
+  moved.count() * size
 }
 
 // Returns the physical address of the byte that's `at` bytes into an object.
@@ -166,6 +196,12 @@ fn page_offset(address: Address) -> Int { Int(u64(address) % page_size) }
 
 fn Memory.page(self, id: PageId) -> edit Page { @pages[id] else panic("the page is mapped") }
 
+fn Memory.first_page(self, frame: FrameId) -> PageId {
+  @frames[frame].first_page else panic("a frame in use has a page")
+}
+
+fn Memory.slot_size(self, frame: FrameId) -> Size { @page(@first_page(frame)).object_size }
+
 // Returns the first of some consecutive pages that aren't in use.
 fn Memory.reserve_run(edit self, count: Size) -> PageId? {
   order = run_order(count)
@@ -199,8 +235,20 @@ fn Memory.map(edit self, page: PageId, object_size: Size) -> FrameId {
 fn Memory.unmap(edit self, id: PageId) {
   page = @pages[id].take() else panic("the page is mapped")
   @mapped_pages -= 1
-  @frames[page.frame].first_page = page.next
-  if page.next is none { @release(page.frame) }
+
+  var previous = @first_page(page.frame)
+  if previous == id {
+    @frames[page.frame].first_page = page.next
+    if page.next is none { @release(page.frame) }
+    return
+  }
+
+  // Each of a frame's pages has an object, so this list has at most 256 of them.
+  while @page(previous).next != id {
+    previous = @page(previous).next else panic("a page is in its frame's list")
+  }
+
+  @page(previous).next = page.next
 }
 
 // Gives a frame's bytes back to the program.

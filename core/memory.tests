@@ -56,3 +56,59 @@ test "a new object doesn't show what its slot held before" {
   memory.vacate(memory.object(memory.put(frame, 2, 2)))
   expect memory.contents(memory.occupy(frame, 2)) == List.filled(32, u8(0))
 }
+
+test "a merge keeps each address and its contents, and releases the spare frame" {
+  var memory = Memory.new()
+  source = memory.new_frame(32)
+  target = memory.new_frame(32)
+  moved = memory.put(source, 2, 1)
+  stayed = memory.put(target, 4, 2)
+
+  expect memory.merge(source, target) == 32
+  expect memory.contents(moved) == List.filled(32, u8(1))
+  expect memory.contents(stayed) == List.filled(32, u8(2))
+  expect memory.translate(memory.object(moved), 0) == Int(target) * 4096 + 32
+  expect memory.mapped_pages == 2 and memory.frame_count() == 1
+  expect memory.frames[source].bytes.is_empty()
+
+  // Each page leads only to its own objects, though the other's are in the same frame.
+  expect memory.find(moved + 32) is none and memory.find(stayed - 32) is none
+}
+
+test "a shared frame is kept until its last page goes, in whatever order they do" {
+  var memory = Memory.new()
+  frames = List.filled_by(4, _ => memory.new_frame(16))
+  var addresses = List.filled_by(4, index => memory.put(frames[index], index, u8(index)))
+  _ = memory.merge(frames[0], frames[1])
+  _ = memory.merge(frames[2], frames[3])
+  _ = memory.merge(frames[1], frames[3])
+
+  for pick in [each(0..4), each(0..3), each(0..2), 0] {
+    expect memory.frame_count() == 1 and memory.mapped_pages == addresses.size
+    for address in addresses {
+      expect memory.contents(address) == List.filled(16, u8(page_offset(address) / 16))
+    }
+
+    memory.vacate(memory.object(addresses.remove(pick)))
+  }
+
+  expect memory.frame_count() == 0 and memory.mapped_pages == 0
+}
+
+test "256 pages can share one frame" {
+  var memory = Memory.new()
+  frames = List.filled_by(256, _ => memory.new_frame(16))
+  addresses = List.filled_by(256, index => memory.put(frames[index], index, u8(index)))
+  for index in 1..256 {
+    expect memory.merge(frames[index - 1], frames[index]) == 16 * index
+  }
+
+  expect memory.frame_count() == 1 and memory.occupied(frames[255]).count() == 256
+
+  for index, address in addresses {
+    expect memory.contents(address) == List.filled(16, u8(index))
+    memory.vacate(memory.object(address))
+  }
+
+  expect memory.frame_count() == 0
+}
