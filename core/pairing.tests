@@ -1,0 +1,57 @@
+// These tests use pages of eight slots, and write a page as a byte with one bit for each slot.
+type Page = u8 where 0 < it < 255
+
+fn plan_for(pages: [Page], tries_per_frame: Size, seed: Int = 0) -> Plan {
+  var candidates = List<Candidate>(), rng = random.new(seed)
+  for index, page in pages {
+    var occupied = Bitmap.empty()
+    for slot in 0..8 {
+      if (page >> slot) & 1 == 1 { occupied.add(32 * slot) }
+    }
+
+    candidates.push(Candidate { frame: FrameId(index), occupied })
+  }
+
+  plan(candidates, 8, tries_per_frame, edit rng)
+}
+
+// Returns the pages that are left after a plan's merges, each of which has to be safe.
+fn carry_out(pages: [Page], merges: [Merge]) -> List<u8> {
+  var frames = pages.map(page => u8(page))
+  for merge in merges {
+    source = replace(edit frames[Int(merge.source)], 0)
+    edit target = frames[Int(merge.target)]
+    expect source != 0 and target != 0 and source & target == 0
+    expect source.count_ones() <= target.count_ones()
+    target |= source
+  }
+
+  frames.filter(frame => frame != 0)
+}
+
+test "one frame can take in several sparser ones" {
+  pages: List<Page> = [0b0001, 0b1100, 0b0010]
+  expect carry_out(pages, plan_for(pages, 1).merges) == [0b1111]
+}
+
+test "frames that all overlap use up their tries, and no more" {
+  pages = List<Page>.filled(100, 1)
+  expect plan_for(pages, 0) == Plan { merges: [], pairs_tried: 0 }
+  expect plan_for(pages, 1) == Plan { merges: [], pairs_tried: 99 }
+  expect plan_for(pages, 3) == Plan { merges: [], pairs_tried: 0 + 1 + 2 + 97 * 3 }
+}
+
+test "no tries are spent on a frame that has become full" {
+  expect plan_for([0b1111_1100, 0b0000_0011, 0b0000_0001], 64).pairs_tried == 1
+}
+
+test "a plan is safe, and keeps to its bound" (pages: List<Page>, tries: u8, seed: Int) {
+  found = plan_for(pages, tries, seed)
+  _ = carry_out(pages, found.merges)
+  expect found.merges.size <= found.pairs_tried <= Int(tries) * pages.size
+}
+
+test "with enough tries, no two frames that could merge are left" (pages: List<Page>, seed: Int) {
+  left = carry_out(pages, plan_for(pages, pages.size, seed).merges)
+  for index, page in left { expect left[..index].all(other => other & page != 0) }
+}
