@@ -1,14 +1,16 @@
 // An allocator that wins back the space in sparsely filled pages, without changing any address.
 //
 // Objects are grouped by size, placed in random slots, and read and written through a simulated
-// page table.
+// page table. `mesh` finds frames whose objects are all at different offsets, and has their virtual
+// pages share one of them.
 
 pub module
 
 import random
 import ./core/memory { FrameId, Memory, Object }
 import ./core/open_frames { OpenFrames }
-import ./core/size_class { SizeClass, max_small_size }
+import ./core/pairing { Candidate }
+import ./core/size_class { SizeClass, class_count, max_small_size }
 
 pub const page_size = size_class.page_size
 
@@ -48,6 +50,9 @@ pub data Footprint {
 }
 
 pub fn Footprint.physical_bytes(self) -> Int { @frames * page_size }
+
+// What one meshing pass did.
+pub data MeshReport { pairs_tried: Int, frames_released: Int, bytes_copied: Int }
 
 pub type Allocator {
   memory: Memory,
@@ -110,6 +115,15 @@ pub fn Allocator.physical_address(self, address: Address, at: Int = 0) -> Int fa
   @memory.translate(@find_range(address, at, 1), at)
 }
 
+// Merges frames of the same size class whose objects don't overlap, and releases the spare ones. It
+// tries at most `tries_per_frame` pairs for each frame that's partly filled. Another pass tries
+// other pairs, and so may release more.
+pub fn Allocator.mesh(edit self, tries_per_frame: Size = 64) -> MeshReport {
+  var report = MeshReport { pairs_tried: 0, frames_released: 0, bytes_copied: 0 }
+  for class in 0..class_count { @mesh_class(u8(class), tries_per_frame, edit report) }
+  report
+}
+
 pub fn Allocator.footprint(self) -> Footprint {
   Footprint {
     objects: @objects,
@@ -159,6 +173,26 @@ fn Allocator.free_small(edit self, object: Object) {
   if @is_full(class, object.frame) { @open.add(class, object.frame) }
   @memory.vacate(object)
   if @memory.occupied(object.frame).is_empty() { @open.remove(class, object.frame) }
+}
+
+fn Allocator.mesh_class(
+  edit self,
+  class: SizeClass,
+  tries_per_frame: Size,
+  edit report: MeshReport,
+) {
+  candidates =
+    @open.of_class(class).map(frame => Candidate { frame, occupied: @memory.occupied(frame) })
+  slots = size_class.slot_starts(class).count()
+  plan = pairing.plan(candidates, slots, tries_per_frame, edit @rng)
+  report.pairs_tried += plan.pairs_tried
+
+  for merge in plan.merges {
+    report.bytes_copied += @memory.merge(merge.source, merge.target)
+    report.frames_released += 1
+    @open.remove(class, merge.source)
+    if @is_full(class, merge.target) { @open.remove(class, merge.target) }
+  }
 }
 
 fn Allocator.is_full(self, class: SizeClass, frame: FrameId) -> Bool {

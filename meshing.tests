@@ -109,6 +109,59 @@ test "every slot of a frame is used before another frame is taken" {
   expect heap.footprint().frames == 2
 }
 
+// Leaves about one in 16 of some objects alive. Each holds its own address.
+fn fragment(edit heap: Allocator, size: Size, count: Size) -> List<Address> {
+  var kept = List<Address>()
+  for index, address in List.filled_by(count, _ => heap.allocate(size)) {
+    heap.write(address, u64(address).le_bytes())
+    if index % 16 == 0 { kept.push(address) } else { heap.free(address) }
+  }
+
+  kept
+}
+
+fn holds_its_address(heap: Allocator, address: Address) -> Bool {
+  heap.read(address, 8).load_le64(0) == u64(address)
+}
+
+test "meshing releases most of the frames of a sparse heap, and moves no address" {
+  var heap = Allocator.new()
+  kept = fragment(edit heap, 256, 3200)
+  expect heap.footprint().frames == 200
+
+  report = heap.mesh()
+  after = heap.footprint()
+  expect after.pages == 200 and 13 <= after.frames <= 25
+  expect report.frames_released == 200 - after.frames
+  expect report.bytes_copied == 256 * report.frames_released
+  expect kept.all(address => holds_its_address(heap, address))
+}
+
+test "later objects fill the gaps in meshed frames, and nothing else" {
+  var heap = Allocator.new()
+  kept = fragment(edit heap, 256, 3200)
+  _ = heap.mesh()
+  frames = heap.footprint().frames
+
+  for _ in kept.size..16 * frames { heap.write(heap.allocate(256), List.filled(256, u8(0xff))) }
+  expect heap.footprint().frames == frames and heap.footprint().object_bytes == 4096 * frames
+  expect kept.all(address => holds_its_address(heap, address))
+  expect heap.mesh().pairs_tried == 0
+}
+
+test "a pass with nothing to try changes nothing" {
+  var heap = Allocator.new()
+  nothing_done = MeshReport { pairs_tried: 0, frames_released: 0, bytes_copied: 0 }
+  expect heap.mesh(1 << 56) == nothing_done
+
+  // Frames of different size classes aren't paired, and nor are those of large objects.
+  for size in [16, 32, 48, 3000, 3000] { _ = heap.allocate(size) }
+  expect heap.mesh() == nothing_done
+
+  _ = fragment(edit heap, 256, 320)
+  expect heap.mesh(0) == nothing_done
+}
+
 test "a failure says what went wrong" {
   expect "{AllocateError.out_of_addresses}"
     == "the virtual address space has no room for the object"

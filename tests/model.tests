@@ -8,6 +8,7 @@ type Pair {
   plain: Map<Address, List<u8>> = Map(),
   freed: List<Address> = [],
   rng: random.Rng,
+  merges: Int = 0,
 }
 
 fn Pair.new(seed: Int) -> Pair { Pair { heap: Allocator.new(seed), rng: random.new(seed) } }
@@ -30,6 +31,7 @@ type Step =
   | free_about(one_in: Count)
   | keep_about(one_in: Count)
   | overwrite
+  | mesh(tries_per_frame: Count)
 
 type Steps = List<Step> where it.size <= 24
 
@@ -43,6 +45,7 @@ fn Pair.apply(edit self, step: Step) {
       if @rng.below(one_in + 1) != 0 { @free(address) }
     }
     :overwrite => for address in @plain.keys() { @overwrite_part(address) }
+    :mesh(tries_per_frame) => @mesh(tries_per_frame)
   }
 
   @check_contents()
@@ -75,6 +78,16 @@ fn Pair.overwrite_part(edit self, address: Address) {
   @heap.write(address, bytes, at)
   contents[at..at + bytes.size].copy_from(bytes)
   expect @heap.read(address, bytes.size, at) == bytes
+}
+
+// Rule 4: a pass keeps to its bound, and changes the footprint only by the frames that it reports.
+fn Pair.mesh(edit self, tries_per_frame: Size) {
+  before = @heap.footprint()
+  report = @heap.mesh(tries_per_frame)
+  expect 0 <= report.frames_released <= report.pairs_tried <= tries_per_frame * before.frames
+  expect @heap.footprint()
+    == meshing.Footprint { ..before, frames: before.frames - report.frames_released }
+  @merges += report.frames_released
 }
 
 // Rule 1: every object is at its address, with its contents.
@@ -133,4 +146,31 @@ test "the allocator agrees with the plain version" (seed: Int, steps: Steps) {
   for step in steps { pair.apply(step) }
   pair.apply(:free_about(0))
   expect pair.heap.footprint().frames == 0
+}
+
+// Generated steps seldom mesh a frame that was meshed before, so this does it round after round.
+test "objects survive many merges, with allocations and frees between them" {
+  var pair = Pair.new(1)
+  kind = each(Kind.tiny, :short, :medium, :quarter, :half)
+  for _ in 0..12 {
+    for _ in 0..400 { pair.allocate(kind.size) }
+    for step in [Step.keep_about(20), :mesh(8), :allocate(kind, 5), :overwrite, :mesh(8)] {
+      pair.apply(step)
+    }
+  }
+
+  expect pair.merges > 0
+  pair.apply(:free_about(0))
+}
+
+test "objects of every size class survive merges" {
+  var pair = Pair.new(2)
+  for size in 16..=2048 by 16 {
+    if size > 256 and size % 64 != 0 { continue }
+    for _ in 0..(3 * 4096).ceil_div(size) { pair.allocate(size) }
+  }
+
+  pair.apply(:keep_about(12))
+  pair.apply(:mesh(40))
+  expect pair.merges > 0
 }
