@@ -1,0 +1,24 @@
+test "a run posts all its messages, and each pass wins back space" {
+  var server = Server.new(20_000, 1)
+  for week in 0..week_count {
+    server.run_week(week)
+    meshed = server.mesh(64)
+    expect meshed.after.frames < meshed.before.frames
+    expect meshed.after.objects == server.allocations - server.frees
+  }
+
+  expect server.allocations == 20_000
+}
+
+test "a message that has changed is noticed, both after a pass and when it expires" {
+  var server = Server.new(0, 1)
+  server.post(0)
+  message = server.expiring.flat_map(messages => messages)[0]
+  server.heap.write(message.address, [~server.noise[message.start]])
+  expect server.mesh(64) fails Damaged { .. }
+  expect server.delete(message) fails Damaged { .. }
+}
+
+test "a failure names the message" {
+  expect "{Damaged { address: Address(4096) }}" == "the message at address 4096 has changed"
+}

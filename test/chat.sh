@@ -1,0 +1,18 @@
+#!/bin/sh
+# Runs the whole workload through the built program, which fails if any message changes.
+set -e
+
+report=$(timeout 60 "$PROGRAM")
+echo "$report"
+echo "$report" | grep -q '^3,000,000 allocations and 2,9[0-9,]* frees in '
+
+# Each of the four passes saves over a third of the footprint, and ends within 30% of what's in use.
+echo "$report" | awk '
+  $4 == "MiB" { rows++; if ($7 > $5 * 2 / 3 || $7 > $3 * 1.3 || $7 < $3) bad = 1 }
+  END { exit bad || rows != 4 }'
+
+# With no tries, nothing is saved.
+report=$("$PROGRAM" --messages 100000 --tries 0)
+test "$(echo "$report" | grep -c ' 0% ')" = 4
+
+"$PROGRAM" --messages 0 | grep -q '^0 allocations and 0 frees'
