@@ -14,3 +14,6 @@
 ## Other rules
 - The address space has 2^32 pages. A large object reserves a run of them whose length is a power
   of two, so the largest object is 8 TiB. A freed run is reused only for a run of the same length.
+- An address is never 0, and is a multiple of 16. An object of 0 bytes gets a 16-byte slot.
+- A small object takes a new frame only if every frame of its size class is full, meshed ones too.
+- A page is unmapped as soon as its last object is freed, even if it shares its frame with others.
