@@ -6,8 +6,8 @@ import random
 pub const week_count = 4
 const hours_per_week = 7 * 24
 const hour_count = week_count * hours_per_week
-const max_message_size = 20_000
-const noise_size = 1 << 16
+pub const max_message_size = 20_000
+pub const noise_size = 1 << 16
 
 // How busy each day is. It's quiet at weekends, and the second week has some big news.
 const traffic_by_day: [Int; 7 * week_count] = [
@@ -106,7 +106,7 @@ fn Server.verify(self, message: Message) {
 }
 
 // Most messages are a line or two, and one in a thousand is a pasted file.
-fn message_size(edit rng: random.Rng) -> Size {
+pub fn message_size(edit rng: random.Rng) -> Size {
   match rng.below(1000) {
     0 => rng.between(2049, max_message_size)
     1..=30 => rng.between(501, 2048)
