@@ -1,17 +1,21 @@
-// Compares the allocator with a plain version, in which each object is a list of its own. This sees
-// only what a user of the package does.
+// Compares the allocator with a plain version, in which each object is a list of its own, and
+// plain.tests says where it belongs. This sees only what a user of the package does.
 import meshing { Address, Allocator }
 import random
+import ./plain { Placement }
 
 type Pair {
   heap: Allocator,
   plain: Map<Address, List<u8>> = Map(),
+  placement: Placement,
   freed: List<Address> = [],
   rng: random.Rng,
   merges: Int = 0,
 }
 
-fn Pair.new(seed: Int) -> Pair { Pair { heap: Allocator.new(seed), rng: random.new(seed) } }
+fn Pair.new(seed: Int) -> Pair {
+  Pair { heap: Allocator.new(seed), placement: Placement.new(seed), rng: random.new(seed) }
+}
 
 // With only a few sizes, the steps often meet in one size class.
 table Kind | size: Size {
@@ -53,9 +57,10 @@ fn Pair.apply(edit self, step: Step) {
   @check_bad_addresses()
 }
 
-fn Pair.allocate(edit self, size: Size) {
+fn Pair.allocate(edit self, size: Size) -> ignorable Address {
   address = @heap.allocate(size)
   usable = @heap.size_of(address)
+  expect Int(address) == @placement.allocate(size) and usable == @placement.size_of(Int(address))
   expect not @plain.has(address) and usable >= size
   expect address != 0 and u64(address) % 16 == 0
   expect @heap.read(address, usable) == List.filled(usable, u8(0))
@@ -63,10 +68,12 @@ fn Pair.allocate(edit self, size: Size) {
   contents = @rng.bytes(usable)
   @heap.write(address, contents)
   @plain[address] = contents
+  address
 }
 
 fn Pair.free(edit self, address: Address) {
   @heap.free(address)
+  @placement.free(Int(address))
   _ = @plain.swap_remove(address)
   @freed.push(address)
 }
@@ -84,6 +91,7 @@ fn Pair.overwrite_part(edit self, address: Address) {
 fn Pair.mesh(edit self, tries_per_frame: Size) {
   before = @heap.footprint()
   report = @heap.mesh(tries_per_frame)
+  expect report == @placement.mesh(tries_per_frame)
   expect 0 <= report.frames_released <= report.pairs_tried <= tries_per_frame * before.frames
   expect @heap.footprint()
     == meshing.Footprint { ..before, frames: before.frames - report.frames_released }
@@ -105,6 +113,7 @@ fn Pair.check_physical_memory(self) {
     for at in 0..contents.size by 4096 {
       size = min(4096, contents.size - at)
       start = @heap.physical_address(address, at)
+      expect start == @placement.physical_address(Int(address) + at)
       expect start % 4096 == Int(address) % 4096 and start % 4096 + size <= 4096
       expect @heap.physical_address(address, at + size - 1) == start + size - 1
       ranges.push((start, start + size))
@@ -173,4 +182,24 @@ test "objects of every size class survive merges" {
   pair.apply(:keep_about(12))
   pair.apply(:mesh(40))
   expect pair.merges > 0
+}
+
+// This is the benchmark's load in small, where frames are filled and emptied at the same time.
+test "a chat server's days agree with the plain version" {
+  var pair = Pair.new(3), expiring = Map<Int, List<Address>>()
+  for day in 0..6 {
+    for hour in 24 * day..24 * (day + 1) {
+      for address in expiring.swap_remove(hour) else [] { pair.free(address) }
+      for _ in 0..if day == 2 { 200 } else { 40 } {
+        largest = [160, 160, 160, 160, 160, 500, 500, 2200][pair.rng.below(8)]
+        size = if pair.rng.below(200) == 0 { 20_000 } else { pair.rng.between(24, largest) }
+        hours = if pair.rng.below(20) == 0 { 100 } else { pair.rng.between(1, 24) }
+        expiring.get_or_insert(hour + hours, []).push(pair.allocate(size))
+      }
+    }
+
+    pair.apply(:mesh(40))
+  }
+
+  expect pair.merges > 20
 }

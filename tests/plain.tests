@@ -1,0 +1,152 @@
+// Where the allocator puts things, written plainly and with none of its code. Given the same seed
+// and calls, it has to agree on every address, physical address and meshing report.
+import meshing { MeshReport }
+import random
+
+const slot_sizes: List<Int> = [
+  16, 32, 48, 64, 80, 96, 112, 128, 160, 192, 224, 256,
+  288, 336, 400, 448, 512, 576, 672, 816, 1024, 1360, 2048,
+]
+
+type Page { frame: Int, object_size: Int, offsets: List<Int> = [] }
+
+pub type Placement {
+  rng: random.Rng,
+  pages: Map<Int, Page> = Map(),
+  // The pages that map to each frame. New objects go in the first.
+  frames: List<List<Int>> = [],
+  // The frames that have a vacant slot, by slot size.
+  open: Map<Int, List<Int>> = Map(),
+  spare_frames: List<Int> = [],
+  // The first pages of the runs that are no longer used, by their length.
+  spare_runs: Map<Int, List<Int>> = Map(),
+  next_page: Int = 1,
+}
+
+pub fn Placement.new(seed: Int) -> Placement { Placement { rng: random.new(seed) } }
+
+pub fn Placement.allocate(edit self, size: Int) -> Int {
+  slot_size =
+    slot_sizes.first_where(slot => slot >= size) else return 4096 * @map_run(size.round_up(4096))
+
+  if @open.get_or_insert(slot_size, []).is_empty() {
+    added = @page(@map_run(slot_size)).frame
+    @open.get_or_insert(slot_size, []).push(added)
+  }
+
+  frame = @open.get_or_insert(slot_size, []).last() else panic("a frame is open")
+  occupied = @occupied(frame)
+  vacant =
+    List.filled_by(4096 / slot_size, slot => slot * slot_size).filter(at => not occupied.has(at))
+  if vacant.size == 1 { @close(slot_size, frame) }
+  offset = vacant[@rng.below(vacant.size)]
+  number = @frames[frame][0]
+  @page(number).offsets.push(offset)
+  4096 * number + offset
+}
+
+pub fn Placement.free(edit self, address: Int) {
+  number = address / 4096
+  Page { frame, object_size, .. } = @page(number)
+  if object_size > 2048 { return @unmap_run(number) }
+
+  if @occupied(frame).size == 4096 / object_size {
+    @open.get_or_insert(object_size, []).push(frame)
+  }
+
+  @page(number).offsets.retain(offset => offset != address % 4096)
+  if @page(number).offsets.is_empty() { @unmap_run(number) }
+  if @frames[frame].is_empty() { @close(object_size, frame) }
+}
+
+pub fn Placement.size_of(self, address: Int) -> Int { @page(address / 4096).object_size }
+
+pub fn Placement.physical_address(self, address: Int) -> Int {
+  4096 * @page(address / 4096).frame + address % 4096
+}
+
+pub fn Placement.mesh(edit self, tries_per_frame: Int) -> MeshReport {
+  var report = MeshReport { pairs_tried: 0, frames_released: 0, bytes_copied: 0 }
+  for size in slot_sizes {
+    var targets = List<Int>()
+    sources = copy @open.get_or_insert(size, [])
+    for source in sources.sorted_by(frame => -@occupied(frame).size) {
+      moved = @occupied(source)
+      start = if targets.is_empty() { 0 } else { @rng.below(targets.size) }
+      tries = (targets[start..] + targets[..start]).first_items(tries_per_frame).list()
+      found = tries.find_where(target => not @occupied(target).has_any(moved)) else {
+        report.pairs_tried += tries.size
+        targets.push(source)
+        continue
+      }
+
+      target = tries[found]
+      report.pairs_tried += found + 1
+      report.frames_released += 1
+      report.bytes_copied += size * moved.size
+      @merge(source, target)
+      @close(size, source)
+      if @occupied(target).size == 4096 / size {
+        @close(size, target)
+        _ = targets.swap_remove((start + found) % targets.size)
+      }
+    }
+  }
+
+  report
+}
+
+fn Placement.merge(edit self, source: Int, target: Int) {
+  for number in replace(edit @frames[source], []) {
+    @page(number).frame = target
+    @frames[target].insert(0, number)
+  }
+
+  @spare_frames.push(source)
+}
+
+fn Placement.page(self, number: Int) -> edit Page { @pages.get(number) else panic("it's mapped") }
+
+fn Placement.occupied(self, frame: Int) -> Set<Int> {
+  Set.of(@frames[frame].flat_map(number => @page(number).offsets))
+}
+
+fn Placement.close(edit self, slot_size: Int, frame: Int) {
+  edit open = @open.get_or_insert(slot_size, [])
+  _ = open.swap_remove(open.find(frame) else panic("the frame is open"))
+}
+
+// Maps enough pages for one object, and returns the first.
+fn Placement.map_run(edit self, object_size: Int) -> Int {
+  length = run_length(object_size)
+  first = @spare_runs.get_or_insert(length, []).pop() else {
+    @next_page += length
+    @next_page - length
+  }
+
+  for number in first..first + object_size.ceil_div(4096) {
+    frame = @spare_frames.pop() else @frames.size
+    @frames.grow_to(frame + 1, [])
+    @frames[frame].push(number)
+    @pages[number] = Page { frame, object_size }
+  }
+
+  first
+}
+
+fn Placement.unmap_run(edit self, first: Int) {
+  object_size = @page(first).object_size
+  for number in first..first + object_size.ceil_div(4096) {
+    page = @pages.swap_remove(number) else panic("it's mapped")
+    @frames[page.frame].retain(other => other != number)
+    if @frames[page.frame].is_empty() { @spare_frames.push(page.frame) }
+  }
+
+  @spare_runs.get_or_insert(run_length(object_size), []).push(first)
+}
+
+fn run_length(object_size: Int) -> Int {
+  var length = 1
+  while 4096 * length < object_size { length *= 2 }
+  length
+}
