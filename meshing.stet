@@ -121,6 +121,9 @@ pub fn Allocator.physical_address(self, address: Address, at: Int = 0) -> Int fa
 pub fn Allocator.mesh(edit self, tries_per_frame: Size = 64) -> MeshReport {
   var report = MeshReport { pairs_tried: 0, frames_released: 0, bytes_copied: 0 }
   for class in 0..class_count { @mesh_class(u8(class), tries_per_frame, edit report) }
+
+  // A pass is run to win memory back, so it leaves only a little spare.
+  @memory.trim(@memory.frame_count() / 16)
   report
 }
 

@@ -2,6 +2,7 @@
 // record of where the objects are. The caller chooses the slots.
 import ./bitmap { Bitmap, Granule }
 import ./size_class { granule_size, page_size }
+import ./storage { Block, Storage }
 
 // A virtual address, which is a page's number times the page size, plus an offset. It's never 0.
 pub type Address = distinct u64
@@ -13,9 +14,14 @@ type PageId = index of Memory.pages
 const order_count = 32
 const max_pages = 1 << order_count
 
+// Freeing may leave this many more spare blocks than frames, so that a small heap that fills and
+// empties isn't compacted each time.
+const spare_allowance = 256
+
 // An entry of the page table.
 type Page {
   frame: FrameId,
+  block: Block,  // This is where the frame's bytes are.
   object_size: Size,
   // The objects whose addresses are in this page. Without this, an object in a shared frame could
   // also be reached through the frame's other pages. A large object is only in its first page.
@@ -24,9 +30,8 @@ type Page {
   next: PageId? = none,
 }
 
-// A released frame keeps its number for reuse, but has no bytes, so an access to it would panic.
+// A released frame keeps its number for reuse, but has no pages, so an access to it would panic.
 type Frame {
-  bytes: List<u8> = [],
   // The small objects of all the pages that map to this frame.
   occupied: Bitmap = Bitmap.empty(),
   first_page: PageId? = none,
@@ -35,6 +40,7 @@ type Frame {
 pub type Memory {
   pages: List<Page?> = [none],  // Page 0 is never mapped.
   frames: List<Frame> = [],
+  storage: Storage = Storage.new(),
   // The first page of each run that's no longer in use, by the run's order.
   spare_runs: List<List<PageId>> = List.filled(order_count, List<PageId>()),
   spare_frames: List<FrameId> = [],
@@ -49,7 +55,7 @@ pub type Object {
 }
 
 // Some consecutive bytes of one frame.
-data Piece { frame: FrameId, start: Int, size: Int }
+data Piece { block: Block, start: Int, size: Int }
 
 pub fn Memory.new() -> Memory { Memory {} }
 
@@ -81,7 +87,7 @@ pub fn Memory.occupy(edit self, id: FrameId, granule: Granule) -> Address {
   offset = granule * granule_size
   frame.occupied.add(granule)
   page.objects.add(granule)
-  frame.bytes[offset..offset + page.object_size].fill(0)
+  @storage.bytes(page.block, offset, page.object_size).fill(0)
   Address(Int(page_id) * page_size + offset)
 }
 
@@ -95,6 +101,7 @@ pub fn Memory.vacate(edit self, object: Object) {
   if @page(id).objects.is_empty() {
     @unmap(id)
     @spare_runs[0].push(id)
+    @trim_after_free()
   }
 }
 
@@ -102,7 +109,12 @@ pub fn Memory.vacate(edit self, object: Object) {
 // page numbers are used up.
 pub fn Memory.map_large(edit self, page_count: Size) -> Address? {
   first = try @reserve_run(page_count)
-  for index in 0..page_count { _ = @map(PageId(Int(first) + index), page_count * page_size) }
+  for index in 0..page_count {
+    page = PageId(Int(first) + index)
+    _ = @map(page, page_count * page_size)
+    @storage.bytes(@page(page).block, 0, page_size).fill(0)
+  }
+
   @page(first).objects.add(0)
   Address(Int(first) * page_size)
 }
@@ -112,6 +124,7 @@ pub fn Memory.unmap_large(edit self, object: Object) {
   page_count = object.size / page_size
   for index in 0..page_count { @unmap(PageId(first + index)) }
   @spare_runs[run_order(page_count)].push(PageId(first))
+  @trim_after_free()
 }
 
 // Copies one frame's objects into another at the same offsets, points its pages there, and releases
@@ -123,23 +136,20 @@ pub fn Memory.merge(edit self, source: FrameId, target: FrameId) -> Int {
 
   size = @slot_size(source)
   moved = @occupied(source)
-  @frames.edit_two(Int(source), Int(target), (edit giver, edit taker) => {
-    moved.each(granule => {
-      start = granule * granule_size
-      taker.bytes[start..start + size].copy_from(giver.bytes[start..start + size])
-    })
-
-    taker.occupied = taker.occupied.union(moved)
-  })
+  from = @page(@first_page(source)).block
+  to = @page(@first_page(target)).block
+  moved.each(granule => @storage.copy_range(from, to, granule * granule_size, size))
+  @frames[target].occupied = @occupied(target).union(moved)
 
   while @frames[source].first_page is some(id) {
     edit page = @pages[id] else panic("a frame lists only mapped pages")
     @frames[source].first_page = page.next
     page.frame = target
+    page.block = to
     page.next = replace(edit @frames[target].first_page, id)
   }
 
-  @release(source)
+  @release(source, from)
   moved.count() * size
 }
 
@@ -147,8 +157,8 @@ pub fn Memory.merge(edit self, source: FrameId, target: FrameId) -> Int {
 pub fn Memory.translate(self, object: Object, at: Size) -> Int {
   require at < object.size
 
-  piece = @piece(object, at, 1)
-  Int(piece.frame) * page_size + piece.start
+  address = object.address + Address(at)
+  Int(@page(PageId(page_number(address))).frame) * page_size + page_offset(address)
 }
 
 // Copies bytes into an object, starting `at` bytes into it.
@@ -159,8 +169,8 @@ pub fn Memory.store(edit self, object: Object, at: Size, bytes: [u8]) {
   while done < bytes.size {
     decreases bytes.size - done
 
-    Piece { frame, start, size } = @piece(object, at + done, bytes.size - done)
-    @frames[frame].bytes[start..start + size].copy_from(bytes[done..done + size])
+    Piece { block, start, size } = @piece(object, at + done, bytes.size - done)
+    @storage.bytes(block, start, size).copy_from(bytes[done..done + size])
     done += size
   }
 }
@@ -173,8 +183,8 @@ pub fn Memory.load(self, object: Object, at: Size, edit out: [u8]) {
   while done < out.size {
     decreases out.size - done
 
-    Piece { frame, start, size } = @piece(object, at + done, out.size - done)
-    out[done..done + size].copy_from(@frames[frame].bytes[start..start + size])
+    Piece { block, start, size } = @piece(object, at + done, out.size - done)
+    out[done..done + size].copy_from(@storage.bytes(block, start, size))
     done += size
   }
 }
@@ -184,7 +194,7 @@ inline fn Memory.piece(self, object: Object, at: Size, size: Size) -> Piece {
   address = object.address + Address(at)
   start = page_offset(address)
   Piece {
-    frame: @page(PageId(page_number(address))).frame,
+    block: @page(PageId(page_number(address))).block,
     start,
     size: min(size, page_size - start),
   }
@@ -219,15 +229,15 @@ fn Memory.reserve_run(edit self, count: Size) -> PageId? {
 // extra pages aren't mapped, and so take no frames.
 fn run_order(count: Size) -> Int { u64(count - 1).bit_width() }
 
-// Maps a reserved page to a new frame of zeros.
+// Maps a reserved page to a new frame, whose bytes may be anything.
 fn Memory.map(edit self, page: PageId, object_size: Size) -> FrameId {
   frame = @spare_frames.pop() else {
     @frames.push(Frame {})
     FrameId(@frames.size - 1)
   }
 
-  @frames[frame] = Frame { bytes: List.filled(page_size, u8(0)), first_page: page }
-  @pages[page] = Page { frame, object_size }
+  @frames[frame] = Frame { first_page: page }
+  @pages[page] = Page { frame, block: @storage.acquire(u32(Int(frame))), object_size }
   @mapped_pages += 1
   frame
 }
@@ -239,7 +249,7 @@ fn Memory.unmap(edit self, id: PageId) {
   var previous = @first_page(page.frame)
   if previous == id {
     @frames[page.frame].first_page = page.next
-    if page.next is none { @release(page.frame) }
+    if page.next is none { @release(page.frame, page.block) }
     return
   }
 
@@ -251,10 +261,26 @@ fn Memory.unmap(edit self, id: PageId) {
   @page(previous).next = page.next
 }
 
-// Gives a frame's bytes back to the program.
-fn Memory.release(edit self, frame: FrameId) {
+fn Memory.release(edit self, frame: FrameId, block: Block) {
   require @frames[frame].first_page is none
 
   @frames[frame] = Frame {}
   @spare_frames.push(frame)
+  @storage.release(block)
+}
+
+// Waiting until half the blocks are spare means that each release pays for a move or two at most.
+fn Memory.trim_after_free(edit self) { @trim(@frame_count() + spare_allowance) }
+
+// Gives the bytes of released frames back to the program, if there are more than `allowed` of them.
+pub fn Memory.trim(edit self, allowed: Size) {
+  if @storage.spare_count() <= allowed { return }
+  @storage.compact((frame, block) => {
+    var next = @frames[Int(frame)].first_page
+    while next is some(id) {
+      edit page = @pages[id] else panic("a frame lists only mapped pages")
+      page.block = block
+      next = page.next
+    }
+  })
 }

@@ -43,7 +43,7 @@ test "a page and its frame go with their last object, and their numbers are reus
 
   memory.vacate(memory.object(second))
   expect memory.mapped_pages == 0 and memory.frame_count() == 0
-  expect memory.frames[frame].bytes.is_empty()
+  expect memory.storage.spare_count() == 1
 
   expect memory.new_frame(64) == frame
   expect memory.occupy(frame, 0) == first
@@ -69,7 +69,7 @@ test "a merge keeps each address and its contents, and releases the spare frame"
   expect memory.contents(stayed) == List.filled(32, u8(2))
   expect memory.translate(memory.object(moved), 0) == Int(target) * 4096 + 32
   expect memory.mapped_pages == 2 and memory.frame_count() == 1
-  expect memory.frames[source].bytes.is_empty()
+  expect memory.storage.spare_count() == 1
 
   // Each page leads only to its own objects, though the other's are in the same frame.
   expect memory.find(moved + 32) is none and memory.find(stayed - 32) is none
@@ -111,4 +111,37 @@ test "256 pages can share one frame" {
   }
 
   expect memory.frame_count() == 0
+}
+
+test "trimming gives back a released frame's bytes, and every page follows its frame" {
+  var memory = Memory.new()
+  frames = List.filled_by(3, _ => memory.new_frame(16))
+  addresses = List.filled_by(3, index => memory.put(frames[index], index, u8(index)))
+  _ = memory.merge(frames[0], frames[2])
+  memory.trim(0)
+  expect memory.storage.spare_count() == 0
+
+  for index, address in addresses {
+    expect memory.contents(address) == List.filled(16, u8(index))
+  }
+
+  expect memory.translate(memory.object(addresses[0]), 0) == Int(frames[2]) * 4096
+}
+
+test "freeing alone gives memory back" {
+  var memory = Memory.new()
+  is_large = each(false, true)
+  addresses = List.filled_by(2000, _ => {
+    if is_large {
+      memory.map_large(1) else panic("it fits")
+    } else {
+      memory.put(memory.new_frame(16), 0, 1)
+    }
+  })
+
+  for address in addresses {
+    object = memory.object(address)
+    if is_large { memory.unmap_large(object) } else { memory.vacate(object) }
+    expect memory.storage.spare_count() <= memory.frame_count() + 256
+  }
 }

@@ -1,0 +1,61 @@
+// A storage in which each block begins and ends with its owner's number.
+type Marked {
+  storage: Storage = Storage.new(),
+  blocks: Map<u32, Block> = Map(),
+  next_owner: u32 = 0,
+}
+
+fn Marked.acquire(edit self, count: Size) {
+  for _ in 0..count {
+    block = @storage.acquire(@next_owner)
+    for at in [0, 4092] { @storage.bytes(block, at, 4).store_le32(0, @next_owner) }
+    @blocks[@next_owner] = block
+    @next_owner += 1
+  }
+}
+
+fn Marked.release(edit self, is_released: fn(u32) -> Bool) {
+  for owner in @blocks.keys().filter(is_released) {
+    @storage.release(@blocks.swap_remove(owner) else panic("it has a block"))
+  }
+}
+
+fn Marked.compact(edit self) {
+  var blocks = copy @blocks
+  @storage.compact((owner, block) => { blocks[owner] = block })
+  @blocks = blocks
+  expect @storage.segments.sum(segment => segment.size) == 4096 * @blocks.size
+  for owner, block in @blocks {
+    for at in [0, 4092] { expect @storage.bytes(block, at, 4).load_le32(0) == owner }
+  }
+}
+
+test "compacting keeps each block's bytes, and no spare block" (rounds: [(u8, u64); 3]) {
+  var marked = Marked {}
+  for (count, released) in rounds {
+    marked.acquire(count % 32)
+    marked.release(owner => (released >> (owner % 64)) & 1 == 1)
+    marked.acquire(count / 64)
+    marked.compact()
+  }
+}
+
+test "blocks move between segments, and the storage grows again afterward" {
+  var marked = Marked {}
+  marked.acquire(2 * blocks_per_segment + 10)
+  kept = each(0, 1, blocks_per_segment - 1, blocks_per_segment, blocks_per_segment + 1)
+  marked.release(owner => owner % 2 == 1 or owner / 2 >= kept)
+  marked.compact()
+  expect marked.blocks.size == kept
+
+  marked.acquire(3)
+  marked.compact()
+}
+
+test "a spare block is used before the storage grows" {
+  var storage = Storage.new()
+  block = storage.acquire(0)
+  storage.release(block)
+  expect storage.spare_count() == 1
+  expect storage.acquire(1) == block and storage.spare_count() == 0
+}
