@@ -6,8 +6,9 @@
 
 pub module
 
+import hint
 import random
-import ./core/memory { FrameId, Memory, Object }
+import ./core/memory { Memory, Object, PageId }
 import ./core/open_frames { OpenFrames }
 import ./core/pairing { Candidate }
 import ./core/size_class { SizeClass, class_count, max_small_size }
@@ -68,7 +69,7 @@ pub fn Allocator.new(seed: Int = 0) -> Allocator {
 }
 
 // Returns the address of a new object of at least `size` bytes, which are all zero.
-pub fn Allocator.allocate(edit self, size: Size) -> Address fails AllocateError {
+pub inline fn Allocator.allocate(edit self, size: Size) -> Address fails AllocateError {
   address = if size <= max_small_size {
     @allocate_small(size_class.of(size))
   } else {
@@ -80,33 +81,46 @@ pub fn Allocator.allocate(edit self, size: Size) -> Address fails AllocateError 
 }
 
 // Ends an object's life. A later object may be given the same address.
-pub fn Allocator.free(edit self, address: Address) fails AccessError {
+pub inline fn Allocator.free(edit self, address: Address) fails AccessError {
   object = @find(address)
-  if object.size <= max_small_size { @free_small(object) } else { @memory.unmap_large(object) }
   @objects -= 1
-  @object_bytes -= object.size
+  match object.entry.role {
+    :full_home => @open.add(object.entry.class, object.page())
+    :open_home => {}
+    else => return @free_large_or_guest(object)
+  }
+
+  @object_bytes -= object.entry.slot_size
+  if @memory.vacate_home(object) { @unmap_home(object.entry.class, object.page()) }
 }
 
 // Returns how many bytes an object has, which is the size that was asked for, rounded up.
-pub fn Allocator.size_of(self, address: Address) -> Size fails AccessError { @find(address).size }
+pub fn Allocator.size_of(self, address: Address) -> Size fails AccessError {
+  @memory.size_of(@find(address))
+}
 
 // Copies bytes into an object, starting `at` bytes into it.
-pub fn Allocator.write(edit self, address: Address, bytes: [u8], at: Int = 0) fails AccessError {
-  @memory.store(@find_range(address, at, bytes.size), at, bytes)
+pub inline fn Allocator.write(edit self, address: Address, bytes: [u8], at: Int = 0)
+    fails AccessError {
+  object = @find(address)
+  if not object.slot_has(at, bytes.size) { return @write_any(address, bytes, at) }
+  @memory.slot_bytes(object, at, bytes.size).copy_from(bytes)
 }
 
 // Returns a copy of `size` bytes of an object, starting `at` bytes into it.
-pub fn Allocator.read(self, address: Address, size: Int, at: Int = 0) -> List<u8>
+pub inline fn Allocator.read(self, address: Address, size: Int, at: Int = 0) -> List<u8>
     fails AccessError {
-  object = @find_range(address, at, size)
-  var bytes = List.filled(size, u8(0))
-  @memory.load(object, at, edit bytes)
-  bytes
+  object = @find(address)
+  if not object.slot_has(at, size) { return @read_any(address, size, at) }
+  copy @memory.slot_bytes(object, at, size)
 }
 
 // Does what `read` does, but fills the caller's buffer.
-pub fn Allocator.read_into(self, address: Address, edit out: [u8], at: Int = 0) fails AccessError {
-  @memory.load(@find_range(address, at, out.size), at, edit out)
+pub inline fn Allocator.read_into(self, address: Address, edit out: [u8], at: Int = 0)
+    fails AccessError {
+  object = @find(address)
+  if not object.slot_has(at, out.size) { return @read_any_into(address, edit out, at) }
+  out.copy_from(@memory.slot_bytes(object, at, out.size))
 }
 
 // Returns where one byte of an object is in physical memory now: its frame's number times the page
@@ -136,46 +150,80 @@ pub fn Allocator.footprint(self) -> Footprint {
   }
 }
 
-fn Allocator.find(self, address: Address) -> Object {
+inline fn Allocator.find(self, address: Address) -> Object {
   @memory.find(address) else fail AccessError.not_allocated
 }
 
 fn Allocator.find_range(self, address: Address, at: Int, size: Int) -> Object {
   object = @find(address)
-  if at < 0 or size < 0 or size > object.size - at { fail AccessError.out_of_bounds }
+  if at < 0 or size < 0 or size > @memory.size_of(object) - at { fail AccessError.out_of_bounds }
   object
+}
+
+// The public calls are inlined, and handle only the usual case, in as few instructions as they can.
+// While the processor waits for one object's bytes, it can then run far enough ahead to ask for the
+// next one's. The functions marked `no_inline` handle the rest.
+fn Allocator.write_any(edit self, address: Address, bytes: [u8], at: Int) {
+  hint.no_inline()
+  @memory.store(@find_range(address, at, bytes.size), at, bytes)
+}
+
+fn Allocator.read_any(self, address: Address, size: Int, at: Int) -> List<u8> {
+  hint.no_inline()
+  object = @find_range(address, at, size)
+  var bytes = List.filled(size, u8(0))
+  @memory.load(object, at, edit bytes)
+  bytes
+}
+
+fn Allocator.read_any_into(self, address: Address, edit out: [u8], at: Int) {
+  hint.no_inline()
+  @memory.load(@find_range(address, at, out.size), at, edit out)
 }
 
 // Uses the frame at the end of the open list. That's usually one that was full a moment ago, which
 // leaves the sparse frames to empty or to be meshed.
-fn Allocator.allocate_small(edit self, class: SizeClass) -> Address {
-  frame = @open.of_class(class).last() else { @add_frame(class) }
-  vacant = size_class.slot_starts(class).without(@memory.occupied(frame))
+inline fn Allocator.allocate_small(edit self, class: SizeClass) -> Address {
+  home = @open.of_class(class).last() else { @add_frame(class) }
+  vacant = @memory.vacant(home)
   vacant_count = vacant.count()
-  if vacant_count == 1 { @open.remove(class, frame) }
+  if vacant_count == 1 { @open.remove_last(class) }
   @object_bytes += size_class.slot_size(class)
 
   // The slot is random, since pages that all filled from the front would always overlap.
-  @memory.occupy(frame, vacant.nth(@rng.below(vacant_count)))
+  @memory.occupy(home, vacant.nth(@rng.below(vacant_count)), is_last: vacant_count == 1)
 }
 
-fn Allocator.add_frame(edit self, class: SizeClass) -> FrameId {
-  frame = @memory.map_slots(size_class.slot_size(class)) else fail AllocateError.out_of_addresses
-  @open.add(class, frame)
-  frame
+fn Allocator.add_frame(edit self, class: SizeClass) -> PageId {
+  hint.no_inline()
+  home = @memory.map_slots(class) else fail AllocateError.out_of_addresses
+  @open.add(class, home)
+  home
 }
 
 fn Allocator.allocate_large(edit self, page_count: Size) -> Address {
+  hint.no_inline()
   address = @memory.map_large(page_count) else fail AllocateError.out_of_addresses
   @object_bytes += page_count * page_size
   address
 }
 
-fn Allocator.free_small(edit self, object: Object) {
-  class = size_class.of(object.size)
-  if @is_full(class, object.frame) { @open.add(class, object.frame) }
-  @memory.vacate(object)
-  if @memory.occupied(object.frame).is_empty() { @open.remove(class, object.frame) }
+fn Allocator.free_large_or_guest(edit self, object: Object) {
+  hint.no_inline()
+  @object_bytes -= @memory.size_of(object)
+  if object.entry.role == :large { return @memory.unmap_large(object) }
+
+  home = @memory.home(@memory.frame_of(object.page()))
+  if @memory.role(home) == :full_home { @open.add(object.entry.class, home) }
+  @memory.vacate_guest(object)
+}
+
+fn Allocator.unmap_home(edit self, class: SizeClass, home: PageId) {
+  hint.no_inline()
+  match @memory.unmap_home(home) {
+    some(successor) => @open.rename(class, home, successor)
+    none => @open.remove(class, home)
+  }
 }
 
 fn Allocator.mesh_class(
@@ -184,20 +232,21 @@ fn Allocator.mesh_class(
   tries_per_frame: Size,
   edit report: MeshReport,
 ) {
-  candidates =
-    @open.of_class(class).map(frame => Candidate { frame, occupied: @memory.occupied(frame) })
-  slots = size_class.slot_starts(class).count()
-  plan = pairing.plan(candidates, slots, tries_per_frame, edit @rng)
+  starts = size_class.slot_starts(class)
+  candidates = @open.of_class(class).map(home => {
+    Candidate { frame: @memory.frame_of(home), occupied: starts.without(@memory.vacant(home)) }
+  })
+
+  plan = pairing.plan(candidates, starts.count(), tries_per_frame, edit @rng)
   report.pairs_tried += plan.pairs_tried
 
   for merge in plan.merges {
+    old_home = @memory.home(merge.target)
+    @open.remove(class, @memory.home(merge.source))
     report.bytes_copied += @memory.merge(merge.source, merge.target)
     report.frames_released += 1
-    @open.remove(class, merge.source)
-    if @is_full(class, merge.target) { @open.remove(class, merge.target) }
+    home = @memory.home(merge.target)
+    @open.rename(class, old_home, home)
+    if @memory.role(home) == :full_home { @open.remove(class, home) }
   }
-}
-
-fn Allocator.is_full(self, class: SizeClass, frame: FrameId) -> Bool {
-  size_class.slot_starts(class).without(@memory.occupied(frame)).is_empty()
 }

@@ -1,14 +1,18 @@
 // The simulated machine: physical frames, a page table that maps virtual pages to them, and a
 // record of where the objects are. The caller chooses the slots.
+//
+// One of a frame's pages is its home, and any others are guests. New objects get addresses in the
+// home, so that the guests empty over time. The home also keeps what's known about the frame's
+// slots, so the usual call looks at one page and nothing else.
 import ./bitmap { Bitmap, Granule }
-import ./size_class { granule_size, page_size }
+import ./size_class { SizeClass, granule_size, page_size }
 import ./storage { Block, Storage }
 
 // A virtual address, which is a page's number times the page size, plus an offset. It's never 0.
 pub type Address = distinct u64
 
-pub type FrameId = index of Memory.frames
-type PageId = index of Memory.pages
+pub type FrameId = index of Memory.homes
+pub type PageId = index of Memory.entries
 
 // A page's number has to fit in a u32, so the address space has 16 TiB.
 const order_count = 32
@@ -18,28 +22,47 @@ const max_pages = 1 << order_count
 // empties isn't compacted each time.
 const spare_allowance = 256
 
-// An entry of the page table.
-type Page {
-  frame: FrameId,
-  block: Block,  // This is where the frame's bytes are.
-  object_size: Size,
+pub type Role =
+  | open_home  // Its frame has a vacant slot.
+  | full_home
+  | guest
+  | large  // It's a part of a large object.
+  | unmapped
+
+// An entry of the page table. Every read has to wait for one before it can fetch any bytes, so it's
+// kept to 8 bytes, and the table mostly stays in the cache.
+pub data Entry {
+  block: Block,    // This is where the frame's bytes are.
+  slot_size: u16,  // A large object's pages each have one slot, which is the whole page.
+  class: SizeClass,
+  role: Role,
+}
+
+// This is one cache line. A call only tests it, so it can be fetched at the same time as the bytes.
+type Slots {
   // The objects whose addresses are in this page. Without this, an object in a shared frame could
   // also be reached through the frame's other pages. A large object is only in its first page.
   objects: Bitmap = Bitmap.empty(),
-  // The next page that maps to the same frame.
-  next: PageId? = none,
+  // A home has the slots that none of its guests is using. Any other page has none.
+  usable: Bitmap = Bitmap.empty(),
 }
 
-// A released frame keeps its number for reuse, but has no pages, so an access to it would panic.
-type Frame {
-  // The small objects of all the pages that map to this frame.
-  occupied: Bitmap = Bitmap.empty(),
-  first_page: PageId? = none,
+// What's needed about a page less often.
+type Link {
+  frame: FrameId,
+  next: PageId? = none,  // This is the next page that maps to the same frame.
+  page_count: u32 = 1,   // This is more than 1 only in the first page of a large object.
 }
+
+const unmapped_entry = Entry { block: Block(0), slot_size: 0, class: 0, role: :unmapped }
 
 pub type Memory {
-  pages: List<Page?> = [none],  // Page 0 is never mapped.
-  frames: List<Frame> = [],
+  // These three have an item for each page. Page 0 is never mapped.
+  entries: List<Entry> = [unmapped_entry],
+  slots: List<Slots> = [Slots {}],
+  links: List<Link?> = [none],
+  // Each frame's home, which starts the list of its pages. A released frame has none.
+  homes: List<PageId?> = [],
   storage: Storage = Storage.new(),
   // The first page of each run that's no longer in use, by the run's order.
   spare_runs: List<List<PageId>> = List.filled(order_count, List<PageId>()),
@@ -47,61 +70,116 @@ pub type Memory {
   pub readonly mapped_pages: Size = 0,
 }
 
-// A live object, as it was found in the page table. A merge can make `frame` out of date.
-pub type Object {
-  pub readonly address: Address,
-  pub readonly size: Size,
-  pub readonly frame: FrameId,
-}
+// A live object, as it was found in the page table. Any edit can make `entry` out of date.
+pub type Object { pub readonly address: Address, pub readonly entry: Entry }
 
 // Some consecutive bytes of one frame.
 data Piece { block: Block, start: Int, size: Int }
 
+pub inline fn Object.page(self) -> PageId { PageId(page_number(@address)) }
+
+// Says whether a range is all inside the object, and all in its first page.
+pub inline fn Object.slot_has(self, at: Int, size: Int) -> Bool {
+  at >= 0 and size >= 0 and size <= Int(@entry.slot_size) - at
+}
+
 pub fn Memory.new() -> Memory { Memory {} }
 
-pub fn Memory.frame_count(self) -> Size { @frames.size - @spare_frames.size }
+pub fn Memory.frame_count(self) -> Size { @homes.size - @spare_frames.size }
 
-pub fn Memory.occupied(self, frame: FrameId) -> Bitmap { @frames[frame].occupied }
+pub fn Memory.frame_of(self, page: PageId) -> FrameId { @link(page).frame }
+
+pub fn Memory.home(self, frame: FrameId) -> PageId {
+  @homes[frame] else panic("a frame in use has a page")
+}
+
+pub fn Memory.role(self, page: PageId) -> Role { @entries[page].role }
+
+// Returns the slots of a home's frame that no page is using.
+pub inline fn Memory.vacant(self, home: PageId) -> Bitmap {
+  slots = @slots[Int(home)]
+  slots.usable.without(slots.objects)
+}
+
+// Returns the small objects of all the pages that map to a frame.
+pub fn Memory.occupied(self, frame: FrameId) -> Bitmap {
+  home = @home(frame)
+  size_class.slot_starts(@entries[home].class).without(@vacant(home))
+}
 
 // Returns the live object that starts at this address.
-pub fn Memory.find(self, address: Address) -> Object? {
-  page = try try @pages.get(page_number(address))
-  offset = page_offset(address)
-  if offset % granule_size != 0 or not page.objects.has(offset / granule_size) { return none }
-  Object { address, size: page.object_size, frame: page.frame }
+pub inline fn Memory.find(self, address: Address) -> Object? {
+  entry = try @entries.get(page_number(address))
+  if u64(address) % granule_size != 0 { return none }
+  if not @slots[page_number(address)].objects.has(granule_of(address)) { return none }
+  Object { address, entry }
+}
+
+pub fn Memory.size_of(self, object: Object) -> Size {
+  if object.entry.role != :large { return object.entry.slot_size }
+  Int(@link(object.page()).page_count) * page_size
 }
 
 // Maps a new page of empty slots to a new frame. Returns none if the page numbers are used up.
-pub fn Memory.map_slots(edit self, slot_size: Size) -> FrameId? {
-  @map(try @reserve_run(1), slot_size)
+pub fn Memory.map_slots(edit self, class: SizeClass) -> PageId? {
+  page = try @reserve_run(1)
+  @map(page, u16(size_class.slot_size(class)), class, :open_home)
+  @slots[Int(page)].usable = size_class.slot_starts(class)
+  page
 }
 
-// Creates an object of zeros in a vacant slot. In a shared frame, it gets an address in the first
-// page, so that the others empty over time.
-pub fn Memory.occupy(edit self, id: FrameId, granule: Granule) -> Address {
-  page_id = @first_page(id)
-  edit frame = @frames[id]
-  edit page = @pages[page_id] else panic("a frame lists only mapped pages")
-  if frame.occupied.has(granule) { panic("a new object's slot is vacant") }
+// Creates an object of zeros in a vacant slot. `is_last` says that it's the frame's only one.
+pub inline fn Memory.occupy(edit self, home: PageId, granule: Granule, is_last: Bool) -> Address {
+  edit slots = @slots[Int(home)]
+  if not slots.usable.has(granule) or slots.objects.has(granule) {
+    panic("a new object's slot is vacant")
+  }
 
+  slots.objects.add(granule)
+  edit entry = @entries[home]
+  if is_last { entry.role = :full_home }
   offset = granule * granule_size
-  frame.occupied.add(granule)
-  page.objects.add(granule)
-  @storage.bytes(page.block, offset, page.object_size).fill(0)
-  Address(Int(page_id) * page_size + offset)
+  @storage.bytes(entry.block, offset, entry.slot_size).fill(0)
+  Address(Int(home) * page_size + offset)
 }
 
-// Removes a small object. Its page is unmapped with its last object, and its frame is released with
-// its last page.
-pub fn Memory.vacate(edit self, object: Object) {
-  id = PageId(page_number(object.address))
-  granule = page_offset(object.address) / granule_size
-  @frames[object.frame].occupied.remove(granule)
-  @page(id).objects.remove(granule)
-  if @page(id).objects.is_empty() {
-    @unmap(id)
-    @spare_runs[0].push(id)
-    @trim_after_free()
+// Removes a small object from a home. Returns true if it was the page's last, and the caller then
+// has to unmap the page.
+pub inline fn Memory.vacate_home(edit self, object: Object) -> Bool {
+  @entries[object.page()].role = :open_home
+  edit objects = @slots[Int(object.page())].objects
+  objects.remove(granule_of(object.address))
+  objects.is_empty()
+}
+
+// Unmaps an empty home, and returns the guest that takes its place. If there's none, the frame is
+// released.
+pub fn Memory.unmap_home(edit self, home: PageId) -> PageId? {
+  usable = @slots[Int(home)].usable
+  successor = @link(home).next
+  if successor is some(page) {
+    @entries[page].role = :open_home
+    edit slots = @slots[Int(page)]
+    slots.usable = usable.union(slots.objects)
+  }
+
+  @unmap(home)
+  @spare_runs[0].push(home)
+  @trim_after_free()
+  successor
+}
+
+// Removes a small object from a guest, which is unmapped with its last one.
+pub fn Memory.vacate_guest(edit self, object: Object) {
+  page = object.page()
+  home = @home(@frame_of(page))
+  granule = granule_of(object.address)
+  @entries[home].role = :open_home
+  @slots[Int(home)].usable.add(granule)
+  @slots[Int(page)].objects.remove(granule)
+  if @slots[Int(page)].objects.is_empty() {
+    @unmap(page)
+    @spare_runs[0].push(page)
   }
 }
 
@@ -111,59 +189,86 @@ pub fn Memory.map_large(edit self, page_count: Size) -> Address? {
   first = try @reserve_run(page_count)
   for index in 0..page_count {
     page = PageId(Int(first) + index)
-    _ = @map(page, page_count * page_size)
-    @storage.bytes(@page(page).block, 0, page_size).fill(0)
+    @map(page, page_size, 0, :large)
+    @storage.bytes(@entries[page].block, 0, page_size).fill(0)
   }
 
-  @page(first).objects.add(0)
+  @link(first).page_count = u32(page_count)
+  @slots[Int(first)].objects.add(0)
   Address(Int(first) * page_size)
 }
 
 pub fn Memory.unmap_large(edit self, object: Object) {
-  first = page_number(object.address)
-  page_count = object.size / page_size
-  for index in 0..page_count { @unmap(PageId(first + index)) }
-  @spare_runs[run_order(page_count)].push(PageId(first))
+  first = object.page()
+  page_count = @link(first).page_count
+  for index in 0..page_count { @unmap(PageId(Int(first) + index)) }
+  @spare_runs[run_order(page_count)].push(first)
   @trim_after_free()
 }
 
 // Copies one frame's objects into another at the same offsets, points its pages there, and releases
-// it. Returns the number of bytes copied.
+// it. The last of those pages becomes the target's home. Returns the number of bytes copied.
 pub fn Memory.merge(edit self, source: FrameId, target: FrameId) -> Int {
   // These are tested on every merge, so a mistake in the search can't overwrite an object.
-  require source != target, @slot_size(source) == @slot_size(target)
+  require source != target, @home_entry(source).slot_size == @home_entry(target).slot_size
   require not @occupied(source).overlaps(@occupied(target))
 
-  size = @slot_size(source)
+  from = @home_entry(source)
+  to = @home_entry(target)
   moved = @occupied(source)
-  from = @page(@first_page(source)).block
-  to = @page(@first_page(target)).block
-  moved.each(granule => @storage.copy_range(from, to, granule * granule_size, size))
-  @frames[target].occupied = @occupied(target).union(moved)
+  vacant = @vacant(@home(target)).without(moved)
+  moved.each(granule => {
+    @storage.copy_range(from.block, to.block, granule * granule_size, from.slot_size)
+  })
 
-  while @frames[source].first_page is some(id) {
-    edit page = @pages[id] else panic("a frame lists only mapped pages")
-    @frames[source].first_page = page.next
-    page.frame = target
-    page.block = to
-    page.next = replace(edit @frames[target].first_page, id)
+  for page in [@home(source), @home(target)] {
+    @entries[page].role = :guest
+    @slots[Int(page)].usable = Bitmap.empty()
   }
 
-  @release(source, from)
-  moved.count() * size
+  while @homes[source] is some(page) {
+    edit link = @links[Int(page)] else panic("a frame lists only mapped pages")
+    @homes[source] = link.next
+    link.frame = target
+    link.next = replace(edit @homes[target], page)
+    @entries[page].block = to.block
+  }
+
+  home = @home(target)
+  @entries[home].role = if vacant.is_empty() { :full_home } else { :open_home }
+  @slots[Int(home)].usable = vacant.union(@slots[Int(home)].objects)
+  @release(source, from.block)
+  moved.count() * from.slot_size
+}
+
+// Gives the bytes of released frames back to the program, if there are more than `allowed` of them.
+pub fn Memory.trim(edit self, allowed: Size) {
+  if @storage.spare_count() <= allowed { return }
+  @storage.compact((frame, block) => {
+    var next = @homes[Int(frame)]
+    while next is some(page) {
+      @entries[page].block = block
+      next = (@links[Int(page)] else panic("a frame lists only mapped pages")).next
+    }
+  })
 }
 
 // Returns the physical address of the byte that's `at` bytes into an object.
 pub fn Memory.translate(self, object: Object, at: Size) -> Int {
-  require at < object.size
+  require at < @size_of(object)
 
   address = object.address + Address(at)
-  Int(@page(PageId(page_number(address))).frame) * page_size + page_offset(address)
+  Int(@frame_of(PageId(page_number(address)))) * page_size + page_offset(address)
+}
+
+// Returns a range of an object's bytes, which has to pass `slot_has`.
+pub inline fn Memory.slot_bytes(self, object: Object, at: Int, size: Int) -> edit [u8] {
+  @storage.bytes(object.entry.block, page_offset(object.address) + at, size)
 }
 
 // Copies bytes into an object, starting `at` bytes into it.
 pub fn Memory.store(edit self, object: Object, at: Size, bytes: [u8]) {
-  require bytes.size <= object.size - at
+  require bytes.size <= @size_of(object) - at
 
   var done = 0
   while done < bytes.size {
@@ -177,7 +282,7 @@ pub fn Memory.store(edit self, object: Object, at: Size, bytes: [u8]) {
 
 // Fills `out` from an object, starting `at` bytes into it.
 pub fn Memory.load(self, object: Object, at: Size, edit out: [u8]) {
-  require out.size <= object.size - at
+  require out.size <= @size_of(object) - at
 
   var done = 0
   while done < out.size {
@@ -193,24 +298,20 @@ pub fn Memory.load(self, object: Object, at: Size, edit out: [u8]) {
 inline fn Memory.piece(self, object: Object, at: Size, size: Size) -> Piece {
   address = object.address + Address(at)
   start = page_offset(address)
-  Piece {
-    block: @page(PageId(page_number(address))).block,
-    start,
-    size: min(size, page_size - start),
-  }
+  Piece { block: @entries[page_number(address)].block, start, size: min(size, page_size - start) }
 }
 
 fn page_number(address: Address) -> Int { Int(u64(address) / page_size) }
 
 fn page_offset(address: Address) -> Int { Int(u64(address) % page_size) }
 
-fn Memory.page(self, id: PageId) -> edit Page { @pages[id] else panic("the page is mapped") }
+fn granule_of(address: Address) -> Granule { page_offset(address) / granule_size }
 
-fn Memory.first_page(self, frame: FrameId) -> PageId {
-  @frames[frame].first_page else panic("a frame in use has a page")
+fn Memory.link(self, page: PageId) -> edit Link {
+  @links[Int(page)] else panic("the page is mapped")
 }
 
-fn Memory.slot_size(self, frame: FrameId) -> Size { @page(@first_page(frame)).object_size }
+fn Memory.home_entry(self, frame: FrameId) -> Entry { @entries[@home(frame)] }
 
 // Returns the first of some consecutive pages that aren't in use.
 fn Memory.reserve_run(edit self, count: Size) -> PageId? {
@@ -218,10 +319,12 @@ fn Memory.reserve_run(edit self, count: Size) -> PageId? {
   if order >= order_count { return none }
   if @spare_runs[order].pop() is some(first) { return first }
 
-  first = @pages.size
+  first = @entries.size
   end = first + (1 << order)
   if end > max_pages { return none }
-  @pages.grow_to(end, none)
+  @entries.grow_to(end, unmapped_entry)
+  @slots.grow_to(end, Slots {})
+  @links.grow_to(end, none)
   PageId(first)
 }
 
@@ -230,57 +333,45 @@ fn Memory.reserve_run(edit self, count: Size) -> PageId? {
 fn run_order(count: Size) -> Int { u64(count - 1).bit_width() }
 
 // Maps a reserved page to a new frame, whose bytes may be anything.
-fn Memory.map(edit self, page: PageId, object_size: Size) -> FrameId {
+fn Memory.map(edit self, page: PageId, slot_size: u16, class: SizeClass, role: Role) {
   frame = @spare_frames.pop() else {
-    @frames.push(Frame {})
-    FrameId(@frames.size - 1)
+    @homes.push(none)
+    FrameId(@homes.size - 1)
   }
 
-  @frames[frame] = Frame { first_page: page }
-  @pages[page] = Page { frame, block: @storage.acquire(u32(Int(frame))), object_size }
+  @homes[frame] = page
+  @entries[page] = Entry { block: @storage.acquire(u32(Int(frame))), slot_size, class, role }
+  @links[Int(page)] = Link { frame }
   @mapped_pages += 1
-  frame
 }
 
-fn Memory.unmap(edit self, id: PageId) {
-  page = @pages[id].take() else panic("the page is mapped")
+fn Memory.unmap(edit self, page: PageId) {
+  link = @links[Int(page)].take() else panic("the page is mapped")
+  entry = replace(edit @entries[page], unmapped_entry)
+  @slots[Int(page)] = Slots {}
   @mapped_pages -= 1
 
-  var previous = @first_page(page.frame)
-  if previous == id {
-    @frames[page.frame].first_page = page.next
-    if page.next is none { @release(page.frame, page.block) }
+  var previous = @home(link.frame)
+  if previous == page {
+    @homes[link.frame] = link.next
+    if link.next is none { @release(link.frame, entry.block) }
     return
   }
 
   // Each of a frame's pages has an object, so this list has at most 256 of them.
-  while @page(previous).next != id {
-    previous = @page(previous).next else panic("a page is in its frame's list")
+  while @link(previous).next != page {
+    previous = @link(previous).next else panic("a page is in its frame's list")
   }
 
-  @page(previous).next = page.next
+  @link(previous).next = link.next
 }
 
 fn Memory.release(edit self, frame: FrameId, block: Block) {
-  require @frames[frame].first_page is none
+  require @homes[frame] is none
 
-  @frames[frame] = Frame {}
   @spare_frames.push(frame)
   @storage.release(block)
 }
 
 // Waiting until half the blocks are spare means that each release pays for a move or two at most.
 fn Memory.trim_after_free(edit self) { @trim(@frame_count() + spare_allowance) }
-
-// Gives the bytes of released frames back to the program, if there are more than `allowed` of them.
-pub fn Memory.trim(edit self, allowed: Size) {
-  if @storage.spare_count() <= allowed { return }
-  @storage.compact((frame, block) => {
-    var next = @frames[Int(frame)].first_page
-    while next is some(id) {
-      edit page = @pages[id] else panic("a frame lists only mapped pages")
-      page.block = block
-      next = page.next
-    }
-  })
-}

@@ -1,20 +1,29 @@
 fn Memory.new_frame(edit self, slot_size: Size) -> FrameId {
-  @map_slots(slot_size) else panic("there are page numbers left")
+  @frame_of(@map_slots(size_class.of(slot_size)) else panic("there are page numbers left"))
 }
 
 fn Memory.object(self, address: Address) -> Object { @find(address) else panic("it's live") }
 
+fn Memory.add(edit self, frame: FrameId, granule: Granule) -> Address {
+  @occupy(@home(frame), granule, is_last: @vacant(@home(frame)).count() == 1)
+}
+
+fn Memory.vacate(edit self, object: Object) {
+  if object.entry.role == :guest { return @vacate_guest(object) }
+  if @vacate_home(object) { _ = @unmap_home(object.page()) }
+}
+
 // Creates an object that's filled with one byte.
 fn Memory.put(edit self, frame: FrameId, granule: Granule, byte: u8) -> Address {
-  address = @occupy(frame, granule)
+  address = @add(frame, granule)
   object = @object(address)
-  @store(object, 0, List.filled(object.size, byte))
+  @store(object, 0, List.filled(@size_of(object), byte))
   address
 }
 
 fn Memory.contents(self, address: Address) -> List<u8> {
   object = @object(address)
-  var bytes = List.filled(object.size, u8(0))
+  var bytes = List.filled(@size_of(object), u8(0))
   @load(object, 0, edit bytes)
   bytes
 }
@@ -46,7 +55,7 @@ test "a page and its frame go with their last object, and their numbers are reus
   expect memory.storage.spare_count() == 1
 
   expect memory.new_frame(64) == frame
-  expect memory.occupy(frame, 0) == first
+  expect memory.add(frame, 0) == first
 }
 
 test "a new object doesn't show what its slot held before" {
@@ -54,7 +63,7 @@ test "a new object doesn't show what its slot held before" {
   frame = memory.new_frame(32)
   _ = memory.put(frame, 0, 1)
   memory.vacate(memory.object(memory.put(frame, 2, 2)))
-  expect memory.contents(memory.occupy(frame, 2)) == List.filled(32, u8(0))
+  expect memory.contents(memory.add(frame, 2)) == List.filled(32, u8(0))
 }
 
 test "a merge keeps each address and its contents, and releases the spare frame" {

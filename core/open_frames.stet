@@ -1,29 +1,58 @@
-// The frames of each size class that have a vacant slot. Adding or removing one takes constant
-// time.
-import ./memory { FrameId }
+// The frames of each size class that have a vacant slot, each known by its home page. Every
+// operation takes constant time on average.
+import arrays
+import ./memory { PageId }
 import ./size_class { SizeClass, class_count }
 
+// Most frames are added and then popped, without anyone asking where they are. So a frame's
+// position is only recorded once some frame has to be found, and the first `recorded` homes have
+// theirs.
+type OpenList { homes: List<PageId> = [], recorded: Size = 0 }
+
 pub type OpenFrames {
-  by_class: List<List<FrameId>>,
-  // Where each open frame is in its class's list, by the frame's number.
+  by_class: [OpenList; class_count],
+  // Where each home is in its class's list, by the page's number.
   positions: List<u32>,
 }
 
 pub fn OpenFrames.new() -> OpenFrames {
-  OpenFrames { by_class: List.filled(class_count, List<FrameId>()), positions: [] }
+  OpenFrames { by_class: arrays.map([0; class_count], _ => OpenList {}), positions: [] }
 }
 
-pub fn OpenFrames.of_class(self, class: SizeClass) -> [FrameId] { @by_class[class] }
+pub inline fn OpenFrames.of_class(self, class: SizeClass) -> [PageId] { @by_class[class].homes }
 
-pub fn OpenFrames.add(edit self, class: SizeClass, frame: FrameId) {
-  @positions.grow_to(Int(frame) + 1, 0)
-  @positions[Int(frame)] = u32(@by_class[class].size)
-  @by_class[class].push(frame)
+pub inline fn OpenFrames.add(edit self, class: SizeClass, home: PageId) {
+  @by_class[class].homes.push(home)
 }
 
-pub fn OpenFrames.remove(edit self, class: SizeClass, frame: FrameId) {
-  edit frames = @by_class[class]
-  position = @positions[Int(frame)]
-  if frames.swap_remove(position) != frame { panic("only an open frame is removed") }
-  if frames.get(position) is some(moved) { @positions[Int(moved)] = position }
+pub inline fn OpenFrames.remove_last(edit self, class: SizeClass) {
+  edit list = @by_class[class]
+  list.homes.truncate(list.homes.size - 1)
+  list.recorded = min(list.recorded, list.homes.size)
+}
+
+// The last frame takes the place of the one that's removed.
+pub fn OpenFrames.remove(edit self, class: SizeClass, home: PageId) {
+  last = @of_class(class).last() else panic("only an open frame is removed")
+  if home != last { @rename(class, home, last) }
+  @remove_last(class)
+}
+
+// Keeps a frame's place in its list when it gets a new home.
+pub fn OpenFrames.rename(edit self, class: SizeClass, home: PageId, new_home: PageId) {
+  edit list = @by_class[class]
+  for position in list.recorded..list.homes.size {
+    record(edit @positions, list.homes[position], position)
+  }
+
+  list.recorded = list.homes.size
+  position = @positions[Int(home)]
+  if list.homes[position] != home { panic("only an open frame is looked for") }
+  list.homes[position] = new_home
+  record(edit @positions, new_home, position)
+}
+
+fn record(edit positions: List<u32>, home: PageId, position: Size) {
+  positions.grow_to(Int(home) + 1, 0)
+  positions[Int(home)] = u32(position)
 }
