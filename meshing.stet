@@ -61,7 +61,17 @@ pub type Allocator {
   rng: random.Rng,
   objects: Size = 0,
   object_bytes: Size = 0,
+  // The newest object, if nothing has been written to it. Its slot still has an earlier object's
+  // bytes, so it's read as zeros. A write usually comes next, and leaves little to be cleared. It
+  // may have been freed since, but only `allocate` could reuse its address, and that resets this.
+  blank: Address = no_address,
 }
+
+const no_address = Address(0)
+
+// Clearing this many bytes takes two stores and no branch. It covers what's left over in a slot of
+// up to 288 bytes, when the size that was asked for is written.
+const short_tail = 32
 
 // The same seed and the same calls give the same addresses.
 pub fn Allocator.new(seed: Int = 0) -> Allocator {
@@ -70,6 +80,7 @@ pub fn Allocator.new(seed: Int = 0) -> Allocator {
 
 // Returns the address of a new object of at least `size` bytes, which are all zero.
 pub inline fn Allocator.allocate(edit self, size: Size) -> Address fails AllocateError {
+  if @blank != no_address { @clear_blank() }
   address = if size <= max_small_size {
     @allocate_small(size_class.of(size))
   } else {
@@ -77,6 +88,7 @@ pub inline fn Allocator.allocate(edit self, size: Size) -> Address fails Allocat
   }
 
   @objects += 1
+  @blank = address
   address
 }
 
@@ -104,14 +116,21 @@ pub inline fn Allocator.write(edit self, address: Address, bytes: [u8], at: Int 
     fails AccessError {
   object = @find(address)
   if not object.slot_has(at, bytes.size) { return @write_any(address, bytes, at) }
-  @memory.slot_bytes(object, at, bytes.size).copy_from(bytes)
+  edit slot = @memory.slot_bytes(object, 0, object.entry.slot_size)
+  if address == @blank {
+    if at != 0 or object.entry.role == :large { return @write_any(address, bytes, at) }
+    clear_tail(edit slot, bytes.size)
+    @blank = no_address
+  }
+
+  slot[at..at + bytes.size].copy_from(bytes)
 }
 
 // Returns a copy of `size` bytes of an object, starting `at` bytes into it.
 pub inline fn Allocator.read(self, address: Address, size: Int, at: Int = 0) -> List<u8>
     fails AccessError {
   object = @find(address)
-  if not object.slot_has(at, size) { return @read_any(address, size, at) }
+  if address == @blank or not object.slot_has(at, size) { return @read_any(address, size, at) }
   copy @memory.slot_bytes(object, at, size)
 }
 
@@ -119,7 +138,10 @@ pub inline fn Allocator.read(self, address: Address, size: Int, at: Int = 0) -> 
 pub inline fn Allocator.read_into(self, address: Address, edit out: [u8], at: Int = 0)
     fails AccessError {
   object = @find(address)
-  if not object.slot_has(at, out.size) { return @read_any_into(address, edit out, at) }
+  if address == @blank or not object.slot_has(at, out.size) {
+    return @read_any_into(address, edit out, at)
+  }
+
   out.copy_from(@memory.slot_bytes(object, at, out.size))
 }
 
@@ -165,20 +187,42 @@ fn Allocator.find_range(self, address: Address, at: Int, size: Int) -> Object {
 // next one's. The functions marked `no_inline` handle the rest.
 fn Allocator.write_any(edit self, address: Address, bytes: [u8], at: Int) {
   hint.no_inline()
-  @memory.store(@find_range(address, at, bytes.size), at, bytes)
+  object = @find_range(address, at, bytes.size)
+  @memory.store(object, at, bytes)
+  if address == @blank {
+    @memory.clear(object, 0, at)
+    @memory.clear(object, at + bytes.size, @memory.size_of(object))
+    @blank = no_address
+  }
 }
 
 fn Allocator.read_any(self, address: Address, size: Int, at: Int) -> List<u8> {
   hint.no_inline()
   object = @find_range(address, at, size)
   var bytes = List.filled(size, u8(0))
-  @memory.load(object, at, edit bytes)
+  if address != @blank { @memory.load(object, at, edit bytes) }
   bytes
 }
 
 fn Allocator.read_any_into(self, address: Address, edit out: [u8], at: Int) {
   hint.no_inline()
-  @memory.load(@find_range(address, at, out.size), at, edit out)
+  object = @find_range(address, at, out.size)
+  if address == @blank { out.fill(0) } else { @memory.load(object, at, edit out) }
+}
+
+fn Allocator.clear_blank(edit self) {
+  hint.no_inline()
+  if @memory.find(@blank) is some(object) { @memory.clear(object, 0, @memory.size_of(object)) }
+  @blank = no_address
+}
+
+// Sets a slot's bytes to zero from `start` on, and perhaps some before it too.
+inline fn clear_tail(edit slot: [u8], start: Size) {
+  if slot.size >= short_tail and slot.size - start <= short_tail {
+    slot[slot.size - short_tail..][..short_tail].fill(0)
+  } else {
+    slot[start..].fill(0)
+  }
 }
 
 // Uses the frame at the end of the open list. That's usually one that was full a moment ago, which

@@ -17,6 +17,34 @@ test "an object starts as zeros, and keeps what's written to it" {
   expect heap.footprint() == Footprint { objects: 0, object_bytes: 0, pages: 0, frames: 0 }
 }
 
+test "a new object doesn't show what its slot held before, whatever is done first" {
+  var heap = Allocator.new()
+  size = each(16, 32, 160, 336, 2048, 4096, 12_288)
+  dirty = List.filled_by(max(2, 4096 / size), _ => heap.allocate(size))
+  for address in dirty { heap.write(address, List.filled(size, u8(0xff))) }
+  heap.free(dirty[0])
+
+  address = heap.allocate(size)
+  var expected = List.filled(size, u8(0))
+  match each(0..5) {
+    0 => {}
+    1 => _ = heap.allocate(size)
+    2 => heap.free(dirty[1])
+    3 => expect heap.write(address, "x", at: size) fails :out_of_bounds
+    else => {
+      at = each(0, 1)
+      count = each(0, 1, max(0, size - 33), max(0, size - 32), size - at)
+      expected[at..at + count].fill(7)
+      heap.write(address, expected[at..at + count], at)
+    }
+  }
+
+  var buffer = List.filled(size, u8(9))
+  heap.read_into(address, edit buffer)
+  expect buffer == expected and heap.read(address, size) == expected
+  expect heap.read(address, 8, at: 8) == expected[8..16]
+}
+
 test "empty objects have addresses of their own" {
   var heap = Allocator.new()
   first = heap.allocate(0)

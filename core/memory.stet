@@ -128,7 +128,8 @@ pub fn Memory.map_slots(edit self, class: SizeClass) -> PageId? {
   page
 }
 
-// Creates an object of zeros in a vacant slot. `is_last` says that it's the frame's only one.
+// Creates an object in a vacant slot, and leaves its bytes as they were. `is_last` says that it's
+// the frame's only one.
 pub inline fn Memory.occupy(edit self, home: PageId, granule: Granule, is_last: Bool) -> Address {
   edit slots = @slots[Int(home)]
   if not slots.usable.has(granule) or slots.objects.has(granule) {
@@ -136,11 +137,8 @@ pub inline fn Memory.occupy(edit self, home: PageId, granule: Granule, is_last: 
   }
 
   slots.objects.add(granule)
-  edit entry = @entries[home]
-  if is_last { entry.role = :full_home }
-  offset = granule * granule_size
-  @storage.bytes(entry.block, offset, entry.slot_size).fill(0)
-  Address(Int(home) * page_size + offset)
+  if is_last { @entries[home].role = :full_home }
+  Address(Int(home) * page_size + granule * granule_size)
 }
 
 // Removes a small object from a home. Returns true if it was the page's last, and the caller then
@@ -183,16 +181,11 @@ pub fn Memory.vacate_guest(edit self, object: Object) {
   }
 }
 
-// Creates an object of zeros in consecutive pages, each with a frame to itself. Returns none if the
-// page numbers are used up.
+// Creates an object in consecutive pages, each with a frame to itself, whose bytes may be anything.
+// Returns none if the page numbers are used up.
 pub fn Memory.map_large(edit self, page_count: Size) -> Address? {
   first = try @reserve_run(page_count)
-  for index in 0..page_count {
-    page = PageId(Int(first) + index)
-    @map(page, page_size, 0, :large)
-    @storage.bytes(@entries[page].block, 0, page_size).fill(0)
-  }
-
+  for index in 0..page_count { @map(PageId(Int(first) + index), page_size, 0, :large) }
   @link(first).page_count = u32(page_count)
   @slots[Int(first)].objects.add(0)
   Address(Int(first) * page_size)
@@ -277,6 +270,20 @@ pub fn Memory.store(edit self, object: Object, at: Size, bytes: [u8]) {
     Piece { block, start, size } = @piece(object, at + done, bytes.size - done)
     @storage.bytes(block, start, size).copy_from(bytes[done..done + size])
     done += size
+  }
+}
+
+// Sets an object's bytes to zero, from `start` up to `end`.
+pub fn Memory.clear(edit self, object: Object, start: Size, end: Size) {
+  require end <= @size_of(object)
+
+  var at = start
+  while at < end {
+    decreases end - at
+
+    piece = @piece(object, at, end - at)
+    @storage.bytes(piece.block, piece.start, piece.size).fill(0)
+    at += piece.size
   }
 }
 

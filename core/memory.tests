@@ -58,12 +58,15 @@ test "a page and its frame go with their last object, and their numbers are reus
   expect memory.add(frame, 0) == first
 }
 
-test "a new object doesn't show what its slot held before" {
+test "clearing an object removes what its slot held before, and nothing else" {
   var memory = Memory.new()
   frame = memory.new_frame(32)
-  _ = memory.put(frame, 0, 1)
+  neighbor = memory.put(frame, 0, 1)
   memory.vacate(memory.object(memory.put(frame, 2, 2)))
-  expect memory.contents(memory.add(frame, 2)) == List.filled(32, u8(0))
+  address = memory.add(frame, 2)
+  memory.clear(memory.object(address), 0, 32)
+  expect memory.contents(address) == List.filled(32, u8(0))
+  expect memory.contents(neighbor) == List.filled(32, u8(1))
 }
 
 test "a merge keeps each address and its contents, and releases the spare frame" {

@@ -32,6 +32,7 @@ type Count = u8 where it <= 40
 
 type Step =
   | allocate(Kind, Count)
+  | allocate_unwritten(Kind)
   | free_about(one_in: Count)
   | keep_about(one_in: Count)
   | overwrite
@@ -42,6 +43,7 @@ type Steps = List<Step> where it.size <= 24
 fn Pair.apply(edit self, step: Step) {
   match step {
     :allocate(kind, count) => for _ in 0..count { @allocate(kind.size) }
+    :allocate_unwritten(kind) => @allocate_unwritten(kind.size)
     :free_about(one_in) => for address in @plain.keys() {
       if @rng.below(one_in + 1) == 0 { @free(address) }
     }
@@ -57,15 +59,20 @@ fn Pair.apply(edit self, step: Step) {
   @check_bad_addresses()
 }
 
-fn Pair.allocate(edit self, size: Size) -> ignorable Address {
+fn Pair.allocate_unwritten(edit self, size: Size) -> ignorable Address {
   address = @heap.allocate(size)
   usable = @heap.size_of(address)
   expect Int(address) == @placement.allocate(size) and usable == @placement.size_of(Int(address))
   expect not @plain.has(address) and usable >= size
   expect address != 0 and u64(address) % 16 == 0
   expect @heap.read(address, usable) == List.filled(usable, u8(0))
+  @plain[address] = List.filled(usable, u8(0))
+  address
+}
 
-  contents = @rng.bytes(usable)
+fn Pair.allocate(edit self, size: Size) -> ignorable Address {
+  address = @allocate_unwritten(size)
+  contents = @rng.bytes(@heap.size_of(address))
   @heap.write(address, contents)
   @plain[address] = contents
   address
@@ -163,7 +170,14 @@ test "objects survive many merges, with allocations and frees between them" {
   kind = each(Kind.tiny, :short, :medium, :quarter, :half)
   for _ in 0..12 {
     for _ in 0..400 { pair.allocate(kind.size) }
-    for step in [Step.keep_about(20), :mesh(8), :allocate(kind, 5), :overwrite, :mesh(8)] {
+    for step in [
+      Step.keep_about(20),
+      :mesh(8),
+      :allocate(kind, 5),
+      :overwrite,
+      :allocate_unwritten(kind),
+      :mesh(8),
+    ] {
       pair.apply(step)
     }
   }
