@@ -79,7 +79,8 @@ pub fn Allocator.new(seed: Int = 0) -> Allocator {
 }
 
 // Returns the address of a new object of at least `size` bytes, which are all zero.
-pub inline fn Allocator.allocate(edit self, size: Size) -> Address fails AllocateError {
+pub simd fn Allocator.allocate(edit self, size: Size) -> Address fails AllocateError {
+  // This has no loop, but `simd` lets it use the newer instructions for shifting and counting bits.
   if @blank != no_address { @clear_blank() }
   address = if size <= max_small_size {
     @allocate_small(size_class.of(size))
@@ -231,11 +232,16 @@ inline fn Allocator.allocate_small(edit self, class: SizeClass) -> Address {
   home = @open.of_class(class).last() else { @add_frame(class) }
   vacant = @memory.vacant(home)
   vacant_count = vacant.count()
-  if vacant_count == 1 { @open.remove_last(class) }
   @object_bytes += size_class.slot_size(class)
 
   // The slot is random, since pages that all filled from the front would always overlap.
-  @memory.occupy(home, vacant.nth(@rng.below(vacant_count)), is_last: vacant_count == 1)
+  rank = @rng.below(vacant_count)
+  if vacant_count > 1 {
+    return @memory.occupy(home, vacant.nth(rank), is_last: false)
+  }
+
+  @open.remove_last(class)
+  @memory.occupy(home, vacant.only(), is_last: true)
 }
 
 fn Allocator.add_frame(edit self, class: SizeClass) -> PageId {

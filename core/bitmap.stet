@@ -14,29 +14,29 @@ pub fn Bitmap.empty() -> Bitmap {
   Bitmap { words: [0; 4] }
 }
 
-pub fn Bitmap.has(self, granule: Granule) -> Bool {
+pub inline fn Bitmap.has(self, granule: Granule) -> Bool {
   (@words[granule / 64] >> (granule % 64)) & 1 == 1
 }
 
-pub fn Bitmap.add(edit self, granule: Granule) {
+pub inline fn Bitmap.add(edit self, granule: Granule) {
   claim every other: Granule { @has(other) == (other == granule or (old self).has(other)) }
 
   @words[granule / 64] |= u64(1) << (granule % 64)
 }
 
-pub fn Bitmap.remove(edit self, granule: Granule) {
+pub inline fn Bitmap.remove(edit self, granule: Granule) {
   claim every other: Granule { @has(other) == (other != granule and (old self).has(other)) }
 
   @words[granule / 64] &= ~(u64(1) << (granule % 64))
 }
 
-pub fn Bitmap.is_empty(self) -> Bool { (@words[0] | @words[1] | @words[2] | @words[3]) == 0 }
+pub inline fn Bitmap.is_empty(self) -> Bool { (@words[0] | @words[1] | @words[2] | @words[3]) == 0 }
 
-pub fn Bitmap.count(self) -> Int {
+pub inline fn Bitmap.count(self) -> Int {
   @words[0].count_ones() + @words[1].count_ones() + @words[2].count_ones() + @words[3].count_ones()
 }
 
-pub fn Bitmap.overlaps(self, other: Bitmap) -> Bool {
+pub inline fn Bitmap.overlaps(self, other: Bitmap) -> Bool {
   claim every granule: Granule {
     if @has(granule) and other.has(granule) { result }
   }
@@ -50,7 +50,7 @@ pub fn Bitmap.union(self, other: Bitmap) -> Bitmap {
   @combine(other, (a, b) => a | b)
 }
 
-pub fn Bitmap.without(self, other: Bitmap) -> Bitmap {
+pub inline fn Bitmap.without(self, other: Bitmap) -> Bitmap {
   claim every granule: Granule {
     result.has(granule) == (@has(granule) and not other.has(granule))
   }
@@ -64,9 +64,17 @@ inline fn Bitmap.combine(self, other: Bitmap, merge: fn(u64, u64) -> u64) -> Bit
   Bitmap { words: [merge(a[0], b[0]), merge(a[1], b[1]), merge(a[2], b[2]), merge(a[3], b[3])] }
 }
 
+// Returns the member of a bitmap that has just one. It's `nth(0)`, in far fewer instructions.
+pub inline fn Bitmap.only(self) -> Granule {
+  require @count() == 1
+
+  index = Int((@words[1] | @words[3]) != 0) + 2 * Int((@words[2] | @words[3]) != 0)
+  64 * index + (@words[0] | @words[1] | @words[2] | @words[3]).trailing_zeros()
+}
+
 // Returns the member that has `rank` members below it. The rank is random in practice, so this
 // does arithmetic where a branch would be mispredicted.
-pub fn Bitmap.nth(self, rank: Size) -> Granule {
+pub inline fn Bitmap.nth(self, rank: Size) -> Granule {
   require rank < @count()
 
   one = @words[0].count_ones()

@@ -42,3 +42,7 @@ test "nth counts the members in order" (words: [u64; 4]) {
     }
   }
 }
+
+test "only finds a lone member" {
+  for granule in 0..256 { expect bitmap_of([granule]).only() == granule }
+}
