@@ -65,9 +65,14 @@ pub type Allocator {
   // bytes, so it's read as zeros. A write usually comes next, and leaves little to be cleared. It
   // may have been freed since, but only `allocate` could reuse its address, and that resets this.
   blank: Address = no_address,
+  filled_since_free: Int = 0,
 }
 
 const no_address = Address(0)
+
+// The frames that were opened last are filled first, and about this many of them are likely to be
+// in the cache still. Prefetching those would only cost time.
+const warm_frame_count = 1024
 
 // Clearing this many bytes takes two stores and no branch. It covers what's left over in a slot of
 // up to 288 bytes, when the size that was asked for is written.
@@ -97,6 +102,7 @@ pub simd fn Allocator.allocate(edit self, size: Size) -> Address fails AllocateE
 pub inline fn Allocator.free(edit self, address: Address) fails AccessError {
   object = @find(address)
   @objects -= 1
+  @filled_since_free = 0
   match object.entry.role {
     :full_home => @open.add(object.entry.class, object.page())
     :open_home => {}
@@ -235,13 +241,25 @@ inline fn Allocator.allocate_small(edit self, class: SizeClass) -> Address {
   @object_bytes += size_class.slot_size(class)
 
   // The slot is random, since pages that all filled from the front would always overlap.
-  rank = @rng.below(vacant_count)
   if vacant_count > 1 {
-    return @memory.occupy(home, vacant.nth(rank), is_last: false)
+    return @memory.occupy(home, vacant.nth(@rng.below(vacant_count)), is_last: false)
   }
 
+  // There's no choice, but a number is drawn as `below(1)` would, so a seed keeps its addresses.
+  _ = @rng.next()
   @open.remove_last(class)
+  @filled_since_free += 1
+  if @filled_since_free > warm_frame_count { @prefetch_next_frames(class) }
   @memory.occupy(home, vacant.only(), is_last: true)
+}
+
+// Starts to fetch the slots that a size class will use next, and the bitmaps that will say which
+// come after those.
+inline fn Allocator.prefetch_next_frames(self, class: SizeClass) {
+  homes = @open.of_class(class)
+  if homes.size < 3 { return }
+  @memory.prefetch_page(homes[homes.size - 3])
+  @memory.prefetch_vacant(homes[homes.size - 1])
 }
 
 fn Allocator.add_frame(edit self, class: SizeClass) -> PageId {

@@ -22,6 +22,8 @@ const max_pages = 1 << order_count
 // empties isn't compacted each time.
 const spare_allowance = 256
 
+const cache_line_size = 64
+
 pub type Role =
   | open_home  // Its frame has a vacant slot.
   | full_home
@@ -105,6 +107,18 @@ pub inline fn Memory.vacant(self, home: PageId) -> Bitmap {
 pub fn Memory.occupied(self, frame: FrameId) -> Bitmap {
   home = @home(frame)
   size_class.slot_starts(@entries[home].class).without(@vacant(home))
+}
+
+pub inline fn Memory.prefetch_page(self, page: PageId) {
+  @entries.prefetch(Int(page))
+  @slots.prefetch(Int(page))
+}
+
+pub inline fn Memory.prefetch_vacant(self, home: PageId) {
+  entry = @entries[home]
+  @vacant(home).each(granule => {
+    prefetch(@storage.bytes(entry.block, granule * granule_size, entry.slot_size))
+  })
 }
 
 // Returns the live object that starts at this address.
@@ -306,6 +320,16 @@ inline fn Memory.piece(self, object: Object, at: Size, size: Size) -> Piece {
   address = object.address + Address(at)
   start = page_offset(address)
   Piece { block: @entries[page_number(address)].block, start, size: min(size, page_size - start) }
+}
+
+// Starts to fetch all of some bytes. Most objects are within three cache lines, and need no loop.
+inline fn prefetch(bytes: [u8]) {
+  bytes.prefetch(0)
+  bytes.prefetch(bytes.size >> 1)
+  bytes.prefetch(bytes.size - 1)
+  if bytes.size > 2 * cache_line_size {
+    for at in cache_line_size..bytes.size by cache_line_size { bytes.prefetch(at) }
+  }
 }
 
 fn page_number(address: Address) -> Int { Int(u64(address) / page_size) }

@@ -217,3 +217,15 @@ test "a chat server's days agree with the plain version" {
 
   expect pair.merges > 20
 }
+
+// A long run of allocations with no free takes another path, which looks ahead in the open frames.
+test "thousands of open frames are refilled as the plain version does it" {
+  var pair = Pair.new(4)
+  for index, address in List.filled_by(6000, _ => pair.allocate(1024)) {
+    if index % 4 == 0 or index % 12 == 1 { pair.free(address) }
+  }
+
+  for _ in 0..2001 { pair.allocate(1024) }
+  pair.apply(:overwrite)
+  expect pair.heap.footprint().frames == 1501
+}
