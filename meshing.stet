@@ -138,7 +138,7 @@ pub inline fn Allocator.read(self, address: Address, size: Int, at: Int = 0) -> 
     fails AccessError {
   object = @find(address)
   if address == @blank or not object.slot_has(at, size) { return @read_any(address, size, at) }
-  copy @memory.slot_bytes(object, at, size)
+  copy @memory.fetch(object, at, size)
 }
 
 // Does what `read` does, but fills the caller's buffer.
@@ -149,7 +149,7 @@ pub inline fn Allocator.read_into(self, address: Address, edit out: [u8], at: In
     return @read_any_into(address, edit out, at)
   }
 
-  out.copy_from(@memory.slot_bytes(object, at, out.size))
+  out.copy_from(@memory.fetch(object, at, out.size))
 }
 
 // Returns where one byte of an object is in physical memory now: its frame's number times the page

@@ -273,6 +273,14 @@ pub inline fn Memory.slot_bytes(self, object: Object, at: Int, size: Int) -> edi
   @storage.bytes(object.entry.block, page_offset(object.address) + at, size)
 }
 
+// Does what `slot_bytes` does, and asks for all the bytes at once. A copy would ask for a few at a
+// time.
+pub inline fn Memory.fetch(self, object: Object, at: Int, size: Int) -> [u8] {
+  bytes = @slot_bytes(object, at, size)
+  prefetch(bytes)
+  bytes
+}
+
 // Copies bytes into an object, starting `at` bytes into it.
 pub fn Memory.store(edit self, object: Object, at: Size, bytes: [u8]) {
   require bytes.size <= @size_of(object) - at
@@ -322,12 +330,13 @@ inline fn Memory.piece(self, object: Object, at: Size, size: Size) -> Piece {
   Piece { block: @entries[page_number(address)].block, start, size: min(size, page_size - start) }
 }
 
-// Starts to fetch all of some bytes. Most objects are within three cache lines, and need no loop.
+// Starts to fetch all of some bytes. Most objects are short, and skip the loop, at the risk of
+// missing one line.
 inline fn prefetch(bytes: [u8]) {
   bytes.prefetch(0)
   bytes.prefetch(bytes.size >> 1)
   bytes.prefetch(bytes.size - 1)
-  if bytes.size > 2 * cache_line_size {
+  if bytes.size > 3 * cache_line_size {
     for at in cache_line_size..bytes.size by cache_line_size { bytes.prefetch(at) }
   }
 }
