@@ -219,8 +219,9 @@ fn Allocator.read_any_into(self, address: Address, edit out: [u8], at: Int) {
 
 fn Allocator.clear_blank(edit self) {
   hint.no_inline()
-  if @memory.find(@blank) is some(object) { @memory.clear(object, 0, @memory.size_of(object)) }
-  @blank = no_address
+  object = @memory.find(replace(edit @blank, no_address)) else return
+  if object.entry.role == :large { return @memory.clear(object, 0, @memory.size_of(object)) }
+  @memory.slot_bytes(object, 0, object.entry.slot_size).fill(0)
 }
 
 // Sets a slot's bytes to zero from `start` on, and perhaps some before it too.

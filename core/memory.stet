@@ -19,8 +19,8 @@ const order_count = 32
 const max_pages = 1 << order_count
 
 // Freeing may leave this many more spare blocks than frames, so that a small heap that fills and
-// empties isn't compacted each time.
-const spare_allowance = 256
+// empties isn't trimmed each time.
+const spare_allowance = 1024
 
 const cache_line_size = 64
 
@@ -248,10 +248,9 @@ pub fn Memory.merge(edit self, source: FrameId, target: FrameId) -> Int {
   moved.count() * from.slot_size
 }
 
-// Gives the bytes of released frames back to the program, if there are more than `allowed` of them.
+// Gives the bytes of released frames back to the program, if that would save over `allowed` frames.
 pub fn Memory.trim(edit self, allowed: Size) {
-  if @storage.spare_count() <= allowed { return }
-  @storage.compact((frame, block) => {
+  @storage.trim(allowed, (frame, block) => {
     var next = @homes[Int(frame)]
     while next is some(page) {
       @entries[page].block = block

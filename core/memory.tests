@@ -127,9 +127,9 @@ test "256 pages can share one frame" {
 
 test "trimming gives back a released frame's bytes, and every page follows its frame" {
   var memory = Memory.new()
-  frames = List.filled_by(3, _ => memory.new_frame(16))
-  addresses = List.filled_by(3, index => memory.put(frames[index], index, u8(index)))
-  _ = memory.merge(frames[0], frames[2])
+  frames = List.filled_by(4, _ => memory.new_frame(16))
+  addresses = List.filled_by(4, index => memory.put(frames[index], index, u8(index)))
+  for source in 0..2 { _ = memory.merge(frames[source], frames[3]) }
   memory.trim(0)
   expect memory.storage.spare_count() == 0
 
@@ -137,13 +137,13 @@ test "trimming gives back a released frame's bytes, and every page follows its f
     expect memory.contents(address) == List.filled(16, u8(index))
   }
 
-  expect memory.translate(memory.object(addresses[0]), 0) == Int(frames[2]) * 4096
+  expect memory.translate(memory.object(addresses[0]), 0) == Int(frames[3]) * 4096
 }
 
 test "freeing alone gives memory back" {
   var memory = Memory.new()
   is_large = each(false, true)
-  addresses = List.filled_by(2000, _ => {
+  addresses = List.filled_by(4000, _ => {
     if is_large {
       memory.map_large(1) else panic("it fits")
     } else {
@@ -154,6 +154,6 @@ test "freeing alone gives memory back" {
   for address in addresses {
     object = memory.object(address)
     if is_large { memory.unmap_large(object) } else { memory.vacate(object) }
-    expect memory.storage.spare_count() <= memory.frame_count() + 256
+    expect memory.storage.spare_count() <= memory.frame_count() + 1024
   }
 }

@@ -6,6 +6,7 @@
 import ./size_class { page_size }
 
 const blocks_per_segment = 4096
+const small_block_count = 256
 
 pub type Block = distinct u32
 
@@ -28,8 +29,7 @@ pub fn Storage.acquire(edit self, owner: u32) -> Block {
     return block
   }
 
-  if @owners.size % blocks_per_segment == 0 { @add_segment() }
-  @segments[@segments.size - 1].grow_by(page_size, 0)
+  @grow()
   @owners.push(owner)
   Block(@owners.size - 1)
 }
@@ -55,20 +55,20 @@ pub fn Storage.copy_range(edit self, source: Block, target: Block, start: Int, s
   })
 }
 
-// Gives all the spare blocks' memory back to the program, by moving the last blocks into the gaps.
-// `moved` is called with the owner and the new place of each.
-pub fn Storage.compact(edit self, moved: fn(u32, Block)) {
-  kept = @owners.size - @spare.size
-  var spare = @spare.take(), gaps_used = 0
-  spare.sort_by_int(block => Int(block))
-  for number in reverse kept..@owners.size {
-    if spare.last() == Block(number) {
-      spare.pop()
-      continue
-    }
+// Gives spare blocks' memory back to the program, unless that would save no more than `allowed` of
+// them. The last blocks move into the gaps, and `moved` gets the owner and the new place of each.
+pub fn Storage.trim(edit self, allowed: Size, moved: fn(u32, Block)) {
+  if @spare_count() <= allowed { return }
+  kept = @size_when_trimmed()
+  if @owners.size - kept <= allowed { return }
 
-    gap = spare[gaps_used]
-    gaps_used += 1
+  dropped = @spare.filter(block => Int(block) >= kept)
+  @spare.retain(block => Int(block) < kept)
+  var is_used = List.filled(@owners.size - kept, true)
+  for block in dropped { is_used[Int(block) - kept] = false }
+  for number in kept..@owners.size {
+    if not is_used[number - kept] { continue }
+    gap = @spare.pop() else panic("the blocks that are kept have room for every frame")
     @copy_range(Block(number), gap, 0, page_size)
     @owners[Int(gap)] = @owners[number]
     moved(@owners[number], gap)
@@ -85,12 +85,26 @@ pub fn Storage.compact(edit self, moved: fn(u32, Block)) {
   }
 }
 
-// The first segment grows as it's needed, so that a small heap stays small. The others get all
-// their room at once, which takes no memory until it's used.
-fn Storage.add_segment(edit self) {
-  var segment = List<u8>()
-  if not @segments.is_empty() { segment.reserve_exact(blocks_per_segment * page_size) }
-  @segments.push(segment)
+// Returns how many blocks a trim would keep. A segment has to be copied to be shrunk, which is only
+// worth it if that halves it.
+fn Storage.size_when_trimmed(self) -> Size {
+  used = @owners.size - @spare.size
+  start = used - used % blocks_per_segment
+  end = min(start + blocks_per_segment, @owners.size)
+  if 2 * (used - start) <= end - start { used } else { end }
+}
+
+fn Storage.grow(edit self) {
+  if @owners.size % blocks_per_segment == 0 { @segments.push([]) }
+  edit last = @segments[@segments.size - 1]
+
+  // A small heap grows by doubling. Any other gets a whole segment's room, which takes no memory
+  // until it's used, and saves copying it.
+  if @owners.size >= small_block_count {
+    last.reserve_exact(blocks_per_segment * page_size - last.size)
+  }
+
+  last.grow_by(page_size, 0)
 }
 
 fn segment_of(block: Block) -> Int { Int(block) / blocks_per_segment }

@@ -20,23 +20,27 @@ fn Marked.release(edit self, is_released: fn(u32) -> Bool) {
   }
 }
 
-fn Marked.compact(edit self) {
+fn Marked.trim(edit self) {
   var blocks = copy @blocks
-  @storage.compact((owner, block) => { blocks[owner] = block })
+  @storage.trim(0, (owner, block) => { blocks[owner] = block })
   @blocks = blocks
-  expect @storage.segments.sum(segment => segment.size) == 4096 * @blocks.size
+  spare = @storage.spare_count()
+  expect @storage.segments.sum(segment => segment.size) == 4096 * (@blocks.size + spare)
+
+  // Spare blocks are left only if they're fewer than those in use in the last segment.
+  expect spare == 0 or spare < @blocks.size % blocks_per_segment
   for owner, block in @blocks {
     for at in [0, 4092] { expect @storage.bytes(block, at, 4).load_le32(0) == owner }
   }
 }
 
-test "compacting keeps each block's bytes, and no spare block" (rounds: [(u8, u64); 3]) {
+test "trimming keeps each block's bytes, and few spare blocks" (rounds: [(u8, u64); 3]) {
   var marked = Marked {}
   for (count, released) in rounds {
     marked.acquire(count % 32)
     marked.release(owner => (released >> (owner % 64)) & 1 == 1)
     marked.acquire(count / 64)
-    marked.compact()
+    marked.trim()
   }
 }
 
@@ -45,11 +49,11 @@ test "blocks move between segments, and the storage grows again afterward" {
   marked.acquire(2 * blocks_per_segment + 10)
   kept = each(0, 1, blocks_per_segment - 1, blocks_per_segment, blocks_per_segment + 1)
   marked.release(owner => owner % 2 == 1 or owner / 2 >= kept)
-  marked.compact()
+  marked.trim()
   expect marked.blocks.size == kept
 
   marked.acquire(3)
-  marked.compact()
+  marked.trim()
 }
 
 test "a spare block is used before the storage grows" {
@@ -58,4 +62,18 @@ test "a spare block is used before the storage grows" {
   storage.release(block)
   expect storage.spare_count() == 1
   expect storage.acquire(1) == block and storage.spare_count() == 0
+}
+
+test "a segment isn't copied to save less than half of it, or no more than is allowed" {
+  var marked = Marked {}
+  marked.acquire(100)
+  marked.release(owner => owner < 49)
+  marked.trim()
+  expect marked.storage.spare_count() == 49
+
+  marked.release(owner => owner == 49)
+  marked.storage.trim(50, (_, _) => panic("nothing moves"))
+  expect marked.storage.spare_count() == 50
+  marked.trim()
+  expect marked.storage.spare_count() == 0
 }
