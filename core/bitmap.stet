@@ -77,23 +77,50 @@ pub inline fn Bitmap.only(self) -> Granule {
 pub inline fn Bitmap.nth(self, rank: Size) -> Granule {
   require rank < @count()
 
-  one = @words[0].count_ones()
-  two = one + @words[1].count_ones()
-  three = two + @words[2].count_ones()
-  index = Int(rank >= one) + Int(rank >= two) + Int(rank >= three)
-  64 * index + nth_bit(@words[index], rank - [0, one, two, three][index])
+  // Indexing the words would load them as one vector, which stalls if one has just been stored.
+  low_count = @words[0].count_ones() + @words[1].count_ones()
+  half = Int(rank >= low_count)
+  first = pick(half, @words[0], @words[2])
+  second = pick(half, @words[1], @words[3])
+  rest = rank - half * low_count
+  quarter = Int(rest >= first.count_ones())
+  word = pick(quarter, first, second)
+  128 * half + 64 * quarter + nth_bit(word, rest - quarter * first.count_ones())
 }
 
-// A binary search for the set bit that has `rank` set bits below it.
+// Returns `a` if `which` is 0, and `b` if it's 1.
+inline fn pick(which: Int, a: u64, b: u64) -> u64 { a ^ ((a ^ b) & u64.wrap(-which)) }
+
+// Returns the set bit that has `rank` set bits below it. It counts the bits of all eight bytes at
+// once, to find the byte that has it, and looks up the rest.
 inline fn nth_bit(word: u64, rank: Int) -> Int {
-  var position = 0
-  for width in [32, 16, 8, 4, 2, 1] {
-    below = (word & ((u64(1) << (position + width)) - 1)).count_ones()
-    position += width * Int(below <= rank)
+  pairs = word - ((word >> 1) & (0x55 * each_byte))
+  nibbles = (pairs & (0x33 * each_byte)) + ((pairs >> 2) & (0x33 * each_byte))
+  counts = (nibbles + (nibbles >> 4)) & (0x0f * each_byte)
+
+  // Each byte of this has the count up to that byte's end. What's carried past the last is dropped.
+  totals = counts *% each_byte
+
+  // A byte keeps its top bit if its total is at most the rank.
+  passed = (((u64(rank) * each_byte) | top_bits) - totals) & top_bits
+  start = 8 * passed.count_ones()
+  below = Int(((totals <<% 8) >> start) & 0xff)
+  start + bits_by_byte[(word >> start) & 0xff][rank - below]
+}
+
+const each_byte: u64 = 0x0101_0101_0101_0101
+const top_bits = 0x80 * each_byte
+
+// The positions of each byte's set bits, in rising order.
+const bits_by_byte: List<[u8; 8]> = List.filled_by(256, byte => {
+  var positions = [u8(0); 8], count = 0
+  for bit in 0..8 {
+    positions[count] = u8(bit)
+    count += (byte >> bit) & 1
   }
 
-  position
-}
+  positions
+})
 
 // Visits the members in rising order.
 pub inline fn Bitmap.each(self, visit: fn(Granule)) {
