@@ -6,7 +6,6 @@
 
 pub module
 
-import hint
 import random
 import ./core/memory { Memory, Object, PageId }
 import ./core/open_frames { OpenFrames }
@@ -65,7 +64,7 @@ pub type Allocator {
   // bytes, so it's read as zeros. A write usually comes next, and leaves little to be cleared. It
   // may have been freed since, but only `allocate` could reuse its address, and that resets this.
   blank: Address = no_address,
-  filled_since_free: Int = 0,
+  filled_since_free: Int = 0,  // This counts the frames that have become full since the last free.
 }
 
 const no_address = Address(0)
@@ -189,11 +188,11 @@ fn Allocator.find_range(self, address: Address, at: Int, size: Int) -> Object {
   object
 }
 
-// The public calls are inlined, and handle only the usual case, in as few instructions as they can.
-// While the processor waits for one object's bytes, it can then run far enough ahead to ask for the
-// next one's. The functions marked `no_inline` handle the rest.
-fn Allocator.write_any(edit self, address: Address, bytes: [u8], at: Int) {
-  hint.no_inline()
+// Reads, writes and frees are inlined, and handle only the usual case, in as few instructions as
+// they can. While the processor waits for one object's bytes, it can then run far enough ahead to
+// ask for the next one's. The three `any` functions handle the other ranges, and blank objects.
+// They're `simd` only because that keeps them from being inlined too.
+simd fn Allocator.write_any(edit self, address: Address, bytes: [u8], at: Int) {
   object = @find_range(address, at, bytes.size)
   @memory.store(object, at, bytes)
   if address == @blank {
@@ -203,22 +202,19 @@ fn Allocator.write_any(edit self, address: Address, bytes: [u8], at: Int) {
   }
 }
 
-fn Allocator.read_any(self, address: Address, size: Int, at: Int) -> List<u8> {
-  hint.no_inline()
+simd fn Allocator.read_any(self, address: Address, size: Int, at: Int) -> List<u8> {
   object = @find_range(address, at, size)
   var bytes = List.filled(size, u8(0))
   if address != @blank { @memory.load(object, at, edit bytes) }
   bytes
 }
 
-fn Allocator.read_any_into(self, address: Address, edit out: [u8], at: Int) {
-  hint.no_inline()
+simd fn Allocator.read_any_into(self, address: Address, edit out: [u8], at: Int) {
   object = @find_range(address, at, out.size)
   if address == @blank { out.fill(0) } else { @memory.load(object, at, edit out) }
 }
 
 fn Allocator.clear_blank(edit self) {
-  hint.no_inline()
   object = @memory.find(replace(edit @blank, no_address)) else return
   if object.entry.role == :large { return @memory.clear(object, 0, @memory.size_of(object)) }
   @memory.slot_bytes(object, 0, object.entry.slot_size).fill(0)
@@ -264,21 +260,18 @@ inline fn Allocator.prefetch_next_frames(self, class: SizeClass) {
 }
 
 fn Allocator.add_frame(edit self, class: SizeClass) -> PageId {
-  hint.no_inline()
   home = @memory.map_slots(class) else fail AllocateError.out_of_addresses
   @open.add(class, home)
   home
 }
 
 fn Allocator.allocate_large(edit self, page_count: Size) -> Address {
-  hint.no_inline()
   address = @memory.map_large(page_count) else fail AllocateError.out_of_addresses
   @object_bytes += page_count * page_size
   address
 }
 
 fn Allocator.free_large_or_guest(edit self, object: Object) {
-  hint.no_inline()
   @object_bytes -= @memory.size_of(object)
   if object.entry.role == :large { return @memory.unmap_large(object) }
 
@@ -288,7 +281,6 @@ fn Allocator.free_large_or_guest(edit self, object: Object) {
 }
 
 fn Allocator.unmap_home(edit self, class: SizeClass, home: PageId) {
-  hint.no_inline()
   match @memory.unmap_home(home) {
     some(successor) => @open.rename(class, home, successor)
     none => @open.remove(class, home)

@@ -1,6 +1,5 @@
 // The frames of each size class that have a vacant slot, each known by its home page. Every
 // operation takes constant time on average.
-import arrays
 import ./memory { PageId }
 import ./size_class { SizeClass, class_count }
 
@@ -16,7 +15,7 @@ pub type OpenFrames {
 }
 
 pub fn OpenFrames.new() -> OpenFrames {
-  OpenFrames { by_class: arrays.map([0; class_count], _ => OpenList {}), positions: [] }
+  OpenFrames { by_class: [OpenList {}; class_count], positions: [] }
 }
 
 pub inline fn OpenFrames.of_class(self, class: SizeClass) -> [PageId] { @by_class[class].homes }
