@@ -8,6 +8,7 @@
 1. My object keeps its address and its contents until I free it, through any number of merges.
 2. No two live objects share a physical byte, even when later allocations go into meshed pages.
 3. A frame is released only when no page maps to it, and no frame is kept once it holds nothing.
+   Its memory may be kept for reuse, within the limits that README.md gives.
 4. A meshing pass tries no more pairs than I allowed, and never makes the footprint larger.
 5. A call with a bad address or range is refused and changes nothing, so it can't reach a neighbor.
 

@@ -39,10 +39,14 @@ fn main() {
 - **Use an address as `allocate` returned it,** and reach inside the object with `at`. Any other
   address fails with `:not_allocated`, and a range outside the object with `:out_of_bounds`. As with
   malloc, a freed address may be given to a later object, so don't keep one.
-- **Frames come from the program's own memory,** and go back to it when they're released. There's no
-  limit on them, so asking for more than the machine has ends the program, as a huge List would.
-  The footprint leaves out the tables, which take about 120 bytes for each page at the peak, and
-  don't shrink.
+- **Frames come from the program's own memory,** in segments of up to 16 MiB. There's no limit on
+  them, so asking for more than the machine has ends the program, as a huge List would.
+- **A released frame's memory is reused, and goes back to the program in batches.** That happens
+  after a pass, if it would save more than a sixteenth of what's in use, and in a `free`, once it
+  would save 4 MiB more than all that's in use. Such a call takes longer, since it moves frames'
+  bytes together, but it changes no address, virtual or physical. Up to 8 MiB more may stay spare.
+- **The footprint leaves out** that spare memory, and the tables, which take about 110 bytes for
+  each page at the peak, and don't shrink.
 
 demo/main.stet is a short program to start from.
 
@@ -53,15 +57,26 @@ the rest expire within a day. It meshes at the end of each week, and `--help` li
     stet build src/chat/main.stet -o tmp/chat && tmp/chat
 
 ```text
-week  messages   in use    before    after  saved  pairs tried    pass
-   1    14,731  3.0 MiB   8.2 MiB  3.6 MiB    56%       10,862  0.7 ms
-   2    26,026  5.3 MiB  26.6 MiB  6.1 MiB    77%       65,375  4.2 ms
-   3    27,708  5.5 MiB  12.5 MiB  6.6 MiB    47%       39,587  1.2 ms
-   4    26,256  5.3 MiB  11.8 MiB  6.6 MiB    44%       38,589  1.0 ms
+week  messages   in use    before    after  saved  pairs tried     pass
+   1    14,731  3.0 MiB   8.2 MiB  3.6 MiB    56%       10,862   8.9 ms
+   2    26,026  5.3 MiB  26.6 MiB  6.1 MiB    77%       65,375  19.5 ms
+   3    27,708  5.5 MiB  12.5 MiB  6.6 MiB    47%       39,587   9.3 ms
+   4    26,256  5.3 MiB  11.8 MiB  6.6 MiB    44%       38,589  10.3 ms
 
-3,000,000 allocations and 2,973,744 frees in 1.11 s.
+3,000,000 allocations and 2,973,744 frees in 1.96 s.
 Every message was intact after each pass, and when it was freed.
 ```
+
+## Speed
+bench/ is the load that the package is tuned for: 12 million messages over four weeks, with up to a
+million live at once, and a pass each day.
+
+    stet build bench/main.stet -o tmp/bench && time tmp/bench
+
+On a shared virtual machine it took 4.5 to 9 s, depending on the machine's other work, which is about
+half as long as before it was tuned. More than half of that is spent waiting for a message's bytes to
+come from memory. It peaks at about 230 MiB, of which 200 MiB is frames, and falls to about 85 MiB
+after the busy day's messages have expired and been meshed.
 
 ## How sure it is
 **Proved**
@@ -80,5 +95,7 @@ Every message was intact after each pass, and when it was freed.
 **Only tested.** The main promises aren't proved: that objects keep their addresses and contents, that
 no two share a physical byte, that a frame is held exactly while it's in use, and that a bad address
 or range changes nothing. tests/model.tests checks them against a plain version after each of many
-generated steps, and through repeated merges. The chat workload checks all of its three million
-messages. Running out of page numbers is tested only with a single object that's too large.
+generated steps, and through repeated merges. It also checks that new objects read as zeros, and that
+each address, frame and meshing report is the one that tests/plain.tests gives. The chat workload and
+the benchmark check every message, and test/bench.sh compares the benchmark's report with the untuned
+allocator's. Running out of page numbers is tested only with a single object that's too large.
