@@ -116,6 +116,23 @@ test "an object that the address space can't hold is refused" {
   expect heap.footprint() == Footprint { objects: 0, object_bytes: 0, pages: 0, frames: 0 }
 }
 
+test "once the page numbers run out, only what needs a new page is refused" {
+  var heap = Allocator { ..Allocator.new(), memory: Memory.new(page_limit: 6) }
+  large = heap.allocate(3 * 4096)
+  small = heap.allocate(2048)
+  heap.write(large, "kept")
+  before = heap.footprint()
+
+  expect heap.allocate(each(0, 1024, 2049, 4 * 4096)) fails :out_of_addresses
+  expect heap.footprint() == before and heap.read(large, 4).utf8() == "kept"
+  expect heap.read(small, 2048) == List.filled(2048, u8(0))
+
+  expect u64(heap.allocate(2048)) / 4096 == 5
+  expect heap.allocate(2048) fails :out_of_addresses
+  heap.free(large)
+  expect heap.allocate(4 * 4096) == large
+}
+
 fn first_address(seed: Int) -> Address {
   var heap = Allocator.new(seed)
   heap.allocate(256)

@@ -5,6 +5,7 @@
 // home, so that the guests empty over time. The home also keeps what's known about the frame's
 // slots, so the usual call looks at one page and nothing else.
 import ./bitmap { Bitmap, Granule }
+import ./runs { PageLimit, Runs, max_pages }
 import ./size_class { SizeClass, granule_size, page_size }
 import ./storage { Block, Storage }
 
@@ -13,10 +14,6 @@ pub type Address = distinct u64
 
 pub type FrameId = index of Memory.homes
 pub type PageId = index of Memory.entries
-
-// A page's number has to fit in a u32, so the address space has 16 TiB.
-const order_count = 32
-const max_pages = 1 << order_count
 
 // Freeing may leave this many more spare blocks than frames, so that a small heap that fills and
 // empties isn't trimmed each time.
@@ -66,8 +63,7 @@ pub type Memory {
   // Each frame's home, which starts the list of its pages. A released frame has none.
   homes: List<PageId?> = [],
   storage: Storage = Storage.new(),
-  // The first page of each run that's no longer in use, by the run's order.
-  spare_runs: List<List<PageId>> = List.filled(order_count, List<PageId>()),
+  runs: Runs,
   spare_frames: List<FrameId> = [],
   pub readonly mapped_pages: Size = 0,
 }
@@ -85,7 +81,10 @@ pub inline fn Object.slot_has(self, at: Int, size: Int) -> Bool {
   at >= 0 and size >= 0 and size <= Int(@entry.slot_size) - at
 }
 
-pub fn Memory.new() -> Memory { Memory {} }
+// Only tests pass a limit, since a page table for the whole address space wouldn't fit in memory.
+pub fn Memory.new(page_limit: PageLimit = max_pages) -> Memory {
+  Memory { runs: Runs.new(page_limit) }
+}
 
 pub fn Memory.frame_count(self) -> Size { @homes.size - @spare_frames.size }
 
@@ -176,7 +175,7 @@ pub fn Memory.unmap_home(edit self, home: PageId) -> PageId? {
   }
 
   @unmap(home)
-  @spare_runs[0].push(home)
+  @runs.release(u32(Int(home)), 1)
   @trim_after_free()
   successor
 }
@@ -191,7 +190,7 @@ pub fn Memory.vacate_guest(edit self, object: Object) {
   @slots[Int(page)].objects.remove(granule)
   if @slots[Int(page)].objects.is_empty() {
     @unmap(page)
-    @spare_runs[0].push(page)
+    @runs.release(u32(Int(page)), 1)
   }
 }
 
@@ -209,7 +208,7 @@ pub fn Memory.unmap_large(edit self, object: Object) {
   first = object.page()
   page_count = @link(first).page_count
   for index in 0..page_count { @unmap(PageId(Int(first) + index)) }
-  @spare_runs[run_order(page_count)].push(first)
+  @runs.release(u32(Int(first)), page_count)
   @trim_after_free()
 }
 
@@ -354,22 +353,12 @@ fn Memory.home_entry(self, frame: FrameId) -> Entry { @entries[@home(frame)] }
 
 // Returns the first of some consecutive pages that aren't in use.
 fn Memory.reserve_run(edit self, count: Size) -> PageId? {
-  order = run_order(count)
-  if order >= order_count { return none }
-  if @spare_runs[order].pop() is some(first) { return first }
-
-  first = @entries.size
-  end = first + (1 << order)
-  if end > max_pages { return none }
-  @entries.grow_to(end, unmapped_entry)
-  @slots.grow_to(end, Slots {})
-  @links.grow_to(end, none)
+  first = try @runs.reserve(count)
+  @entries.grow_to(@runs.end, unmapped_entry)
+  @slots.grow_to(@runs.end, Slots {})
+  @links.grow_to(@runs.end, none)
   PageId(first)
 }
-
-// A run's length is rounded up to 2 to this power, so that it can be reused without a search. The
-// extra pages aren't mapped, and so take no frames.
-fn run_order(count: Size) -> Int { u64(count - 1).bit_width() }
 
 // Maps a reserved page to a new frame, whose bytes may be anything.
 fn Memory.map(edit self, page: PageId, slot_size: u16, class: SizeClass, role: Role) {
