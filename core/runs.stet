@@ -4,6 +4,7 @@
 const order_count = 32
 pub const max_pages = 1 << order_count
 
+type Order = Int where 0 <= it < order_count
 pub type PageLimit = Int where 1 <= it <= max_pages
 
 pub type Runs {
@@ -12,27 +13,109 @@ pub type Runs {
   pub readonly end: PageLimit = 1,
   // The first page of each run that's no longer in use, by the run's order.
   spare: List<List<u32>> = List.filled(order_count, List<u32>()),
+  // Every run's order, and the count that was asked for if it's in use, by its first page.
+  orders: ProofOnly<SpecMap<Int, Order>> = proof_only(SpecMap<Int, Order>()),
+  counts: ProofOnly<SpecMap<Int, Size>> = proof_only(SpecMap<Int, Size>()),
+}
+  claim @end <= @limit and @spare.size == order_count
+  // The runs don't overlap, whether or not they're in use.
+  claim every first: Int {
+    if @orders.get(first) is some(order) { 1 <= first and first + (1 << order) <= @end }
+  }
+  claim every first: Int {
+    every later: Int {
+      if @orders.get(first) is some(order) and @orders.has(later) and first < later {
+        first + (1 << order) <= later
+      }
+    }
+  }
+  claim every first: Int {
+    if @counts.get(first) is some(count) {
+      count >= 1 and @orders.get(first) is some(order) and is_order_for(order, count)
+    }
+  }
+  // A spare run isn't in use, and is listed once.
+  claim every order, firsts in @spare {
+    every first in firsts {
+      @orders.get(Int(first)) == order and not @counts.has(Int(first))
+    }
+  }
+  claim every firsts in @spare { firsts.all_distinct(first => first) }
+
+// Returns how many pages are reserved from `first` on, or 0 if no run in use starts there.
+pub spec fn Runs.reserved(self, first: Int) -> Int { @counts.get(first) else 0 }
+
+// No page is reserved twice.
+pub spec fn Runs.are_apart(self) -> Bool {
+  (every first: Int {
+    @reserved(first) == 0 or (1 <= first and first + @reserved(first) <= @end)
+  })
+    and every first: Int {
+      every later: Int {
+        if @reserved(later) > 0 and first < later { first + @reserved(first) <= later }
+      }
+    }
 }
 
+pub proof fn runs_are_apart(runs: Runs) { claim runs.are_apart() }
+
+spec fn is_order_for(order: Order, count: Int) -> Bool { count <= 1 << order < 2 * count }
+
 // Every page's number will be less than `limit`.
-pub fn Runs.new(limit: PageLimit) -> Runs { Runs { limit } }
+pub fn Runs.new(limit: PageLimit) -> Runs {
+  claim result.end == 1 and every first: Int { result.reserved(first) == 0 }
+
+  Runs { limit }
+}
 
 // Returns the first of some consecutive pages that aren't in use.
 pub fn Runs.reserve(edit self, count: Size) -> u32? {
+  proved require count >= 1
+  claim if result is some(first) {
+    (old self).reserved(first) == 0 and @reserved(first) == count
+  }
+
+  claim every other: Int {
+    result == other or @reserved(other) == (old self).reserved(other)
+  }
+
+  claim @end >= old @end
+
+  // It refuses only when the page numbers really are running out, and then changes nothing.
+  claim if result is none { identical(self, old self) and @end + 2 * count > @limit }
+
   order = run_order(count)
   if order >= order_count { return none }
-  if @spare[order].pop() is some(first) { return first }
+  if @spare[order].pop() is some(first) {
+    @counts = proof_only(@counts.with_entry(first, count))
+    return first
+  }
 
   first = @end
   end = first + (1 << order)
   if end > @limit { return none }
   @end = end
+  @orders = proof_only(@orders.with_entry(first, order))
+  @counts = proof_only(@counts.with_entry(first, count))
   u32(first)
 }
 
 // Takes back a run, given the count that it was reserved with.
-pub fn Runs.release(edit self, first: u32, count: Size) { @spare[run_order(count)].push(first) }
+pub fn Runs.release(edit self, first: u32, count: Size) {
+  proved require count >= 1 and @reserved(first) == count
+  claim @reserved(first) == 0 and @end == old @end
+  claim every other: Int {
+    other == first or @reserved(other) == (old self).reserved(other)
+  }
+
+  @spare[run_order(count)].push(first)
+  @counts = proof_only(@counts.without(first))
+}
 
 // A run's length is rounded up to 2 to this power, so that it can be reused without a search. The
 // extra pages aren't mapped, and so take no frames.
-fn run_order(count: Size) -> Int { u64(count - 1).bit_width() }
+fn run_order(count: Size) -> Int {
+  claim if count >= 1 { 0 <= result <= 56 and count <= 1 << result < 2 * count }
+
+  u64(count - 1).bit_width()
+}
