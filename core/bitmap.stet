@@ -30,16 +30,44 @@ pub inline fn Bitmap.remove(edit self, granule: Granule) {
   @words[granule / 64] &= ~(u64(1) << (granule % 64))
 }
 
-pub inline fn Bitmap.is_empty(self) -> Bool { (@words[0] | @words[1] | @words[2] | @words[3]) == 0 }
+pub inline fn Bitmap.is_empty(self) -> Bool {
+  claim result == every granule: Granule { not @has(granule) }
+
+  prove @words == [0; 4] or @has(lowest(@words)) by { lowest_is_a_member(self) }
+
+  (@words[0] | @words[1] | @words[2] | @words[3]) == 0
+}
+
+// Removes the lowest member, and returns it.
+pub inline fn Bitmap.pop(edit self) -> Granule? {
+  claim if result is some(granule) { (old self).has(granule) } else { (old self).is_empty() }
+  claim every other: Granule { @has(other) == (result != other and (old self).has(other)) }
+
+  if @is_empty() { return none }
+  granule = lowest(@words)
+  proof lowest_is_a_member(self)
+  @remove(granule)
+  granule
+}
+
+fn lowest(words: [u64; 4]) -> Granule {
+  for index, word in words {
+    if word != 0 { return 64 * index + word.trailing_zeros() }
+  }
+
+  0
+}
+
+proof fn lowest_is_a_member(bitmap: Bitmap) {
+  claim bitmap.words == [0; 4] or bitmap.has(lowest(bitmap.words))
+}
 
 pub inline fn Bitmap.count(self) -> Int {
   @words[0].count_ones() + @words[1].count_ones() + @words[2].count_ones() + @words[3].count_ones()
 }
 
 pub inline fn Bitmap.overlaps(self, other: Bitmap) -> Bool {
-  claim every granule: Granule {
-    if @has(granule) and other.has(granule) { result }
-  }
+  claim result == any granule: Granule { @has(granule) and other.has(granule) }
 
   not @combine(other, (a, b) => a & b).is_empty()
 }

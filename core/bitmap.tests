@@ -43,6 +43,12 @@ test "nth counts the members in order" (words: [u64; 4]) {
   }
 }
 
+test "pop takes the members in order" (granules: List<Granule>) {
+  var bitmap = bitmap_of(granules)
+  for granule in granules_where(each => granules.has(each)) { expect bitmap.pop() == granule }
+  expect bitmap.pop() is none
+}
+
 test "only finds a lone member" {
   for granule in 0..256 { expect bitmap_of([granule]).only() == granule }
 }

@@ -223,9 +223,10 @@ pub fn Memory.merge(edit self, source: FrameId, target: FrameId) -> Int {
   to = @home_entry(target)
   moved = @occupied(source)
   vacant = @vacant(@home(target)).without(moved)
-  moved.each(granule => {
+  var uncopied = copy moved
+  while uncopied.pop() is some(granule) {
     @storage.copy_range(from.block, to.block, granule * granule_size, from.slot_size)
-  })
+  }
 
   for page in [@home(source), @home(target)] {
     @entries[page].role = :guest

@@ -23,12 +23,41 @@ const class_by_granules: List<SizeClass> =
 const starts_by_class: List<Bitmap> = List.filled_by(class_count, class => find_starts(u8(class)))
 
 // Returns the class with the smallest slots that hold this many bytes.
-pub fn of(size: SmallSize) -> SizeClass { class_by_granules[size.ceil_div(granule_size)] }
+pub fn of(size: SmallSize) -> SizeClass {
+  claim slot_size(result) >= size
 
-pub fn slot_size(class: SizeClass) -> SmallSize { slot_sizes[class] }
+  class_by_granules[size.ceil_div(granule_size)]
+}
+
+pub fn slot_size(class: SizeClass) -> SmallSize {
+  claim result >= granule_size
+
+  slot_sizes[class]
+}
 
 // Returns the granules where a page's slots start.
 pub fn slot_starts(class: SizeClass) -> Bitmap { starts_by_class[class] }
+
+// A class's slots are all inside the page, and no two of them overlap.
+pub proof fn slots_are_apart(class: SizeClass) {
+  claim every granule: Granule {
+    if slot_starts(class).has(granule) { granule * granule_size + slot_size(class) <= page_size }
+  }
+
+  claim every granule: Granule {
+    every later: Granule {
+      if slot_starts(class).has(granule) and slot_starts(class).has(later) and granule < later {
+        granule * granule_size + slot_size(class) <= later * granule_size
+      }
+    }
+  }
+
+  prove every granule: Granule {
+    if slot_starts(class).has(granule) { granule * granule_size % slot_size(class) == 0 }
+  } by {
+    cases class
+  }
+}
 
 fn find_class(size: Int) -> SizeClass {
   u8(slot_sizes.find_where(slot => slot >= size) else panic("the last class holds any small size"))
