@@ -73,10 +73,6 @@ const no_address = Address(0)
 // in the cache still. Prefetching those would only cost time.
 const warm_frame_count = 1024
 
-// Clearing this many bytes takes two stores and no branch. It covers what's left over in a slot of
-// up to 288 bytes, when the size that was asked for is written.
-const short_tail = 32
-
 // The same seed and the same calls give the same addresses.
 pub fn Allocator.new(seed: Int = 0) -> Allocator {
   Allocator { memory: Memory.new(), open: OpenFrames.new(), rng: random.new(seed) }
@@ -122,14 +118,10 @@ pub inline fn Allocator.write(edit self, address: Address, bytes: [u8], at: Int 
     fails AccessError {
   object = @find(address)
   if not object.slot_has(at, bytes.size) { return @write_any(address, bytes, at) }
-  edit slot = @memory.slot_bytes(object, 0, object.entry.slot_size)
-  if address == @blank {
-    if at != 0 or object.entry.role == :large { return @write_any(address, bytes, at) }
-    clear_tail(edit slot, bytes.size)
-    @blank = no_address
-  }
-
-  slot[at..at + bytes.size].copy_from(bytes)
+  if address != @blank { return @memory.write_slot(object, at, bytes) }
+  if at != 0 or object.entry.role == :large { return @write_any(address, bytes, at) }
+  @memory.replace_slot(object, bytes)
+  @blank = no_address
 }
 
 // Returns a copy of `size` bytes of an object, starting `at` bytes into it.
@@ -217,16 +209,7 @@ simd fn Allocator.read_any_into(self, address: Address, edit out: [u8], at: Int)
 fn Allocator.clear_blank(edit self) {
   object = @memory.find(replace(edit @blank, no_address)) else return
   if object.entry.role == :large { return @memory.clear(object, 0, @memory.size_of(object)) }
-  @memory.slot_bytes(object, 0, object.entry.slot_size).fill(0)
-}
-
-// Sets a slot's bytes to zero from `start` on, and perhaps some before it too.
-inline fn clear_tail(edit slot: [u8], start: Size) {
-  if slot.size >= short_tail and slot.size - start <= short_tail {
-    slot[slot.size - short_tail..][..short_tail].fill(0)
-  } else {
-    slot[start..].fill(0)
-  }
+  @memory.clear_slot(object)
 }
 
 // Uses the frame at the end of the open list. That's usually one that was full a moment ago, which

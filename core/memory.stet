@@ -250,13 +250,13 @@ pub fn Memory.merge(edit self, source: FrameId, target: FrameId) -> Int {
 
 // Gives the bytes of released frames back to the program, if that would save over `allowed` frames.
 pub fn Memory.trim(edit self, allowed: Size) {
-  @storage.trim(allowed, (frame, block) => {
-    var next = @homes[Int(frame)]
+  for move in @storage.trim(allowed) {
+    var next = @homes[Int(move.owner)]
     while next is some(page) {
-      @entries[page].block = block
+      @entries[page].block = move.block
       next = (@links[Int(page)] else panic("a frame lists only mapped pages")).next
     }
-  })
+  }
 }
 
 // Returns the physical address of the byte that's `at` bytes into an object.
@@ -267,17 +267,28 @@ pub fn Memory.translate(self, object: Object, at: Size) -> Int {
   Int(@frame_of(PageId(page_number(address)))) * page_size + page_offset(address)
 }
 
-// Returns a range of an object's bytes, which has to pass `slot_has`.
-pub inline fn Memory.slot_bytes(self, object: Object, at: Int, size: Int) -> edit [u8] {
-  @storage.bytes(object.entry.block, page_offset(object.address) + at, size)
-}
-
-// Does what `slot_bytes` does, and asks for all the bytes at once. A copy would ask for a few at a
-// time.
+// Returns a range of an object's bytes, which has to pass `slot_has`. It asks for all the bytes at
+// once, where a copy would ask for a few at a time.
 pub inline fn Memory.fetch(self, object: Object, at: Int, size: Int) -> [u8] {
-  bytes = @slot_bytes(object, at, size)
+  bytes = @storage.bytes(object.entry.block, page_offset(object.address) + at, size)
   prefetch(bytes)
   bytes
+}
+
+// Does what `store` does, for a range that passes `slot_has`.
+pub inline fn Memory.write_slot(edit self, object: Object, at: Int, bytes: [u8]) {
+  @storage.write(object.entry.block, page_offset(object.address) + at, bytes)
+}
+
+// Replaces all of a small object's bytes with these, followed by zeros.
+pub inline fn Memory.replace_slot(edit self, object: Object, bytes: [u8]) {
+  Entry { block, slot_size, .. } = object.entry
+  @storage.write_padded(block, page_offset(object.address), slot_size, bytes)
+}
+
+// Sets all of a small object's bytes to zero.
+pub inline fn Memory.clear_slot(edit self, object: Object) {
+  @storage.clear(object.entry.block, page_offset(object.address), object.entry.slot_size)
 }
 
 // Copies bytes into an object, starting `at` bytes into it.
@@ -289,7 +300,7 @@ pub fn Memory.store(edit self, object: Object, at: Size, bytes: [u8]) {
     decreases bytes.size - done
 
     Piece { block, start, size } = @piece(object, at + done, bytes.size - done)
-    @storage.bytes(block, start, size).copy_from(bytes[done..done + size])
+    @storage.write(block, start, bytes[done..done + size])
     done += size
   }
 }
@@ -303,7 +314,7 @@ pub fn Memory.clear(edit self, object: Object, start: Size, end: Size) {
     decreases end - at
 
     piece = @piece(object, at, end - at)
-    @storage.bytes(piece.block, piece.start, piece.size).fill(0)
+    @storage.clear(piece.block, piece.start, piece.size)
     at += piece.size
   }
 }

@@ -8,7 +8,7 @@ type Marked {
 fn Marked.acquire(edit self, count: Size) {
   for _ in 0..count {
     block = @storage.acquire(@next_owner)
-    for at in [0, 4092] { @storage.bytes(block, at, 4).store_le32(0, @next_owner) }
+    for at in [0, 4092] { @storage.write(block, at, @next_owner.le_bytes()) }
     @blocks[@next_owner] = block
     @next_owner += 1
   }
@@ -21,9 +21,7 @@ fn Marked.release(edit self, is_released: fn(u32) -> Bool) {
 }
 
 fn Marked.trim(edit self) {
-  var blocks = copy @blocks
-  @storage.trim(0, (owner, block) => { blocks[owner] = block })
-  @blocks = blocks
+  for move in @storage.trim(0) { @blocks[move.owner] = move.block }
   spare = @storage.spare_count()
   expect @storage.segments.sum(segment => segment.size) == 4096 * (@blocks.size + spare)
 
@@ -72,7 +70,7 @@ test "a segment isn't copied to save less than half of it, or no more than is al
   expect marked.storage.spare_count() == 49
 
   marked.release(owner => owner == 49)
-  marked.storage.trim(50, (_, _) => panic("nothing moves"))
+  expect marked.storage.trim(50).is_empty()
   expect marked.storage.spare_count() == 50
   marked.trim()
   expect marked.storage.spare_count() == 0
