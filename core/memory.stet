@@ -4,6 +4,8 @@
 // One of a frame's pages is its home, and any others are guests. New objects get addresses in the
 // home, so that the guests empty over time. The home also keeps what's known about the frame's
 // slots, so the usual call looks at one page and nothing else.
+part memory_rules
+
 import ./bitmap { Bitmap, Granule }
 import ./runs { PageLimit, Runs, max_pages }
 import ./size_class { SizeClass, granule_size, page_size }
@@ -49,8 +51,10 @@ type Slots {
 // What's needed about a page less often.
 type Link {
   frame: FrameId,
-  next: PageId? = none,  // This is the next page that maps to the same frame.
-  page_count: u32 = 1,   // This is more than 1 only in the first page of a large object.
+  next: PageId? = none,   // This is the next page that maps to the same frame.
+  page_count: u32 = 1,    // This is more than 1 only in the first page of a large object.
+  first: ProofOnly<Int>,  // This is the first page of its run.
+  rank: ProofOnly<Rank> = proof_only(Rank { value: 0 }),
 }
 
 const unmapped_entry = Entry { block: Block(0), slot_size: 0, class: 0, role: :unmapped }
@@ -83,6 +87,8 @@ pub inline fn Object.slot_has(self, at: Int, size: Int) -> Bool {
 
 // Only tests pass a limit, since a page table for the whole address space wouldn't fit in memory.
 pub fn Memory.new(page_limit: PageLimit = max_pages) -> Memory {
+  claim result.is_valid()
+
   Memory { runs: Runs.new(page_limit) }
 }
 
@@ -104,6 +110,8 @@ pub inline fn Memory.vacant(self, home: PageId) -> Bitmap {
 
 // Returns the small objects of all the pages that map to a frame.
 pub fn Memory.occupied(self, frame: FrameId) -> Bitmap {
+  claim every granule: Granule { result.has(granule) == @is_taken(Int(frame), granule) }
+
   home = @home(frame)
   size_class.slot_starts(@entries[home].class).without(@vacant(home))
 }
@@ -122,6 +130,10 @@ pub inline fn Memory.prefetch_vacant(self, home: PageId) {
 
 // Returns the live object that starts at this address.
 pub inline fn Memory.find(self, address: Address) -> Object? {
+  proved require @is_valid()
+  claim (result is not none) == @is_live(address)
+  claim if result is some(object) { object.address == address and @is_current(object) }
+
   entry = try @entries.get(page_number(address))
   if u64(address) % granule_size != 0 { return none }
   if not @slots[page_number(address)].objects.has(granule_of(address)) { return none }
@@ -135,8 +147,11 @@ pub fn Memory.size_of(self, object: Object) -> Size {
 
 // Maps a new page of empty slots to a new frame. Returns none if the page numbers are used up.
 pub fn Memory.map_slots(edit self, class: SizeClass) -> PageId? {
+  proved require @is_valid()
+  claim @is_valid()
+
   page = try @reserve_run(1)
-  @map(page, u16(size_class.slot_size(class)), class, :open_home)
+  @map(page, u16(size_class.slot_size(class)), class, :open_home, proof_only(Int(page)))
   @slots[Int(page)].usable = size_class.slot_starts(class)
   page
 }
@@ -144,6 +159,9 @@ pub fn Memory.map_slots(edit self, class: SizeClass) -> PageId? {
 // Creates an object in a vacant slot, and leaves its bytes as they were. `is_last` says that it's
 // the frame's only one.
 pub inline fn Memory.occupy(edit self, home: PageId, granule: Granule, is_last: Bool) -> Address {
+  proved require @is_valid()
+  claim @is_valid()
+
   edit slots = @slots[Int(home)]
   if not slots.usable.has(granule) or slots.objects.has(granule) {
     panic("a new object's slot is vacant")
@@ -157,6 +175,9 @@ pub inline fn Memory.occupy(edit self, home: PageId, granule: Granule, is_last: 
 // Removes a small object from a home. Returns true if it was the page's last, and the caller then
 // has to unmap the page.
 pub inline fn Memory.vacate_home(edit self, object: Object) -> Bool {
+  proved require @is_valid() and @is_current(object) and @is_home(page_number(object.address))
+  claim @is_valid()
+
   @entries[object.page()].role = :open_home
   edit objects = @slots[Int(object.page())].objects
   objects.remove(granule_of(object.address))
@@ -166,6 +187,10 @@ pub inline fn Memory.vacate_home(edit self, object: Object) -> Bool {
 // Unmaps an empty home, and returns the guest that takes its place. If there's none, the frame is
 // released.
 pub fn Memory.unmap_home(edit self, home: PageId) -> PageId? {
+  proved require @is_valid() and @is_home(Int(home))
+  proved require every granule: Granule { not @has_object(Int(home), granule) }
+  claim @is_valid()
+
   usable = @slots[Int(home)].usable
   successor = @link(home).next
   if successor is some(page) {
@@ -182,6 +207,9 @@ pub fn Memory.unmap_home(edit self, home: PageId) -> PageId? {
 
 // Removes a small object from a guest, which is unmapped with its last one.
 pub fn Memory.vacate_guest(edit self, object: Object) {
+  proved require @is_valid() and @is_current(object) and object.entry.role == :guest
+  claim @is_valid()
+
   page = object.page()
   home = @home(@frame_of(page))
   granule = granule_of(object.address)
@@ -197,17 +225,53 @@ pub fn Memory.vacate_guest(edit self, object: Object) {
 // Creates an object in consecutive pages, each with a frame to itself, whose bytes may be anything.
 // Returns none if the page numbers are used up.
 pub fn Memory.map_large(edit self, page_count: Size) -> Address? {
+  proved require @is_valid() and page_count >= 1
+  claim @is_valid()
+
   first = try @reserve_run(page_count)
-  for index in 0..page_count { @map(PageId(Int(first) + index), page_size, 0, :large) }
+  spec before = self
+  for number in Int(first)..Int(first) + page_count {
+    invariant @frames_are_valid() and @roles_are_valid()
+    invariant identical(@slots, before.slots) and identical(@runs, before.runs)
+    invariant every page: Int {
+      if Int(first) <= page < number {
+        @is_large(page) and @first_at(page) == Int(first)
+      } else {
+        @keeps_page(before, page) and @entry_at(page) == before.entry_at(page)
+      }
+    }
+
+    @map(PageId(number), page_size, 0, :large, proof_only(Int(first)))
+  }
+
   @link(first).page_count = u32(page_count)
   @slots[Int(first)].objects.add(0)
   Address(Int(first) * page_size)
 }
 
 pub fn Memory.unmap_large(edit self, object: Object) {
+  proved require @is_valid() and @is_current(object) and object.entry.role == :large
+  claim @is_valid()
+
   first = object.page()
   page_count = @link(first).page_count
-  for index in 0..page_count { @unmap(PageId(Int(first) + index)) }
+  spec before = self
+  for number in Int(first)..Int(first) + page_count {
+    invariant @frames_are_valid() and @roles_are_valid() and @slots_are_valid()
+    invariant identical(@runs, before.runs)
+    invariant every page: Int {
+      if Int(first) <= page < number {
+        not @is_mapped(page)
+      } else {
+        @keeps_page(before, page)
+          and @entry_at(page) == before.entry_at(page)
+          and @slots.get(page) == before.slots.get(page)
+      }
+    }
+
+    @unmap(PageId(number))
+  }
+
   @runs.release(u32(Int(first)), page_count)
   @trim_after_free()
 }
@@ -218,44 +282,160 @@ pub fn Memory.merge(edit self, source: FrameId, target: FrameId) -> Int {
   // These are tested on every merge, so a mistake in the search can't overwrite an object.
   require source != target, @home_entry(source).slot_size == @home_entry(target).slot_size
   require not @occupied(source).overlaps(@occupied(target))
+  proved require @is_valid() and @is_home(@home_at(Int(source))) and @is_home(@home_at(Int(target)))
+  proved require @entry_at(@home_at(Int(source))).class == @entry_at(@home_at(Int(target))).class
+  claim @is_valid() and @is_merge_of(old self, Int(source), Int(target))
 
   from = @home_entry(source)
   to = @home_entry(target)
   moved = @occupied(source)
   vacant = @vacant(@home(target)).without(moved)
-  var uncopied = copy moved
+  proof size_class.slots_are_apart(from.class)
+  prove from.slot_size == size_class.slot_size(from.class)
+  prove every granule: Granule { moved.has(granule) == @is_taken(Int(source), granule) }
+  prove every granule: Granule { not (moved.has(granule) and @is_taken(Int(target), granule)) }
+  @copy_slots(from, to, moved)
+
+  @make_guest(@home(source))
+  @make_guest(@home(target))
+  @move_pages(source, target, to.block)
+  @make_home(@home(target), vacant)
+  @release(source, from.block)
+  prove @frames_are_valid()
+  prove @is_merge_of(old self, Int(source), Int(target))
+  proof merge_is_valid(old self, self, Int(source), Int(target))
+  moved.count() * from.slot_size
+}
+
+fn Memory.make_guest(edit self, page: PageId) {
+  claim @has_new_role(old self, Int(page)) and @entry_at(Int(page)).role == :guest
+  claim every granule: Granule { not @is_usable(Int(page), granule) }
+
+  @entries[page].role = :guest
+  @slots[Int(page)].usable = Bitmap.empty()
+}
+
+fn Memory.make_home(edit self, page: PageId, vacant: Bitmap) {
+  claim @has_new_role(old self, Int(page)) and @is_home(Int(page))
+  claim every granule: Granule {
+    @is_usable(Int(page), granule) == (vacant.has(granule) or @has_object(Int(page), granule))
+  }
+
+  @entries[page].role = if vacant.is_empty() { :full_home } else { :open_home }
+  @slots[Int(page)].usable = vacant.union(@slots[Int(page)].objects)
+}
+
+fn Memory.copy_slots(edit self, from: Entry, to: Entry, slots: Bitmap) {
+  proved require every granule: Granule {
+    if slots.has(granule) { granule * granule_size + from.slot_size <= page_size }
+  }
+
+  claim identical(self, Memory { ..old self, storage: @storage })
+  claim identical(@storage.blocks, old @storage.blocks)
+
+  var uncopied = copy slots
   while uncopied.pop() is some(granule) {
+    invariant identical(self, Memory { ..old self, storage: @storage })
+    invariant identical(@storage.blocks, old @storage.blocks)
+    invariant every granule: Granule {
+      if uncopied.has(granule) { slots.has(granule) }
+    }
+
     @storage.copy_range(from.block, to.block, granule * granule_size, from.slot_size)
   }
+}
 
-  for page in [@home(source), @home(target)] {
-    @entries[page].role = :guest
-    @slots[Int(page)].usable = Bitmap.empty()
-  }
+// Moves each of one frame's pages to the front of another's list, and points it at that one's
+// block.
+fn Memory.move_pages(edit self, source: FrameId, target: FrameId, block: Block) {
+  proved require lists_are_valid(@links, @homes) and @entries.size == @links.size
+  proved require source != target and @home_at(Int(source)) >= 0 and @home_at(Int(target)) >= 0
+  claim @has_moved_pages(old self, Int(source), Int(target), block)
+  claim @home_at(Int(source)) < 0 and (old self).frame_at(@home_at(Int(target))) == Int(source)
 
   while @homes[source] is some(page) {
+    invariant @has_moved_pages(old self, Int(source), Int(target), block)
+    invariant @home_at(Int(source)) >= 0
+      or (old self).frame_at(@home_at(Int(target))) == Int(source)
+
+    spec before = self
+    spec rank = rank_in(@links, @home_at(Int(target))) + 1
     edit link = @links[Int(page)] else panic("a frame lists only mapped pages")
     @homes[source] = link.next
     link.frame = target
     link.next = replace(edit @homes[target], page)
-    @entries[page].block = to.block
-  }
+    link.rank = proof_only(Rank { value: rank })
+    @entries[page].block = block
+    prove every other: Int {
+      if other == Int(page) {
+        @frame_at(other) == Int(target)
+          and rank_in(@links, other) == rank
+          and next_in(@links, other) == before.home_at(Int(target))
+      } else {
+        @frame_at(other) == before.frame_at(other)
+          and rank_in(@links, other) == rank_in(before.links, other)
+          and next_in(@links, other) == next_in(before.links, other)
+      }
+    }
 
-  home = @home(target)
-  @entries[home].role = if vacant.is_empty() { :full_home } else { :open_home }
-  @slots[Int(home)].usable = vacant.union(@slots[Int(home)].objects)
-  @release(source, from.block)
-  moved.count() * from.slot_size
+    prove every frame: Int {
+      @home_at(frame)
+        == if frame == Int(source) {
+          next_in(before.links, Int(page))
+        } else if frame == Int(target) {
+          Int(page)
+        } else {
+          before.home_at(frame)
+        }
+    }
+
+    prove lists_are_valid(@links, @homes)
+  }
 }
 
 // Gives the bytes of released frames back to the program, if that would save over `allowed` frames.
 pub fn Memory.trim(edit self, allowed: Size) {
-  for move in @storage.trim(allowed) {
-    var next = @homes[Int(move.owner)]
-    while next is some(page) {
-      @entries[page].block = move.block
-      next = (@links[Int(page)] else panic("a frame lists only mapped pages")).next
+  proved require @is_valid()
+  claim @is_valid() and @has_tables_of(old self) and @storage.keeps_bytes(old @storage)
+
+  moves = @storage.trim(allowed)
+  spec trimmed = @storage
+  for done, move in moves {
+    invariant @has_tables_of(old self) and identical(@storage, trimmed)
+    invariant every page: Int {
+      not @is_mapped(page)
+        or @storage.blocks.get(@frame_at(page)) == @entry_at(page).block
+        or any later in done..moves.size { moves[later].owner == @frame_at(page) }
     }
+
+    @point_pages(move.owner, move.block)
+  }
+}
+
+// Points all of a frame's pages at the block that its bytes have moved to.
+fn Memory.point_pages(edit self, frame: Size, block: Block) {
+  proved require lists_are_valid(@links, @homes) and @entries.size == @links.size
+  claim identical(self, Memory { ..old self, entries: @entries })
+    and @entries.size == old @entries.size
+  claim every page: Int {
+    was = (old self).entry_at(page)
+    @entry_at(page) == if @frame_at(page) == frame { Entry { ..was, block } } else { was }
+  }
+
+  var next = @homes[frame]
+  while next is some(page) {
+    invariant identical(self, Memory { ..old self, entries: @entries })
+      and @entries.size == old @entries.size
+    invariant if next is some(page) { @frame_at(Int(page)) == frame }
+    invariant every other: Int {
+      was = (old self).entry_at(other)
+      is_left = next is some(page) and rank_in(@links, other) <= rank_in(@links, Int(page))
+      @entry_at(other)
+        == if @frame_at(other) == frame and not is_left { Entry { ..was, block } } else { was }
+    }
+
+    @entries[page].block = block
+    next = (@links[Int(page)] else panic("a frame lists only mapped pages")).next
   }
 }
 
@@ -365,7 +545,26 @@ fn Memory.home_entry(self, frame: FrameId) -> Entry { @entries[@home(frame)] }
 
 // Returns the first of some consecutive pages that aren't in use.
 fn Memory.reserve_run(edit self, count: Size) -> PageId? {
+  proved require @is_valid() and count >= 1
+  claim @is_valid() and identical(@storage, old @storage) and identical(@homes, old @homes)
+  claim every page: Int {
+    @keeps_page(old self, page)
+      and @entry_at(page) == (old self).entry_at(page)
+      and every granule: Granule {
+        @has_object(page, granule) == (old self).has_object(page, granule)
+          and @is_usable(page, granule) == (old self).is_usable(page, granule)
+      }
+  }
+
+  claim if result is some(first) {
+    @runs.reserved(Int(first)) == count
+      and Int(first) + count <= @runs.end
+      and Int(first) >= 1
+      and every page in Int(first)..Int(first) + count { not @is_mapped(page) }
+  }
+
   first = try @runs.reserve(count)
+  proof runs.runs_are_apart(@runs)
   @entries.grow_to(@runs.end, unmapped_entry)
   @slots.grow_to(@runs.end, Slots {})
   @links.grow_to(@runs.end, none)
@@ -373,7 +572,32 @@ fn Memory.reserve_run(edit self, count: Size) -> PageId? {
 }
 
 // Maps a reserved page to a new frame, whose bytes may be anything.
-fn Memory.map(edit self, page: PageId, slot_size: u16, class: SizeClass, role: Role) {
+fn Memory.map(
+  edit self,
+  page: PageId,
+  slot_size: u16,
+  class: SizeClass,
+  role: Role,
+  first: ProofOnly<Int>,
+) {
+  proved require @frames_are_valid() and not @is_mapped(Int(page))
+  claim @frames_are_valid() and @storage.keeps_bytes(old @storage)
+  claim identical(@slots, old @slots) and identical(@runs, old @runs)
+  claim @is_mapped(Int(page)) and @first_at(Int(page)) == first and @count_at(Int(page)) == 1
+  claim @entry_at(Int(page)) == Entry { block: @entry_at(Int(page)).block, slot_size, class, role }
+  claim every other: Int {
+    if other != Int(page) {
+      @keeps_page(old self, other)
+        and @entry_at(other) == (old self).entry_at(other)
+        and @frame_at(other) != @frame_at(Int(page))
+    }
+  }
+
+  claim every frame: Int {
+    @home_at(frame)
+      == if frame == @frame_at(Int(page)) { Int(page) } else { (old self).home_at(frame) }
+  }
+
   frame = @spare_frames.pop() else {
     @homes.push(none)
     FrameId(@homes.size - 1)
@@ -381,11 +605,22 @@ fn Memory.map(edit self, page: PageId, slot_size: u16, class: SizeClass, role: R
 
   @homes[frame] = page
   @entries[page] = Entry { block: @storage.acquire(u32(Int(frame))), slot_size, class, role }
-  @links[Int(page)] = Link { frame }
+  @links[Int(page)] = Link { frame, first }
   @mapped_pages += 1
 }
 
 fn Memory.unmap(edit self, page: PageId) {
+  proved require @frames_are_valid()
+  claim @frames_are_valid() and @storage.keeps_bytes(old @storage) and identical(@runs, old @runs)
+  claim @entries == (old @entries).with_item_at(Int(page), unmapped_entry)
+  claim @slots == (old @slots).with_item_at(Int(page), Slots {})
+  claim not @is_mapped(Int(page))
+    and every other: Int { other == Int(page) or @keeps_page(old self, other) }
+  claim every frame: Int {
+    was = (old self).home_at(frame)
+    @home_at(frame) == if was == Int(page) { next_in(old @links, Int(page)) } else { was }
+  }
+
   link = @links[Int(page)].take() else panic("the page is mapped")
   entry = replace(edit @entries[page], unmapped_entry)
   @slots[Int(page)] = Slots {}
@@ -400,6 +635,8 @@ fn Memory.unmap(edit self, page: PageId) {
 
   // Each of a frame's pages has an object, so this list has at most 256 of them.
   while @link(previous).next != page {
+    invariant @frame_at(Int(previous)) == Int(link.frame)
+
     previous = @link(previous).next else panic("a page is in its frame's list")
   }
 
@@ -409,9 +646,21 @@ fn Memory.unmap(edit self, page: PageId) {
 fn Memory.release(edit self, frame: FrameId, block: Block) {
   require @homes[frame] is none
 
+  // A frame is released only when nothing maps to it.
+  proved require every page: Int { @frame_at(page) != Int(frame) }
+  proved require @storage.blocks.get(Int(frame)) == block
+  claim identical(self, Memory { ..old self, spare_frames: @spare_frames, storage: @storage })
+  claim @spare_frames == old @spare_frames + [frame] and @storage.keeps_bytes(old @storage)
+  claim identical(@storage.blocks, (old @storage.blocks).without(Int(frame)))
+
   @spare_frames.push(frame)
   @storage.release(block)
 }
 
 // Waiting until half the blocks are spare means that each release pays for a move or two at most.
-fn Memory.trim_after_free(edit self) { @trim(@frame_count() + spare_allowance) }
+fn Memory.trim_after_free(edit self) {
+  proved require @is_valid()
+  claim @is_valid() and @has_tables_of(old self) and @storage.keeps_bytes(old @storage)
+
+  @trim(@frame_count() + spare_allowance)
+}

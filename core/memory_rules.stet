@@ -1,0 +1,338 @@
+// What's always true of a Memory, between the calls of its public methods.
+part of memory
+
+// Puts a frame's pages in order, so that its list can be described without following it.
+spec data Rank { value: Int }
+
+// These read the tables at any number. A page that's outside them is unmapped, and -1 means none.
+spec fn link_in(links: [Link?], page: Int) -> Link? {
+  if 0 <= page < links.size { links[page] } else { none }
+}
+
+spec fn frame_in(links: [Link?], page: Int) -> Int {
+  if link_in(links, page) is some(link) { Int(link.frame) } else { -1 }
+}
+
+spec fn next_in(links: [Link?], page: Int) -> Int {
+  if link_in(links, page) is some(link) and link.next is some(next) { Int(next) } else { -1 }
+}
+
+spec fn rank_in(links: [Link?], page: Int) -> Int {
+  if link_in(links, page) is some(link) { link.rank.value } else { 0 }
+}
+
+spec fn home_in(homes: [PageId?], frame: Int) -> Int {
+  if 0 <= frame < homes.size and homes[frame] is some(home) { Int(home) } else { -1 }
+}
+
+pub spec fn Memory.frame_at(self, page: Int) -> Int { frame_in(@links, page) }
+
+pub spec fn Memory.is_mapped(self, page: Int) -> Bool { @frame_at(page) >= 0 }
+
+pub spec fn Memory.home_at(self, frame: Int) -> Int { home_in(@homes, frame) }
+
+pub spec fn Memory.entry_at(self, page: Int) -> Entry { @entries.get(page) else unmapped_entry }
+
+spec fn Memory.first_at(self, page: Int) -> Int {
+  if link_in(@links, page) is some(link) { link.first } else { -1 }
+}
+
+spec fn Memory.count_at(self, page: Int) -> Int {
+  if link_in(@links, page) is some(link) { link.page_count } else { 0 }
+}
+
+pub spec fn Memory.has_object(self, page: Int, granule: Granule) -> Bool {
+  0 <= page < @slots.size and @slots[page].objects.has(granule)
+}
+
+spec fn Memory.is_usable(self, page: Int, granule: Granule) -> Bool {
+  0 <= page < @slots.size and @slots[page].usable.has(granule)
+}
+
+pub spec fn Memory.is_home(self, page: Int) -> Bool {
+  @entry_at(page).role is :open_home | :full_home
+}
+
+pub spec fn Memory.is_large(self, page: Int) -> Bool { @entry_at(page).role == :large }
+
+// Says whether a frame has a slot here that a new object may not take.
+pub spec fn Memory.is_taken(self, frame: Int, granule: Granule) -> Bool {
+  home = @home_at(frame)
+  size_class.slot_starts(@entry_at(home).class).has(granule)
+    and (@has_object(home, granule) or not @is_usable(home, granule))
+}
+
+pub spec fn Memory.is_valid(self) -> Bool {
+  @frames_are_valid() and @roles_are_valid() and @slots_are_valid() and @runs_are_valid()
+}
+
+spec fn Memory.frames_are_valid(self) -> Bool {
+  @entries.size == @runs.end
+    and @slots.size == @runs.end
+    and @links.size == @runs.end
+    and lists_are_valid(@links, @homes)
+    and @blocks_are_valid()
+    and frames_are_counted(@homes, @spare_frames, @storage.blocks)
+}
+
+// A frame's list starts at its home, and has just the pages that map to it, by falling rank.
+spec fn lists_are_valid(links: [Link?], homes: [PageId?]) -> Bool {
+  opaque
+
+  (every frame: Int {
+    home_in(homes, frame) < 0 or frame_in(links, home_in(homes, frame)) == frame
+  })
+    and (every page: Int {
+      frame = frame_in(links, page)
+      if frame >= 0 {
+        home_in(homes, frame) >= 0 and rank_in(links, page) <= rank_in(links, home_in(homes, frame))
+      }
+    })
+    and (every page: Int {
+      next = next_in(links, page)
+      if next >= 0 {
+        frame_in(links, next) == frame_in(links, page)
+          and rank_in(links, next) < rank_in(links, page)
+      }
+    })
+    and every page: Int {
+      every other: Int {
+        if page != other
+            and frame_in(links, page) >= 0
+            and frame_in(links, page) == frame_in(links, other)
+            and rank_in(links, other) <= rank_in(links, page) {
+          next_in(links, page) >= 0
+            and rank_in(links, other) <= rank_in(links, next_in(links, page))
+        }
+      }
+    }
+}
+
+// A page's entry leads to the bytes of the frame that it maps to.
+spec fn Memory.blocks_are_valid(self) -> Bool {
+  opaque
+
+  every page: Int {
+    if @is_mapped(page) {
+      @storage.blocks.get(@frame_at(page)) == @entry_at(page).block
+    }
+  }
+}
+
+// A frame has a block exactly while it has a page, and only a frame with neither is spare.
+spec fn frames_are_counted(
+  homes: [PageId?],
+  spare: [FrameId],
+  blocks: SpecMap<Int, Block>,
+) -> Bool {
+  opaque
+
+  blocks.size() == homes.size - spare.size
+    and (every frame: Int { blocks.has(frame) == (home_in(homes, frame) >= 0) })
+    and (every frame in spare { Int(frame) < homes.size and home_in(homes, Int(frame)) < 0 })
+    and spare.all_distinct(frame => frame)
+}
+
+// A guest has its home's size class, and a large object's page shares its frame with no other.
+spec fn Memory.roles_are_valid(self) -> Bool {
+  opaque
+
+  every page: Int {
+    entry = @entry_at(page)
+    home = @home_at(@frame_at(page))
+    match entry.role {
+      :unmapped => not @is_mapped(page)
+      :large => @is_mapped(page) and home == page and entry.slot_size == page_size
+      :open_home | :full_home =>
+        @is_mapped(page) and home == page and entry.slot_size == size_class.slot_size(entry.class)
+      :guest => @is_mapped(page)
+        and @is_home(home)
+        and entry.class == @entry_at(home).class
+        and entry.slot_size == size_class.slot_size(entry.class)
+    }
+  }
+}
+
+// Objects are in their class's slots, and no other page of the frame has, or may use, the same one.
+spec fn Memory.slots_are_valid(self) -> Bool {
+  opaque
+
+  (every page: Int {
+    every granule: Granule {
+      is_slot = size_class.slot_starts(@entry_at(page).class).has(granule)
+      (if @is_usable(page, granule) { @is_home(page) and is_slot })
+        and if @has_object(page, granule) {
+          @is_mapped(page) and if @is_large(page) { granule == 0 } else { is_slot }
+        }
+    }
+  })
+    and every page: Int {
+      every other: Int {
+        every granule: Granule {
+          if @has_object(page, granule) and other != page and @frame_at(other) == @frame_at(page) {
+            not @has_object(other, granule) and not @is_usable(other, granule)
+          }
+        }
+      }
+    }
+}
+
+// A mapped page is in a reserved run, which is either that page or all of one large object's.
+spec fn Memory.runs_are_valid(self) -> Bool {
+  opaque
+
+  (every page: Int {
+    first = @first_at(page)
+    if @is_large(page) {
+      first <= page < first + @runs.reserved(first) and @is_large(first) and @has_object(first, 0)
+    } else {
+      not @is_mapped(page) or @runs.reserved(page) == 1
+    }
+  })
+    and every first: Int {
+      if @is_large(first) and @has_object(first, 0) {
+        @count_at(first) == @runs.reserved(first)
+          and @count_at(first) >= 1
+          and every page in first..first + @count_at(first) {
+            @is_large(page) and @first_at(page) == first
+          }
+      }
+    }
+}
+
+// Says whether an object was found since the last edit of its page.
+pub spec fn Memory.is_current(self, object: Object) -> Bool {
+  @is_live(object.address) and object.entry == @entry_at(page_number(object.address))
+}
+
+// Says whether a live object starts at this address.
+pub spec fn Memory.is_live(self, address: Address) -> Bool {
+  Int(address) % granule_size == 0 and @has_object(page_number(address), granule_of(address))
+}
+
+// Says whether a page has the frame, the run and the slots that it had before.
+spec fn Memory.keeps_page(self, before: Memory, page: Int) -> Bool {
+  @frame_at(page) == before.frame_at(page)
+    and @first_at(page) == before.first_at(page)
+    and @count_at(page) == before.count_at(page)
+}
+
+// Says whether nothing has changed but the storage, and where the entries say its blocks are.
+spec fn Memory.has_tables_of(self, before: Memory) -> Bool {
+  identical(self, Memory { ..before, entries: @entries, storage: @storage })
+    and @entries.size == before.entries.size
+    and every page: Int {
+      @entry_at(page) == Entry { ..before.entry_at(page), block: @entry_at(page).block }
+    }
+}
+
+// Says whether nothing has changed but that some of one frame's pages are now another's.
+spec fn Memory.has_moved_pages(
+  self,
+  before: Memory,
+  source: Int,
+  target: Int,
+  block: Block,
+) -> Bool {
+  identical(self, Memory { ..before, entries: @entries, links: @links, homes: @homes })
+    and @entries.size == before.entries.size
+    and @links.size == before.links.size
+    and @homes.size == before.homes.size
+    and lists_are_valid(@links, @homes)
+    and @home_at(target) >= 0
+    and (every frame: Int {
+      frame == source or frame == target or @home_at(frame) == before.home_at(frame)
+    })
+    and every page: Int {
+      @first_at(page) == before.first_at(page)
+        and @count_at(page) == before.count_at(page)
+        and if @frame_at(page) == before.frame_at(page) {
+          @entry_at(page) == before.entry_at(page)
+        } else {
+          before.frame_at(page) == source
+            and @frame_at(page) == target
+            and @entry_at(page) == Entry { ..before.entry_at(page), block }
+        }
+    }
+}
+
+// Says whether nothing has changed but one page's role, and the slots that it may use.
+spec fn Memory.has_new_role(self, before: Memory, page: Int) -> Bool {
+  identical(self, Memory { ..before, entries: @entries, slots: @slots })
+    and @entries.size == before.entries.size
+    and @slots.size == before.slots.size
+    and @entry_at(page) == Entry { ..before.entry_at(page), role: @entry_at(page).role }
+    and (every other: Int { other == page or @entry_at(other) == before.entry_at(other) })
+    and every other: Int {
+      every granule: Granule {
+        @has_object(other, granule) == before.has_object(other, granule)
+          and (other == page or @is_usable(other, granule) == before.is_usable(other, granule))
+      }
+    }
+}
+
+// Says whether the tables are what merging two frames should make of them.
+pub spec fn Memory.is_merge_of(self, before: Memory, source: Int, target: Int) -> Bool {
+  home = @home_at(target)
+  identical(@runs, before.runs)
+    and before.frame_at(home) == source
+    and @is_home(home)
+    and @home_at(source) < 0
+    and (every frame: Int {
+      frame == source or frame == target or @home_at(frame) == before.home_at(frame)
+    })
+    and (every page: Int {
+      was = before.frame_at(page)
+      @frame_at(page) == (if was == source { target } else { was })
+        and @first_at(page) == before.first_at(page)
+        and @count_at(page) == before.count_at(page)
+        and @entry_at(page).class == before.entry_at(page).class
+        and @entry_at(page).slot_size == before.entry_at(page).slot_size
+        and (page == home
+          or @entry_at(page).role
+            == if @frame_at(page) == target { :guest } else { before.entry_at(page).role })
+    })
+    and every page: Int {
+      every granule: Granule {
+        was_vacant = before.is_usable(before.home_at(target), granule)
+          and not before.is_taken(target, granule)
+          and not before.is_taken(source, granule)
+        @has_object(page, granule) == before.has_object(page, granule)
+          and @is_usable(page, granule)
+            == if page == home {
+              was_vacant or @has_object(page, granule)
+            } else {
+              @frame_at(page) != target and before.is_usable(page, granule)
+            }
+      }
+    }
+}
+
+proof fn objects_are_taken(memory: Memory) {
+  require memory.is_valid()
+  claim every page: Int {
+    every granule: Granule {
+      if memory.has_object(page, granule) and not memory.is_large(page) {
+        memory.is_taken(memory.frame_at(page), granule)
+      }
+    }
+  }
+}
+
+proof fn merge_is_valid(before: Memory, merged: Memory, source: Int, target: Int) {
+  require before.is_valid(), source != target
+  require before.is_home(before.home_at(source)), before.is_home(before.home_at(target))
+  require before.entry_at(before.home_at(source)).class
+    == before.entry_at(before.home_at(target)).class
+  require every granule: Granule {
+    not (before.is_taken(source, granule) and before.is_taken(target, granule))
+  }
+
+  require merged.is_merge_of(before, source, target)
+  claim merged.roles_are_valid()
+  claim merged.slots_are_valid()
+  claim merged.runs_are_valid()
+
+  objects_are_taken(before)
+  prove every page: Int { merged.is_large(page) == before.is_large(page) }
+}
