@@ -7,9 +7,10 @@
 pub module
 
 import random
-import ./core/memory { Memory, Object, PageId }
+import ./core/bitmap { Granule }
+import ./core/memory { FrameId, Memory, Object, PageId }
 import ./core/open_frames { OpenFrames }
-import ./core/pairing { Candidate }
+import ./core/pairing { Candidate, Merge }
 import ./core/size_class { SizeClass, class_count, max_small_size }
 
 pub const page_size = size_class.page_size
@@ -65,6 +66,15 @@ pub type Allocator {
   // may have been freed since, but only `allocate` could reuse its address, and that resets this.
   blank: Address = no_address,
   filled_since_free: Int = 0,  // This counts the frames that have become full since the last free.
+}
+  claim @memory.is_valid()
+  claim lists_open_homes(@open, @memory)
+
+// Says whether each class's list has only the open homes of that class.
+spec fn lists_open_homes(open: OpenFrames, memory: Memory) -> Bool {
+  every class: SizeClass {
+    every home in open.of_class(class) { memory.open_class(Int(home)) == class }
+  }
 }
 
 const no_address = Address(0)
@@ -243,18 +253,24 @@ inline fn Allocator.prefetch_next_frames(self, class: SizeClass) {
 }
 
 fn Allocator.add_frame(edit self, class: SizeClass) -> PageId {
+  claim if succeeds { @open.of_class(class).last() == result }
+
   home = @memory.map_slots(class) else fail AllocateError.out_of_addresses
   @open.add(class, home)
   home
 }
 
 fn Allocator.allocate_large(edit self, page_count: Size) -> Address {
+  proved require page_count >= 1
+
   address = @memory.map_large(page_count) else fail AllocateError.out_of_addresses
   @object_bytes += page_count * page_size
   address
 }
 
 fn Allocator.free_large_or_guest(edit self, object: Object) {
+  proved require @memory.is_current(object) and object.entry.role is not :open_home | :full_home
+
   @object_bytes -= @memory.size_of(object)
   if object.entry.role == :large { return @memory.unmap_large(object) }
 
@@ -264,6 +280,9 @@ fn Allocator.free_large_or_guest(edit self, object: Object) {
 }
 
 fn Allocator.unmap_home(edit self, class: SizeClass, home: PageId) {
+  proved require @memory.open_class(Int(home)) == class
+  proved require every granule: Granule { not @memory.has_object(Int(home), granule) }
+
   match @memory.unmap_home(home) {
     some(successor) => @open.rename(class, home, successor)
     none => @open.remove(class, home)
@@ -276,21 +295,78 @@ fn Allocator.mesh_class(
   tries_per_frame: Size,
   edit report: MeshReport,
 ) {
-  starts = size_class.slot_starts(class)
-  candidates = @open.of_class(class).map(home => {
-    Candidate { frame: @memory.frame_of(home), occupied: starts.without(@memory.vacant(home)) }
-  })
-
-  plan = pairing.plan(candidates, starts.count(), tries_per_frame, edit @rng)
+  candidates = @candidates(class)
+  spec given = candidates
+  plan = pairing.plan(candidates, size_class.slot_starts(class).count(), tries_per_frame, edit @rng)
   report.pairs_tried += plan.pairs_tried
 
-  for merge in plan.merges {
-    old_home = @memory.home(merge.target)
-    @open.remove(class, @memory.home(merge.source))
-    report.bytes_copied += @memory.merge(merge.source, merge.target)
+  for done, merge in plan.merges {
+    // Each merge that's still to come is of two frames of this class that don't overlap.
+    invariant every later in done..plan.merges.size {
+      Merge { source, target } = plan.merges[later]
+      @memory.frame_class(Int(source)) == class
+        and @memory.frame_class(Int(target)) == class
+        and every granule: Granule {
+          if pairing.occupies(given, source, granule) {
+            not @memory.is_taken(Int(target), granule)
+          } else {
+            not @memory.is_taken(Int(source), granule)
+          }
+        }
+    }
+
+    report.bytes_copied += @merge(class, merge.source, merge.target)
     report.frames_released += 1
-    home = @memory.home(merge.target)
-    @open.rename(class, old_home, home)
-    if @memory.role(home) == :full_home { @open.remove(class, home) }
   }
+}
+
+fn Allocator.candidates(self, class: SizeClass) -> List<Candidate> {
+  claim result.size == @open.of_class(class).size and result.all_distinct(each => each.frame)
+  claim every frame: FrameId {
+    if pairing.has_frame(result, frame) {
+      @memory.frame_class(Int(frame)) == class and every granule: Granule {
+        pairing.occupies(result, frame, granule) == @memory.is_taken(Int(frame), granule)
+      }
+    }
+  }
+
+  proof memory.open_pages_are_homes(@memory)
+  starts = size_class.slot_starts(class)
+  @open.of_class(class).map(home => {
+    Candidate { frame: @memory.frame_of(home), occupied: starts.without(@memory.vacant(home)) }
+  })
+}
+
+// Returns the number of bytes copied.
+fn Allocator.merge(edit self, class: SizeClass, source: FrameId, target: FrameId) -> Int {
+  proved require source != target
+  proved require @memory.frame_class(Int(source)) == class
+    and @memory.frame_class(Int(target)) == class
+  proved require every granule: Granule {
+    not (@memory.is_taken(Int(source), granule) and @memory.is_taken(Int(target), granule))
+  }
+
+  claim @memory.keeps_other_frames(old @memory, Int(source), Int(target))
+  claim @memory.frame_class(Int(target)) == class
+  claim every granule: Granule {
+    if @memory.is_taken(Int(target), granule) {
+      (old @memory).is_taken(Int(target), granule) or (old @memory).is_taken(Int(source), granule)
+    }
+  }
+
+  old_home = @memory.home(target)
+  @open.remove(class, @memory.home(source))
+  bytes_copied = @memory.merge(source, target)
+  home = @memory.home(target)
+  @open.rename(class, old_home, home)
+  prove every page in @open.of_class(class) {
+    page == home or @memory.open_class(Int(page)) == class
+  }
+
+  prove every other: SizeClass {
+    every page in @open.of_class(other) { other == class or @memory.open_class(Int(page)) == other }
+  }
+
+  if @memory.role(home) == :full_home { @open.remove(class, home) }
+  bytes_copied
 }

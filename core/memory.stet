@@ -104,6 +104,10 @@ pub fn Memory.role(self, page: PageId) -> Role { @entries[page].role }
 
 // Returns the slots of a home's frame that no page is using.
 pub inline fn Memory.vacant(self, home: PageId) -> Bitmap {
+  claim every granule: Granule {
+    result.has(granule) == (@is_usable(Int(home), granule) and not @has_object(Int(home), granule))
+  }
+
   slots = @slots[Int(home)]
   slots.usable.without(slots.objects)
 }
@@ -149,6 +153,10 @@ pub fn Memory.size_of(self, object: Object) -> Size {
 pub fn Memory.map_slots(edit self, class: SizeClass) -> PageId? {
   proved require @is_valid()
   claim @is_valid()
+  claim @stays_open(old self)
+  claim if result is some(page) {
+    (old self).open_class(Int(page)) < 0 and @open_class(Int(page)) == class
+  }
 
   page = try @reserve_run(1)
   @map(page, u16(size_class.slot_size(class)), class, :open_home, proof_only(Int(page)))
@@ -161,6 +169,7 @@ pub fn Memory.map_slots(edit self, class: SizeClass) -> PageId? {
 pub inline fn Memory.occupy(edit self, home: PageId, granule: Granule, is_last: Bool) -> Address {
   proved require @is_valid()
   claim @is_valid()
+  claim @others_stay_open(old self, if is_last { Int(home) } else { -1 })
 
   edit slots = @slots[Int(home)]
   if not slots.usable.has(granule) or slots.objects.has(granule) {
@@ -177,6 +186,8 @@ pub inline fn Memory.occupy(edit self, home: PageId, granule: Granule, is_last: 
 pub inline fn Memory.vacate_home(edit self, object: Object) -> Bool {
   proved require @is_valid() and @is_current(object) and @is_home(page_number(object.address))
   claim @is_valid()
+  claim @stays_open(old self) and @open_class(page_number(object.address)) == object.entry.class
+  claim result == every granule: Granule { not @has_object(page_number(object.address), granule) }
 
   @entries[object.page()].role = :open_home
   edit objects = @slots[Int(object.page())].objects
@@ -190,6 +201,11 @@ pub fn Memory.unmap_home(edit self, home: PageId) -> PageId? {
   proved require @is_valid() and @is_home(Int(home))
   proved require every granule: Granule { not @has_object(Int(home), granule) }
   claim @is_valid()
+  claim @others_stay_open(old self, Int(home))
+  claim if result is some(page) {
+    (old self).open_class(Int(page)) < 0
+      and @open_class(Int(page)) == (old self).entry_at(Int(home)).class
+  }
 
   usable = @slots[Int(home)].usable
   successor = @link(home).next
@@ -209,6 +225,9 @@ pub fn Memory.unmap_home(edit self, home: PageId) -> PageId? {
 pub fn Memory.vacate_guest(edit self, object: Object) {
   proved require @is_valid() and @is_current(object) and object.entry.role == :guest
   claim @is_valid()
+  claim @stays_open(old self)
+  claim @open_class((old self).home_at((old self).frame_at(page_number(object.address))))
+    == object.entry.class
 
   page = object.page()
   home = @home(@frame_of(page))
@@ -227,6 +246,7 @@ pub fn Memory.vacate_guest(edit self, object: Object) {
 pub fn Memory.map_large(edit self, page_count: Size) -> Address? {
   proved require @is_valid() and page_count >= 1
   claim @is_valid()
+  claim @stays_open(old self)
 
   first = try @reserve_run(page_count)
   spec before = self
@@ -252,6 +272,7 @@ pub fn Memory.map_large(edit self, page_count: Size) -> Address? {
 pub fn Memory.unmap_large(edit self, object: Object) {
   proved require @is_valid() and @is_current(object) and object.entry.role == :large
   claim @is_valid()
+  claim @stays_open(old self)
 
   first = object.page()
   page_count = @link(first).page_count
@@ -282,9 +303,24 @@ pub fn Memory.merge(edit self, source: FrameId, target: FrameId) -> Int {
   // These are tested on every merge, so a mistake in the search can't overwrite an object.
   require source != target, @home_entry(source).slot_size == @home_entry(target).slot_size
   require not @occupied(source).overlaps(@occupied(target))
-  proved require @is_valid() and @is_home(@home_at(Int(source))) and @is_home(@home_at(Int(target)))
-  proved require @entry_at(@home_at(Int(source))).class == @entry_at(@home_at(Int(target))).class
-  claim @is_valid() and @is_merge_of(old self, Int(source), Int(target))
+  proved require @is_valid() and source != target
+  proved require @frame_class(Int(source)) >= 0
+    and @frame_class(Int(source)) == @frame_class(Int(target))
+  proved require every granule: Granule {
+    not (@is_taken(Int(source), granule) and @is_taken(Int(target), granule))
+  }
+
+  claim @is_valid() and @keeps_other_frames(old self, Int(source), Int(target))
+  claim @frame_class(Int(target)) == (old self).frame_class(Int(target))
+  claim every granule: Granule {
+    if @is_taken(Int(target), granule) {
+      (old self).is_taken(Int(target), granule) or (old self).is_taken(Int(source), granule)
+    }
+  }
+
+  claim @home_at(Int(target)) == (old self).home_at(Int(source))
+    or (old self).open_class(@home_at(Int(target))) < 0
+  claim @frame_count() == (old self).frame_count() - 1
 
   from = @home_entry(source)
   to = @home_entry(target)
@@ -397,6 +433,7 @@ fn Memory.move_pages(edit self, source: FrameId, target: FrameId, block: Block) 
 pub fn Memory.trim(edit self, allowed: Size) {
   proved require @is_valid()
   claim @is_valid() and @has_tables_of(old self) and @storage.keeps_bytes(old @storage)
+  claim @stays_open(old self) and @frame_count() == (old self).frame_count()
 
   moves = @storage.trim(allowed)
   spec trimmed = @storage

@@ -55,6 +55,25 @@ pub spec fn Memory.is_home(self, page: Int) -> Bool {
 
 pub spec fn Memory.is_large(self, page: Int) -> Bool { @entry_at(page).role == :large }
 
+// Returns the size class of a home whose frame has a vacant slot, or -1 for any other page.
+pub spec fn Memory.open_class(self, page: Int) -> Int {
+  if @entry_at(page).role == :open_home { @entry_at(page).class } else { -1 }
+}
+
+// Returns the size class of a frame of small objects, or -1 for any other frame.
+pub spec fn Memory.frame_class(self, frame: Int) -> Int {
+  if @is_home(@home_at(frame)) { @entry_at(@home_at(frame)).class } else { -1 }
+}
+
+// Says whether each home that was open still is.
+pub spec fn Memory.stays_open(self, before: Memory) -> Bool { @others_stay_open(before, -1) }
+
+pub spec fn Memory.others_stay_open(self, before: Memory, closed: Int) -> Bool {
+  every page: Int {
+    page == closed or before.open_class(page) < 0 or @open_class(page) == before.open_class(page)
+  }
+}
+
 // Says whether a frame has a slot here that a new object may not take.
 pub spec fn Memory.is_taken(self, frame: Int, granule: Granule) -> Bool {
   home = @home_at(frame)
@@ -271,8 +290,24 @@ spec fn Memory.has_new_role(self, before: Memory, page: Int) -> Bool {
     }
 }
 
+pub spec fn Memory.keeps_other_frames(self, before: Memory, source: Int, target: Int) -> Bool {
+  (every page: Int {
+    page == before.home_at(source)
+      or page == before.home_at(target)
+      or before.open_class(page) < 0
+      or @open_class(page) == before.open_class(page)
+  })
+    and every frame: Int {
+      if frame != source and frame != target {
+        @frame_class(frame) == before.frame_class(frame) and every granule: Granule {
+          @is_taken(frame, granule) == before.is_taken(frame, granule)
+        }
+      }
+    }
+}
+
 // Says whether the tables are what merging two frames should make of them.
-pub spec fn Memory.is_merge_of(self, before: Memory, source: Int, target: Int) -> Bool {
+spec fn Memory.is_merge_of(self, before: Memory, source: Int, target: Int) -> Bool {
   home = @home_at(target)
   identical(@runs, before.runs)
     and before.frame_at(home) == source
@@ -308,6 +343,16 @@ pub spec fn Memory.is_merge_of(self, before: Memory, source: Int, target: Int) -
     }
 }
 
+// An open page is its frame's home, and so no two of them have the same frame.
+pub proof fn open_pages_are_homes(memory: Memory) {
+  require memory.is_valid()
+  claim every page: Int {
+    if memory.open_class(page) >= 0 {
+      memory.is_mapped(page) and memory.home_at(memory.frame_at(page)) == page
+    }
+  }
+}
+
 proof fn objects_are_taken(memory: Memory) {
   require memory.is_valid()
   claim every page: Int {
@@ -332,6 +377,14 @@ proof fn merge_is_valid(before: Memory, merged: Memory, source: Int, target: Int
   claim merged.roles_are_valid()
   claim merged.slots_are_valid()
   claim merged.runs_are_valid()
+  claim merged.frame_class(target) == before.frame_class(target)
+  claim every granule: Granule {
+    if merged.is_taken(target, granule) {
+      before.is_taken(target, granule) or before.is_taken(source, granule)
+    }
+  }
+
+  claim merged.keeps_other_frames(before, source, target)
 
   objects_are_taken(before)
   prove every page: Int { merged.is_large(page) == before.is_large(page) }

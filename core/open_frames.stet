@@ -13,18 +13,38 @@ pub type OpenFrames {
   // Where each home is in its class's list, by the page's number.
   positions: List<u32>,
 }
+  claim every list in @by_class { list.homes.all_distinct(home => home) }
+
+pub spec fn OpenFrames.has(self, class: SizeClass, home: PageId) -> Bool {
+  @by_class[class].homes.has(home)
+}
+
+spec fn OpenFrames.differs_only_in(self, before: OpenFrames, class: SizeClass) -> Bool {
+  every other: SizeClass { other == class or @of_class(other) == before.of_class(other) }
+}
 
 pub fn OpenFrames.new() -> OpenFrames {
+  claim every class: SizeClass { result.of_class(class).is_empty() }
+
   OpenFrames { by_class: [OpenList {}; class_count], positions: [] }
 }
 
 pub inline fn OpenFrames.of_class(self, class: SizeClass) -> [PageId] { @by_class[class].homes }
 
 pub inline fn OpenFrames.add(edit self, class: SizeClass, home: PageId) {
+  proved require not @has(class, home)
+  claim @of_class(class) == (old self).of_class(class) + [home]
+    and @differs_only_in(old self, class)
+
   @by_class[class].homes.push(home)
 }
 
 pub inline fn OpenFrames.remove_last(edit self, class: SizeClass) {
+  spec was = (old self).of_class(class)
+
+  proved require was.size > 0
+  claim @of_class(class) == was[..was.size - 1] and @differs_only_in(old self, class)
+
   edit list = @by_class[class]
   list.homes.truncate(list.homes.size - 1)
   list.recorded = min(list.recorded, list.homes.size)
@@ -32,13 +52,25 @@ pub inline fn OpenFrames.remove_last(edit self, class: SizeClass) {
 
 // The last frame takes the place of the one that's removed.
 pub fn OpenFrames.remove(edit self, class: SizeClass, home: PageId) {
+  claim every page: PageId {
+    @has(class, page) == (page != home and (old self).has(class, page))
+  }
+
+  claim @differs_only_in(old self, class)
+
   last = @of_class(class).last() else panic("only an open frame is removed")
-  if home != last { @rename(class, home, last) }
   @remove_last(class)
+  if home != last { @rename(class, home, last) }
 }
 
 // Keeps a frame's place in its list when it gets a new home.
 pub fn OpenFrames.rename(edit self, class: SizeClass, home: PageId, new_home: PageId) {
+  proved require not @has(class, new_home)
+  claim (old self).has(class, home) and @differs_only_in(old self, class)
+  claim every page: PageId {
+    @has(class, page) == (page == new_home or (page != home and (old self).has(class, page)))
+  }
+
   edit list = @by_class[class]
   for position in list.recorded..list.homes.size {
     record(edit @positions, list.homes[position], position)

@@ -172,11 +172,12 @@ pub fn Storage.release(edit self, block: Block) {
 
 // Returns some bytes of a block.
 pub inline fn Storage.bytes(self, block: Block, start: Int, size: Int) -> [u8] {
-  proved require is_in_block(start, size)
   claim result.size == size
   claim every owner: Int {
     every i in 0..size {
-      if @blocks.get(owner) == block { result[i] == @byte(owner, start + i) }
+      if @blocks.get(owner) == block and is_in_block(start, size) {
+        result[i] == @byte(owner, start + i)
+      }
     }
   }
 
