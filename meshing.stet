@@ -70,6 +70,61 @@ pub type Allocator {
   claim @memory.is_valid()
   claim lists_open_homes(@open, @memory)
 
+// The claims below describe an allocator by what a caller can see: which addresses have a live
+// object, each one's size, and its bytes.
+pub spec fn Allocator.is_live(self, address: Address) -> Bool { @memory.is_live(address) }
+
+pub spec fn Allocator.size(self, address: Address) -> Int { @memory.size_at(address) }
+
+pub spec fn Allocator.byte(self, address: Address, at: Int) -> u8 {
+  if address == @blank { 0 } else { @memory.byte(address, at) }
+}
+
+// Says whether an address has the object that it had before, with the same bytes, or still has
+// none.
+pub spec fn Allocator.keeps(self, before: Allocator, address: Address) -> Bool {
+  @is_live(address) == before.is_live(address)
+    and if before.is_live(address) {
+      @size(address) == before.size(address)
+        and every at in 0..before.size(address) { @byte(address, at) == before.byte(address, at) }
+    }
+}
+
+// Says whether a range is all inside a live object.
+pub spec fn Allocator.has_range(self, address: Address, at: Int, size: Int) -> Bool {
+  @is_live(address) and 0 <= at <= at + size <= @size(address)
+}
+
+// Says whether some bytes are now in an object at `at`, and no other byte of any object has
+// changed.
+pub spec fn Allocator.has_written(
+  self,
+  before: Allocator,
+  address: Address,
+  bytes: [u8],
+  at: Int,
+) -> Bool {
+  @is_live(address)
+    and @size(address) == before.size(address)
+    and (every i in 0..before.size(address) {
+      @byte(address, i)
+        == if at <= i < at + bytes.size { bytes[i - at] } else { before.byte(address, i) }
+    })
+    and every other: Address { other == address or @keeps(before, other) }
+}
+
+// No two bytes of live objects have the same physical address, or are kept in the same place.
+pub proof fn no_byte_is_shared(heap: Allocator, a: Address, i: Int, b: Address, j: Int) {
+  require heap.has_range(a, i, 1), heap.has_range(b, j, 1), a != b or i != j
+  claim if heap.physical_address(a, i) returns x and heap.physical_address(b, j) returns y {
+    x != y
+  }
+
+  claim heap.memory.stored_at(a, i) != heap.memory.stored_at(b, j)
+
+  memory.bytes_are_apart(heap.memory, a, i, b, j)
+}
+
 // Says whether each class's list has only the open homes of that class.
 spec fn lists_open_homes(open: OpenFrames, memory: Memory) -> Bool {
   every class: SizeClass {
@@ -120,12 +175,22 @@ pub inline fn Allocator.free(edit self, address: Address) fails AccessError {
 
 // Returns how many bytes an object has, which is the size that was asked for, rounded up.
 pub fn Allocator.size_of(self, address: Address) -> Size fails AccessError {
+  claim if @is_live(address) { succeeds and result == @size(address) } else { fails :not_allocated }
+
   @memory.size_of(@find(address))
 }
 
 // Copies bytes into an object, starting `at` bytes into it.
 pub inline fn Allocator.write(edit self, address: Address, bytes: [u8], at: Int = 0)
     fails AccessError {
+  claim fails == not (old self).has_range(address, at, bytes.size)
+  claim (fails :not_allocated) == not (old self).is_live(address)
+  claim if succeeds {
+    @has_written(old self, address, bytes, at)
+  } else {
+    identical(self, old self)
+  }
+
   object = @find(address)
   if not object.slot_has(at, bytes.size) { return @write_any(address, bytes, at) }
   if address != @blank { return @memory.write_slot(object, at, bytes) }
@@ -137,6 +202,12 @@ pub inline fn Allocator.write(edit self, address: Address, bytes: [u8], at: Int 
 // Returns a copy of `size` bytes of an object, starting `at` bytes into it.
 pub inline fn Allocator.read(self, address: Address, size: Int, at: Int = 0) -> List<u8>
     fails AccessError {
+  claim fails == not @has_range(address, at, size)
+  claim (fails :not_allocated) == not @is_live(address)
+  claim if succeeds {
+    result.size == size and every i in 0..size { result[i] == @byte(address, at + i) }
+  }
+
   object = @find(address)
   if address == @blank or not object.slot_has(at, size) { return @read_any(address, size, at) }
   copy @memory.fetch(object, at, size)
@@ -145,6 +216,14 @@ pub inline fn Allocator.read(self, address: Address, size: Int, at: Int = 0) -> 
 // Does what `read` does, but fills the caller's buffer.
 pub inline fn Allocator.read_into(self, address: Address, edit out: [u8], at: Int = 0)
     fails AccessError {
+  claim fails == not @has_range(address, at, out.size)
+  claim (fails :not_allocated) == not @is_live(address)
+  claim if succeeds {
+    every i in 0..out.size { out[i] == @byte(address, at + i) }
+  } else {
+    out == old out
+  }
+
   object = @find(address)
   if address == @blank or not object.slot_has(at, out.size) {
     return @read_any_into(address, edit out, at)
@@ -156,6 +235,10 @@ pub inline fn Allocator.read_into(self, address: Address, edit out: [u8], at: In
 // Returns where one byte of an object is in physical memory now: its frame's number times the page
 // size, plus an offset.
 pub fn Allocator.physical_address(self, address: Address, at: Int = 0) -> Int fails AccessError {
+  claim fails == not @has_range(address, at, 1)
+  claim (fails :not_allocated) == not @is_live(address)
+  claim if succeeds { result == @memory.physical(address, at) }
+
   @memory.translate(@find_range(address, at, 1), at)
 }
 
@@ -185,6 +268,10 @@ inline fn Allocator.find(self, address: Address) -> Object {
 }
 
 fn Allocator.find_range(self, address: Address, at: Int, size: Int) -> Object {
+  claim fails == not @has_range(address, at, size)
+  claim (fails :not_allocated) == not @is_live(address)
+  claim if succeeds { result.address == address and @memory.is_current(result) }
+
   object = @find(address)
   if at < 0 or size < 0 or size > @memory.size_of(object) - at { fail AccessError.out_of_bounds }
   object
@@ -195,6 +282,14 @@ fn Allocator.find_range(self, address: Address, at: Int, size: Int) -> Object {
 // ask for the next one's. The three `any` functions handle the other ranges, and blank objects.
 // They're `simd` only because that keeps them from being inlined too.
 simd fn Allocator.write_any(edit self, address: Address, bytes: [u8], at: Int) {
+  claim fails == not (old self).has_range(address, at, bytes.size)
+  claim (fails :not_allocated) == not (old self).is_live(address)
+  claim if succeeds {
+    @has_written(old self, address, bytes, at)
+  } else {
+    identical(self, old self)
+  }
+
   object = @find_range(address, at, bytes.size)
   @memory.store(object, at, bytes)
   if address == @blank {
@@ -205,6 +300,12 @@ simd fn Allocator.write_any(edit self, address: Address, bytes: [u8], at: Int) {
 }
 
 simd fn Allocator.read_any(self, address: Address, size: Int, at: Int) -> List<u8> {
+  claim fails == not @has_range(address, at, size)
+  claim (fails :not_allocated) == not @is_live(address)
+  claim if succeeds {
+    result.size == size and every i in 0..size { result[i] == @byte(address, at + i) }
+  }
+
   object = @find_range(address, at, size)
   var bytes = List.filled(size, u8(0))
   if address != @blank { @memory.load(object, at, edit bytes) }
@@ -212,6 +313,14 @@ simd fn Allocator.read_any(self, address: Address, size: Int, at: Int) -> List<u
 }
 
 simd fn Allocator.read_any_into(self, address: Address, edit out: [u8], at: Int) {
+  claim fails == not @has_range(address, at, out.size)
+  claim (fails :not_allocated) == not @is_live(address)
+  claim if succeeds {
+    every i in 0..out.size { out[i] == @byte(address, at + i) }
+  } else {
+    out == old out
+  }
+
   object = @find_range(address, at, out.size)
   if address == @blank { out.fill(0) } else { @memory.load(object, at, edit out) }
 }

@@ -42,8 +42,9 @@ pub inline fn OpenFrames.add(edit self, class: SizeClass, home: PageId) {
 pub inline fn OpenFrames.remove_last(edit self, class: SizeClass) {
   spec was = (old self).of_class(class)
 
-  proved require was.size > 0
-  claim @of_class(class) == was[..was.size - 1] and @differs_only_in(old self, class)
+  claim was.size > 0
+    and @of_class(class) == was[..was.size - 1]
+    and @differs_only_in(old self, class)
 
   edit list = @by_class[class]
   list.homes.truncate(list.homes.size - 1)
