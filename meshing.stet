@@ -69,6 +69,12 @@ pub type Allocator {
 }
   claim @memory.is_valid()
   claim lists_open_homes(@open, @memory)
+  // An object keeps its address and its contents until it's written to or freed.
+  claim every pub method except [write, free] {
+    every address: Address {
+      if (old self).is_live(address) { @keeps(old self, address) }
+    }
+  }
 
 // The claims below describe an allocator by what a caller can see: which addresses have a live
 // object, each one's size, and its bytes.
@@ -140,11 +146,24 @@ const warm_frame_count = 1024
 
 // The same seed and the same calls give the same addresses.
 pub fn Allocator.new(seed: Int = 0) -> Allocator {
+  claim every address: Address { not result.is_live(address) }
+
   Allocator { memory: Memory.new(), open: OpenFrames.new(), rng: random.new(seed) }
 }
 
 // Returns the address of a new object of at least `size` bytes, which are all zero.
 pub simd fn Allocator.allocate(edit self, size: Size) -> Address fails AllocateError {
+  claim if succeeds {
+    result != no_address
+      and Int(result) % 16 == 0
+      and not (old self).is_live(result)
+      and @is_live(result)
+      and @size(result) >= size
+      and every at in 0..@size(result) { @byte(result, at) == 0 }
+  }
+
+  claim every other: Address { (succeeds and other == result) or @keeps(old self, other) }
+
   // This has no loop, but `simd` lets it use the newer instructions for shifting and counting bits.
   if @blank != no_address { @clear_blank() }
   address = if size <= max_small_size {
@@ -153,6 +172,7 @@ pub simd fn Allocator.allocate(edit self, size: Size) -> Address fails AllocateE
     @allocate_large(size.ceil_div(page_size))
   }
 
+  proof memory.zero_is_not_live(@memory)
   @objects += 1
   @blank = address
   address
@@ -160,6 +180,15 @@ pub simd fn Allocator.allocate(edit self, size: Size) -> Address fails AllocateE
 
 // Ends an object's life. A later object may be given the same address.
 pub inline fn Allocator.free(edit self, address: Address) fails AccessError {
+  claim if (old self).is_live(address) {
+    succeeds
+  } else {
+    fails :not_allocated and identical(self, old self)
+  }
+
+  claim not @is_live(address)
+    and every other: Address { other == address or @keeps(old self, other) }
+
   object = @find(address)
   @objects -= 1
   @filled_since_free = 0
@@ -246,8 +275,14 @@ pub fn Allocator.physical_address(self, address: Address, at: Int = 0) -> Int fa
 // tries at most `tries_per_frame` pairs for each frame that's partly filled. Another pass tries
 // other pairs, and so may release more.
 pub fn Allocator.mesh(edit self, tries_per_frame: Size = 64) -> MeshReport {
+  claim every address: Address { @keeps(old self, address) }
+
   var report = MeshReport { pairs_tried: 0, frames_released: 0, bytes_copied: 0 }
-  for class in 0..class_count { @mesh_class(u8(class), tries_per_frame, edit report) }
+  for class in 0..class_count {
+    invariant @memory.keeps_all(old @memory) and @blank == old @blank
+
+    @mesh_class(u8(class), tries_per_frame, edit report)
+  }
 
   // A pass is run to win memory back, so it leaves only a little spare.
   @memory.trim(@memory.frame_count() / 16)
@@ -326,6 +361,9 @@ simd fn Allocator.read_any_into(self, address: Address, edit out: [u8], at: Int)
 }
 
 fn Allocator.clear_blank(edit self) {
+  claim @blank == no_address and every address: Address { @keeps(old self, address) }
+
+  proof memory.zero_is_not_live(@memory)
   object = @memory.find(replace(edit @blank, no_address)) else return
   if object.entry.role == :large { return @memory.clear(object, 0, @memory.size_of(object)) }
   @memory.clear_slot(object)
@@ -334,6 +372,14 @@ fn Allocator.clear_blank(edit self) {
 // Uses the frame at the end of the open list. That's usually one that was full a moment ago, which
 // leaves the sparse frames to empty or to be meshed.
 inline fn Allocator.allocate_small(edit self, class: SizeClass) -> Address {
+  claim if succeeds {
+    @memory.has_added(old @memory, result) and @size(result) == size_class.slot_size(class)
+  } else {
+    @memory.keeps_all(old @memory)
+  }
+
+  claim @blank == old @blank
+
   home = @open.of_class(class).last() else { @add_frame(class) }
   vacant = @memory.vacant(home)
   vacant_count = vacant.count()
@@ -363,6 +409,7 @@ inline fn Allocator.prefetch_next_frames(self, class: SizeClass) {
 
 fn Allocator.add_frame(edit self, class: SizeClass) -> PageId {
   claim if succeeds { @open.of_class(class).last() == result }
+  claim @memory.keeps_all(old @memory) and @blank == old @blank
 
   home = @memory.map_slots(class) else fail AllocateError.out_of_addresses
   @open.add(class, home)
@@ -371,6 +418,13 @@ fn Allocator.add_frame(edit self, class: SizeClass) -> PageId {
 
 fn Allocator.allocate_large(edit self, page_count: Size) -> Address {
   proved require page_count >= 1
+  claim if succeeds {
+    @memory.has_added(old @memory, result) and @size(result) == page_count * page_size
+  } else {
+    @memory.keeps_all(old @memory)
+  }
+
+  claim @blank == old @blank
 
   address = @memory.map_large(page_count) else fail AllocateError.out_of_addresses
   @object_bytes += page_count * page_size
@@ -379,6 +433,7 @@ fn Allocator.allocate_large(edit self, page_count: Size) -> Address {
 
 fn Allocator.free_large_or_guest(edit self, object: Object) {
   proved require @memory.is_current(object) and object.entry.role is not :open_home | :full_home
+  claim @memory.has_removed(old @memory, object.address) and @blank == old @blank
 
   @object_bytes -= @memory.size_of(object)
   if object.entry.role == :large { return @memory.unmap_large(object) }
@@ -391,6 +446,7 @@ fn Allocator.free_large_or_guest(edit self, object: Object) {
 fn Allocator.unmap_home(edit self, class: SizeClass, home: PageId) {
   proved require @memory.open_class(Int(home)) == class
   proved require every granule: Granule { not @memory.has_object(Int(home), granule) }
+  claim @memory.keeps_all(old @memory) and @blank == old @blank
 
   match @memory.unmap_home(home) {
     some(successor) => @open.rename(class, home, successor)
@@ -404,12 +460,16 @@ fn Allocator.mesh_class(
   tries_per_frame: Size,
   edit report: MeshReport,
 ) {
+  claim @memory.keeps_all(old @memory) and @blank == old @blank
+
   candidates = @candidates(class)
   spec given = candidates
   plan = pairing.plan(candidates, size_class.slot_starts(class).count(), tries_per_frame, edit @rng)
   report.pairs_tried += plan.pairs_tried
 
   for done, merge in plan.merges {
+    invariant @memory.keeps_all(old @memory) and @blank == old @blank
+
     // Each merge that's still to come is of two frames of this class that don't overlap.
     invariant every later in done..plan.merges.size {
       Merge { source, target } = plan.merges[later]
@@ -454,6 +514,8 @@ fn Allocator.merge(edit self, class: SizeClass, source: FrameId, target: FrameId
   proved require every granule: Granule {
     not (@memory.is_taken(Int(source), granule) and @memory.is_taken(Int(target), granule))
   }
+
+  claim @memory.keeps_all(old @memory) and @blank == old @blank
 
   claim @memory.keeps_other_frames(old @memory, Int(source), Int(target))
   claim @memory.frame_class(Int(target)) == class

@@ -88,6 +88,7 @@ pub inline fn Object.slot_has(self, at: Int, size: Int) -> Bool {
 // Only tests pass a limit, since a page table for the whole address space wouldn't fit in memory.
 pub fn Memory.new(page_limit: PageLimit = max_pages) -> Memory {
   claim result.is_valid()
+  claim every address: Address { not result.is_live(address) }
 
   Memory { runs: Runs.new(page_limit) }
 }
@@ -160,9 +161,12 @@ pub fn Memory.map_slots(edit self, class: SizeClass) -> PageId? {
     (old self).open_class(Int(page)) < 0 and @open_class(Int(page)) == class
   }
 
+  claim @keeps_all(old self)
+
   page = try @reserve_run(1)
   @map(page, u16(size_class.slot_size(class)), class, :open_home, proof_only(Int(page)))
   @slots[Int(page)].usable = size_class.slot_starts(class)
+  proof contents_are_kept(old self, self)
   page
 }
 
@@ -172,6 +176,8 @@ pub inline fn Memory.occupy(edit self, home: PageId, granule: Granule, is_last: 
   proved require @is_valid()
   claim @is_valid()
   claim @others_stay_open(old self, if is_last { Int(home) } else { -1 })
+  claim @has_added(old self, result)
+  claim @size_at(result) == size_class.slot_size((old self).entry_at(Int(home)).class)
 
   edit slots = @slots[Int(home)]
   if not slots.usable.has(granule) or slots.objects.has(granule) {
@@ -180,6 +186,7 @@ pub inline fn Memory.occupy(edit self, home: PageId, granule: Granule, is_last: 
 
   slots.objects.add(granule)
   if is_last { @entries[home].role = :full_home }
+  proof contents_are_kept(old self, self)
   Address(Int(home) * page_size + granule * granule_size)
 }
 
@@ -190,11 +197,14 @@ pub inline fn Memory.vacate_home(edit self, object: Object) -> Bool {
   claim @is_valid()
   claim @stays_open(old self) and @open_class(page_number(object.address)) == object.entry.class
   claim result == every granule: Granule { not @has_object(page_number(object.address), granule) }
+  claim @has_removed(old self, object.address)
 
   @entries[object.page()].role = :open_home
   edit objects = @slots[Int(object.page())].objects
   objects.remove(granule_of(object.address))
-  objects.is_empty()
+  is_empty = objects.is_empty()
+  proof contents_are_kept(old self, self)
+  is_empty
 }
 
 // Unmaps an empty home, and returns the guest that takes its place. If there's none, the frame is
@@ -209,6 +219,8 @@ pub fn Memory.unmap_home(edit self, home: PageId) -> PageId? {
       and @open_class(Int(page)) == (old self).entry_at(Int(home)).class
   }
 
+  claim @keeps_all(old self)
+
   usable = @slots[Int(home)].usable
   successor = @link(home).next
   if successor is some(page) {
@@ -219,6 +231,7 @@ pub fn Memory.unmap_home(edit self, home: PageId) -> PageId? {
 
   @unmap(home)
   @runs.release(u32(Int(home)), 1)
+  proof contents_are_kept(old self, self)
   @trim_after_free()
   successor
 }
@@ -230,6 +243,7 @@ pub fn Memory.vacate_guest(edit self, object: Object) {
   claim @stays_open(old self)
   claim @open_class((old self).home_at((old self).frame_at(page_number(object.address))))
     == object.entry.class
+  claim @has_removed(old self, object.address)
 
   page = object.page()
   home = @home(@frame_of(page))
@@ -237,10 +251,19 @@ pub fn Memory.vacate_guest(edit self, object: Object) {
   @entries[home].role = :open_home
   @slots[Int(home)].usable.add(granule)
   @slots[Int(page)].objects.remove(granule)
-  if @slots[Int(page)].objects.is_empty() {
-    @unmap(page)
-    @runs.release(u32(Int(page)), 1)
-  }
+  prove @is_valid()
+  proof contents_are_kept(old self, self)
+  if @slots[Int(page)].objects.is_empty() { @unmap_guest(page) }
+}
+
+fn Memory.unmap_guest(edit self, page: PageId) {
+  proved require @is_valid() and @entry_at(Int(page)).role == :guest
+  proved require every granule: Granule { not @has_object(Int(page), granule) }
+  claim @is_valid() and @stays_open(old self) and @keeps_all(old self)
+
+  @unmap(page)
+  @runs.release(u32(Int(page)), 1)
+  proof contents_are_kept(old self, self)
 }
 
 // Creates an object in consecutive pages, each with a frame to itself, whose bytes may be anything.
@@ -249,11 +272,16 @@ pub fn Memory.map_large(edit self, page_count: Size) -> Address? {
   proved require @is_valid() and page_count >= 1
   claim @is_valid()
   claim @stays_open(old self)
+  claim if result is some(address) {
+    @has_added(old self, address) and @size_at(address) == page_count * page_size
+  } else {
+    @keeps_all(old self)
+  }
 
   first = try @reserve_run(page_count)
   spec before = self
   for number in Int(first)..Int(first) + page_count {
-    invariant @frames_are_valid() and @roles_are_valid()
+    invariant @frames_are_valid() and @roles_are_valid() and @keeps_bytes(before)
     invariant identical(@slots, before.slots) and identical(@runs, before.runs)
     invariant every page: Int {
       if Int(first) <= page < number {
@@ -268,6 +296,7 @@ pub fn Memory.map_large(edit self, page_count: Size) -> Address? {
 
   @link(first).page_count = u32(page_count)
   @slots[Int(first)].objects.add(0)
+  proof contents_are_kept(old self, self)
   Address(Int(first) * page_size)
 }
 
@@ -275,13 +304,14 @@ pub fn Memory.unmap_large(edit self, object: Object) {
   proved require @is_valid() and @is_current(object) and object.entry.role == :large
   claim @is_valid()
   claim @stays_open(old self)
+  claim @has_removed(old self, object.address)
 
   first = object.page()
   page_count = @link(first).page_count
   spec before = self
   for number in Int(first)..Int(first) + page_count {
     invariant @frames_are_valid() and @roles_are_valid() and @slots_are_valid()
-    invariant identical(@runs, before.runs)
+    invariant identical(@runs, before.runs) and @keeps_bytes(before)
     invariant every page: Int {
       if Int(first) <= page < number {
         not @is_mapped(page)
@@ -296,6 +326,7 @@ pub fn Memory.unmap_large(edit self, object: Object) {
   }
 
   @runs.release(u32(Int(first)), page_count)
+  proof contents_are_kept(old self, self)
   @trim_after_free()
 }
 
@@ -311,6 +342,8 @@ pub fn Memory.merge(edit self, source: FrameId, target: FrameId) -> Int {
   proved require every granule: Granule {
     not (@is_taken(Int(source), granule) and @is_taken(Int(target), granule))
   }
+
+  claim @keeps_all(old self)
 
   claim @is_valid() and @keeps_other_frames(old self, Int(source), Int(target))
   claim @frame_class(Int(target)) == (old self).frame_class(Int(target))
@@ -328,11 +361,10 @@ pub fn Memory.merge(edit self, source: FrameId, target: FrameId) -> Int {
   to = @home_entry(target)
   moved = @occupied(source)
   vacant = @vacant(@home(target)).without(moved)
-  proof size_class.slots_are_apart(from.class)
-  prove from.slot_size == size_class.slot_size(from.class)
   prove every granule: Granule { moved.has(granule) == @is_taken(Int(source), granule) }
   prove every granule: Granule { not (moved.has(granule) and @is_taken(Int(target), granule)) }
-  @copy_slots(from, to, moved)
+  @copy_slots(source, target, moved)
+  spec copied = @storage
 
   @make_guest(@home(source))
   @make_guest(@home(target))
@@ -342,6 +374,7 @@ pub fn Memory.merge(edit self, source: FrameId, target: FrameId) -> Int {
   prove @frames_are_valid()
   prove @is_merge_of(old self, Int(source), Int(target))
   proof merge_is_valid(old self, self, Int(source), Int(target))
+  proof merge_keeps_all(old self, copied, self, Int(source), Int(target), moved)
   moved.count() * from.slot_size
 }
 
@@ -363,18 +396,48 @@ fn Memory.make_home(edit self, page: PageId, vacant: Bitmap) {
   @slots[Int(page)].usable = vacant.union(@slots[Int(page)].objects)
 }
 
-fn Memory.copy_slots(edit self, from: Entry, to: Entry, slots: Bitmap) {
+fn Memory.copy_slots(edit self, source: FrameId, target: FrameId, slots: Bitmap) {
+  proved require @is_valid() and source != target
+  proved require @frame_class(Int(source)) >= 0 and @frame_class(Int(target)) >= 0
   proved require every granule: Granule {
-    if slots.has(granule) { granule * granule_size + from.slot_size <= page_size }
+    if slots.has(granule) { @is_taken(Int(source), granule) }
   }
 
   claim identical(self, Memory { ..old self, storage: @storage })
-  claim identical(@storage.blocks, old @storage.blocks)
+  claim has_copied_slots(
+    @storage,
+    old @storage,
+    Int(source),
+    Int(target),
+    @entry_at(@home_at(Int(source))).class,
+    slots,
+  )
+
+  from = @home_entry(source)
+  to = @home_entry(target)
+  proof size_class.slots_are_apart(from.class)
+  proof storage.blocks_are_apart(@storage, Int(source), Int(target))
+  prove from == @entry_at(@home_at(Int(source)))
+    and from.slot_size == size_class.slot_size(from.class)
+  prove @storage.blocks.get(Int(source)) == from.block
+    and @storage.blocks.get(Int(target)) == to.block
+  prove every frame: Int {
+    frame == Int(target) or @storage.blocks.get(frame) != to.block
+  } by {
+    storage.blocks_are_apart(@storage, Int(target), frame)
+  }
 
   var uncopied = copy slots
   while uncopied.pop() is some(granule) {
     invariant identical(self, Memory { ..old self, storage: @storage })
-    invariant identical(@storage.blocks, old @storage.blocks)
+    invariant has_copied_slots(
+      @storage,
+      old @storage,
+      Int(source),
+      Int(target),
+      from.class,
+      slots.without(uncopied),
+    )
     invariant every granule: Granule {
       if uncopied.has(granule) { slots.has(granule) }
     }
@@ -434,8 +497,9 @@ fn Memory.move_pages(edit self, source: FrameId, target: FrameId, block: Block) 
 // Gives the bytes of released frames back to the program, if that would save over `allowed` frames.
 pub fn Memory.trim(edit self, allowed: Size) {
   proved require @is_valid()
-  claim @is_valid() and @has_tables_of(old self) and @storage.keeps_bytes(old @storage)
+  claim @is_valid() and @has_tables_of(old self)
   claim @stays_open(old self) and @frame_count() == (old self).frame_count()
+  claim @keeps_all(old self)
 
   moves = @storage.trim(allowed)
   spec trimmed = @storage
@@ -449,6 +513,8 @@ pub fn Memory.trim(edit self, allowed: Size) {
 
     @point_pages(move.owner, move.block)
   }
+
+  proof contents_are_kept(old self, self)
 }
 
 // Points all of a frame's pages at the block that its bytes have moved to.
@@ -705,6 +771,8 @@ fn Memory.reserve_run(edit self, count: Size) -> PageId? {
       }
   }
 
+  claim @keeps_all(old self)
+
   claim if result is some(first) {
     @runs.reserved(Int(first)) == count
       and Int(first) + count <= @runs.end
@@ -717,6 +785,7 @@ fn Memory.reserve_run(edit self, count: Size) -> PageId? {
   @entries.grow_to(@runs.end, unmapped_entry)
   @slots.grow_to(@runs.end, Slots {})
   @links.grow_to(@runs.end, none)
+  proof contents_are_kept(old self, self)
   PageId(first)
 }
 
@@ -730,7 +799,7 @@ fn Memory.map(
   first: ProofOnly<Int>,
 ) {
   proved require @frames_are_valid() and not @is_mapped(Int(page))
-  claim @frames_are_valid() and @storage.keeps_bytes(old @storage)
+  claim @frames_are_valid() and @keeps_bytes(old self)
   claim identical(@slots, old @slots) and identical(@runs, old @runs)
   claim @is_mapped(Int(page)) and @first_at(Int(page)) == first and @count_at(Int(page)) == 1
   claim @entry_at(Int(page)) == Entry { block: @entry_at(Int(page)).block, slot_size, class, role }
@@ -760,7 +829,7 @@ fn Memory.map(
 
 fn Memory.unmap(edit self, page: PageId) {
   proved require @frames_are_valid()
-  claim @frames_are_valid() and @storage.keeps_bytes(old @storage) and identical(@runs, old @runs)
+  claim @frames_are_valid() and @keeps_bytes(old self) and identical(@runs, old @runs)
   claim @entries == (old @entries).with_item_at(Int(page), unmapped_entry)
   claim @slots == (old @slots).with_item_at(Int(page), Slots {})
   claim not @is_mapped(Int(page))
@@ -809,7 +878,7 @@ fn Memory.release(edit self, frame: FrameId, block: Block) {
 // Waiting until half the blocks are spare means that each release pays for a move or two at most.
 fn Memory.trim_after_free(edit self) {
   proved require @is_valid()
-  claim @is_valid() and @has_tables_of(old self) and @storage.keeps_bytes(old @storage)
+  claim @is_valid() and @has_tables_of(old self) and @keeps_all(old self)
 
   @trim(@frame_count() + spare_allowance)
 }

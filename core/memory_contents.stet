@@ -217,3 +217,153 @@ proof fn slot_is_a_piece(memory: Memory, object: Object, at: Int, size: Int) {
 
   slots_fit(memory)
 }
+
+// Says whether every object that was live, and still is, has the same size and bytes.
+pub spec fn Memory.keeps_contents(self, before: Memory) -> Bool {
+  every address: Address {
+    if before.is_live(address) and @is_live(address) {
+      @size_at(address) == before.size_at(address) and every at in 0..before.size_at(address) {
+        @byte(address, at) == before.byte(address, at)
+      }
+    }
+  }
+}
+
+// Says whether the same objects are live, with the same contents.
+pub spec fn Memory.keeps_all(self, before: Memory) -> Bool {
+  @keeps_contents(before)
+    and every address: Address { @is_live(address) == before.is_live(address) }
+}
+
+// Says whether the only change to the objects is that there's a new one at this address.
+pub spec fn Memory.has_added(self, before: Memory, address: Address) -> Bool {
+  @is_live(address)
+    and not before.is_live(address)
+    and @keeps_contents(before)
+    and every other: Address { other == address or @is_live(other) == before.is_live(other) }
+}
+
+// Says whether the only change to the objects is that the one at this address has gone.
+pub spec fn Memory.has_removed(self, before: Memory, address: Address) -> Bool {
+  @keeps_contents(before) and every other: Address {
+    @is_live(other) == (other != address and before.is_live(other))
+  }
+}
+
+// Says whether every page that was mapped, and still is, leads to the same bytes.
+spec fn Memory.keeps_bytes(self, before: Memory) -> Bool {
+  every page: Int {
+    every offset in 0..page_size {
+      if before.is_mapped(page) and @is_mapped(page) {
+        @page_byte(page, offset) == before.page_byte(page, offset)
+      }
+    }
+  }
+}
+
+// Says whether every page that was mapped, and still is, has objects of the same size.
+spec fn Memory.keeps_sizes(self, before: Memory) -> Bool {
+  every page: Int {
+    if before.is_mapped(page) and @is_mapped(page) {
+      @is_large(page) == before.is_large(page)
+        and @count_at(page) == before.count_at(page)
+        and @entry_at(page).slot_size == before.entry_at(page).slot_size
+    }
+  }
+}
+
+proof fn contents_are_kept(before: Memory, edited: Memory) {
+  require before.is_valid(),
+    edited.is_valid(),
+    edited.keeps_bytes(before),
+    edited.keeps_sizes(before)
+  claim edited.keeps_contents(before)
+
+  prove every address: Address {
+    if before.is_live(address) and edited.is_live(address) {
+      edited.size_at(address) == before.size_at(address)
+    }
+  }
+
+  bytes_are_placed(before)
+  bytes_are_placed(edited)
+}
+
+// Says whether one frame has been given another's bytes in some slots, and kept its other slots'.
+spec fn has_copied_slots(
+  storage: Storage,
+  before: Storage,
+  source: Int,
+  target: Int,
+  class: SizeClass,
+  slots: Bitmap,
+) -> Bool {
+  identical(storage.blocks, before.blocks)
+    and (every frame: Int {
+      every offset in 0..page_size {
+        frame == target or storage.byte(frame, offset) == before.byte(frame, offset)
+      }
+    })
+    and every granule: Granule {
+      start = granule * granule_size
+      every offset in start..start + size_class.slot_size(class) {
+        if size_class.slot_starts(class).has(granule) {
+          storage.byte(target, offset)
+            == before.byte(if slots.has(granule) { source } else { target }, offset)
+        }
+      }
+    }
+}
+
+proof fn merge_keeps_all(
+  before: Memory,
+  copied: Storage,
+  merged: Memory,
+  source: Int,
+  target: Int,
+  moved: Bitmap,
+) {
+  require before.is_valid(),
+    merged.is_valid(),
+    source != target,
+    merged.is_merge_of(before, source, target)
+  require before.frame_class(source) >= 0, before.frame_class(source) == before.frame_class(target)
+  require every granule: Granule { moved.has(granule) == before.is_taken(source, granule) }
+  require every granule: Granule {
+    not (moved.has(granule) and before.is_taken(target, granule))
+  }
+
+  require has_copied_slots(
+    copied,
+    before.storage,
+    source,
+    target,
+    before.entry_at(before.home_at(source)).class,
+    moved,
+  )
+  require merged.storage.keeps_bytes(copied)
+  claim merged.keeps_all(before)
+
+  prove every page: Int { merged.is_large(page) == before.is_large(page) }
+  prove every address: Address { merged.size_at(address) == before.size_at(address) }
+  prove every address: Address {
+    every at in 0..before.size_at(address) {
+      if before.is_live(address) { merged.byte(address, at) == before.byte(address, at) }
+    }
+  } by {
+    bytes_are_placed(before)
+    objects_are_taken(before)
+    page = page_for(address, at)
+    offset = offset_for(address, at)
+    frame = before.frame_at(page)
+    prove before.is_mapped(page) and merged.is_mapped(page)
+    prove merged.byte(address, at) == copied.byte(merged.frame_at(page), offset)
+    if frame == source or frame == target {
+      class = before.entry_at(before.home_at(source)).class
+      prove not before.is_large(page) and before.entry_at(page).class == class
+      prove page == page_number(address) and before.size_at(address) == size_class.slot_size(class)
+      prove before.is_taken(frame, granule_of(address))
+      prove copied.byte(target, offset) == before.storage.byte(frame, offset)
+    }
+  }
+}

@@ -343,6 +343,13 @@ spec fn Memory.is_merge_of(self, before: Memory, source: Int, target: Int) -> Bo
     }
 }
 
+pub proof fn zero_is_not_live(memory: Memory) {
+  require memory.is_valid()
+  claim not memory.is_live(Address(0))
+
+  runs.runs_are_apart(memory.runs)
+}
+
 // An open page is its frame's home, and so no two of them have the same frame.
 pub proof fn open_pages_are_homes(memory: Memory) {
   require memory.is_valid()
