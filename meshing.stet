@@ -131,6 +131,31 @@ pub proof fn no_byte_is_shared(heap: Allocator, a: Address, i: Int, b: Address, 
   memory.bytes_are_apart(heap.memory, a, i, b, j)
 }
 
+pub spec fn Allocator.frames_held(self) -> Int { @memory.frames_held() }
+
+// Counts the frames that a pass looks at, which are those that are listed as having a vacant slot.
+pub spec fn Allocator.open_count(self) -> Int { @open.below(class_count).size }
+
+pub proof fn open_frames_are_held(heap: Allocator) {
+  claim heap.open_count() <= heap.frames_held()
+
+  open_homes_differ(heap, class_count)
+  memory.open_homes_have_frames(heap.memory, heap.open.below(class_count))
+}
+
+proof fn open_homes_differ(heap: Allocator, class: Int) {
+  require 0 <= class <= class_count
+  claim heap.open.below(class).all_distinct(home => home)
+  claim every home in heap.open.below(class) { 0 <= heap.memory.open_class(Int(home)) < class }
+
+  if class > 0 {
+    open_homes_differ(heap, class - 1)
+    homes = heap.open.of_class(u8(class - 1))
+    prove heap.open.below(class) == heap.open.below(class - 1) + homes
+    prove every home in homes { heap.memory.open_class(Int(home)) == class - 1 }
+  }
+}
+
 // Says whether each class's list has only the open homes of that class.
 spec fn lists_open_homes(open: OpenFrames, memory: Memory) -> Bool {
   every class: SizeClass {
@@ -276,11 +301,27 @@ pub fn Allocator.physical_address(self, address: Address, at: Int = 0) -> Int fa
 // other pairs, and so may release more.
 pub fn Allocator.mesh(edit self, tries_per_frame: Size = 64) -> MeshReport {
   claim every address: Address { @keeps(old self, address) }
+  claim 0
+    <= result.frames_released
+    <= result.pairs_tried
+    <= tries_per_frame * (old self).open_count()
+  claim @frames_held() == (old self).frames_held() - result.frames_released
+  claim @memory.is_trimmed(@frames_held() / 16)
 
   var report = MeshReport { pairs_tried: 0, frames_released: 0, bytes_copied: 0 }
   for class in 0..class_count {
     invariant @memory.keeps_all(old @memory) and @blank == old @blank
+    invariant 0
+      <= report.frames_released
+      <= report.pairs_tried
+      <= tries_per_frame * (old @open).below(class).size
+    invariant @memory.frames_held() == (old @memory).frames_held() - report.frames_released
+    invariant every later: SizeClass {
+      later < class or @open.of_class(later) == (old @open).of_class(later)
+    }
 
+    prove (old @open).below(class + 1).size
+      == (old @open).below(class).size + @open.of_class(u8(class)).size
     @mesh_class(u8(class), tries_per_frame, edit report)
   }
 
@@ -290,6 +331,8 @@ pub fn Allocator.mesh(edit self, tries_per_frame: Size = 64) -> MeshReport {
 }
 
 pub fn Allocator.footprint(self) -> Footprint {
+  claim result.frames == @frames_held()
+
   Footprint {
     objects: @objects,
     object_bytes: @object_bytes,
@@ -461,6 +504,13 @@ fn Allocator.mesh_class(
   edit report: MeshReport,
 ) {
   claim @memory.keeps_all(old @memory) and @blank == old @blank
+  claim @open.differs_only_in(old @open, class)
+  claim 0
+    <= report.frames_released - old report.frames_released
+    <= report.pairs_tried - old report.pairs_tried
+    <= tries_per_frame * (old @open).of_class(class).size
+  claim @memory.frames_held() + report.frames_released
+    == (old @memory).frames_held() + old report.frames_released
 
   candidates = @candidates(class)
   spec given = candidates
@@ -469,6 +519,11 @@ fn Allocator.mesh_class(
 
   for done, merge in plan.merges {
     invariant @memory.keeps_all(old @memory) and @blank == old @blank
+
+    invariant @open.differs_only_in(old @open, class)
+    invariant @memory.frames_held() == (old @memory).frames_held() - done
+    invariant report.frames_released == old report.frames_released + done
+    invariant report.pairs_tried == old report.pairs_tried + plan.pairs_tried
 
     // Each merge that's still to come is of two frames of this class that don't overlap.
     invariant every later in done..plan.merges.size {
@@ -524,6 +579,9 @@ fn Allocator.merge(edit self, class: SizeClass, source: FrameId, target: FrameId
       (old @memory).is_taken(Int(target), granule) or (old @memory).is_taken(Int(source), granule)
     }
   }
+
+  claim @open.differs_only_in(old @open, class)
+  claim @memory.frames_held() == (old @memory).frames_held() - 1
 
   old_home = @memory.home(target)
   @open.remove(class, @memory.home(source))

@@ -93,7 +93,11 @@ pub fn Memory.new(page_limit: PageLimit = max_pages) -> Memory {
   Memory { runs: Runs.new(page_limit) }
 }
 
-pub fn Memory.frame_count(self) -> Size { @homes.size - @spare_frames.size }
+pub fn Memory.frame_count(self) -> Size {
+  claim if @is_valid() { result == @frames_held() }
+
+  @homes.size - @spare_frames.size
+}
 
 pub fn Memory.frame_of(self, page: PageId) -> FrameId { @link(page).frame }
 
@@ -355,7 +359,7 @@ pub fn Memory.merge(edit self, source: FrameId, target: FrameId) -> Int {
 
   claim @home_at(Int(target)) == (old self).home_at(Int(source))
     or (old self).open_class(@home_at(Int(target))) < 0
-  claim @frame_count() == (old self).frame_count() - 1
+  claim @frames_held() == (old self).frames_held() - 1
 
   from = @home_entry(source)
   to = @home_entry(target)
@@ -498,8 +502,9 @@ fn Memory.move_pages(edit self, source: FrameId, target: FrameId, block: Block) 
 pub fn Memory.trim(edit self, allowed: Size) {
   proved require @is_valid()
   claim @is_valid() and @has_tables_of(old self)
-  claim @stays_open(old self) and @frame_count() == (old self).frame_count()
+  claim @stays_open(old self) and @frames_held() == (old self).frames_held()
   claim @keeps_all(old self)
+  claim @is_trimmed(allowed)
 
   moves = @storage.trim(allowed)
   spec trimmed = @storage

@@ -81,6 +81,14 @@ pub spec fn Memory.is_taken(self, frame: Int, granule: Granule) -> Bool {
     and (@has_object(home, granule) or not @is_usable(home, granule))
 }
 
+// Counts the frames that have a block.
+pub spec fn Memory.frames_held(self) -> Int { @storage.blocks.size() }
+
+// Says whether the storage is less than 8 MiB larger than the frames, and this many spare ones.
+pub spec fn Memory.is_trimmed(self, allowed: Int) -> Bool {
+  @storage.total_size() < (@frames_held() + allowed) * page_size + (8 << 20)
+}
+
 pub spec fn Memory.is_valid(self) -> Bool {
   @frames_are_valid() and @roles_are_valid() and @slots_are_valid() and @runs_are_valid()
 }
@@ -341,6 +349,16 @@ spec fn Memory.is_merge_of(self, before: Memory, source: Int, target: Int) -> Bo
             }
       }
     }
+}
+
+// There are no more open homes than frames.
+pub proof fn open_homes_have_frames(memory: Memory, homes: [PageId]) {
+  require memory.is_valid(), homes.all_distinct(home => home)
+  require every home in homes { memory.open_class(Int(home)) >= 0 }
+  claim homes.size <= memory.frames_held()
+
+  open_pages_are_homes(memory)
+  pigeonhole(homes, home => memory.frame_at(Int(home)), memory.storage.blocks.keys())
 }
 
 pub proof fn zero_is_not_live(memory: Memory) {

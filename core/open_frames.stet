@@ -19,7 +19,12 @@ pub spec fn OpenFrames.has(self, class: SizeClass, home: PageId) -> Bool {
   @by_class[class].homes.has(home)
 }
 
-spec fn OpenFrames.differs_only_in(self, before: OpenFrames, class: SizeClass) -> Bool {
+// Returns the homes of all the classes before this one.
+pub spec fn OpenFrames.below(self, class: Int) -> [PageId] {
+  if 0 < class <= class_count { @below(class - 1) + @by_class[class - 1].homes } else { [] }
+}
+
+pub spec fn OpenFrames.differs_only_in(self, before: OpenFrames, class: SizeClass) -> Bool {
   every other: SizeClass { other == class or @of_class(other) == before.of_class(other) }
 }
 
