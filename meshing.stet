@@ -75,6 +75,8 @@ pub type Allocator {
       if (old self).is_live(address) { @keeps(old self, address) }
     }
   }
+  // No page is kept once it holds nothing, and so no frame is.
+  claim every pub method { @memory.empties_no_page(old @memory) }
 
 // The claims below describe an allocator by what a caller can see: which addresses have a live
 // object, each one's size, and its bytes.
@@ -172,6 +174,7 @@ const warm_frame_count = 1024
 // The same seed and the same calls give the same addresses.
 pub fn Allocator.new(seed: Int = 0) -> Allocator {
   claim every address: Address { not result.is_live(address) }
+  claim every page: Int { not result.memory.is_mapped(page) }
 
   Allocator { memory: Memory.new(), open: OpenFrames.new(), rng: random.new(seed) }
 }
@@ -311,6 +314,7 @@ pub fn Allocator.mesh(edit self, tries_per_frame: Size = 64) -> MeshReport {
   var report = MeshReport { pairs_tried: 0, frames_released: 0, bytes_copied: 0 }
   for class in 0..class_count {
     invariant @memory.keeps_all(old @memory) and @blank == old @blank
+    invariant @memory.empties_no_page(old @memory)
     invariant 0
       <= report.frames_released
       <= report.pairs_tried
@@ -368,6 +372,8 @@ simd fn Allocator.write_any(edit self, address: Address, bytes: [u8], at: Int) {
     identical(self, old self)
   }
 
+  claim @memory.empties_no_page(old @memory)
+
   object = @find_range(address, at, bytes.size)
   @memory.store(object, at, bytes)
   if address == @blank {
@@ -405,6 +411,7 @@ simd fn Allocator.read_any_into(self, address: Address, edit out: [u8], at: Int)
 
 fn Allocator.clear_blank(edit self) {
   claim @blank == no_address and every address: Address { @keeps(old self, address) }
+  claim @memory.empties_no_page(old @memory)
 
   proof memory.zero_is_not_live(@memory)
   object = @memory.find(replace(edit @blank, no_address)) else return
@@ -422,6 +429,7 @@ inline fn Allocator.allocate_small(edit self, class: SizeClass) -> Address {
   }
 
   claim @blank == old @blank
+  claim @memory.empties_no_page(old @memory)
 
   home = @open.of_class(class).last() else { @add_frame(class) }
   vacant = @memory.vacant(home)
@@ -453,6 +461,7 @@ inline fn Allocator.prefetch_next_frames(self, class: SizeClass) {
 fn Allocator.add_frame(edit self, class: SizeClass) -> PageId {
   claim if succeeds { @open.of_class(class).last() == result }
   claim @memory.keeps_all(old @memory) and @blank == old @blank
+  claim @memory.empties_only(old @memory, if succeeds { Int(result) } else { -1 })
 
   home = @memory.map_slots(class) else fail AllocateError.out_of_addresses
   @open.add(class, home)
@@ -468,6 +477,7 @@ fn Allocator.allocate_large(edit self, page_count: Size) -> Address {
   }
 
   claim @blank == old @blank
+  claim @memory.empties_no_page(old @memory)
 
   address = @memory.map_large(page_count) else fail AllocateError.out_of_addresses
   @object_bytes += page_count * page_size
@@ -477,6 +487,7 @@ fn Allocator.allocate_large(edit self, page_count: Size) -> Address {
 fn Allocator.free_large_or_guest(edit self, object: Object) {
   proved require @memory.is_current(object) and object.entry.role is not :open_home | :full_home
   claim @memory.has_removed(old @memory, object.address) and @blank == old @blank
+  claim @memory.empties_no_page(old @memory)
 
   @object_bytes -= @memory.size_of(object)
   if object.entry.role == :large { return @memory.unmap_large(object) }
@@ -490,6 +501,7 @@ fn Allocator.unmap_home(edit self, class: SizeClass, home: PageId) {
   proved require @memory.open_class(Int(home)) == class
   proved require every granule: Granule { not @memory.has_object(Int(home), granule) }
   claim @memory.keeps_all(old @memory) and @blank == old @blank
+  claim @memory.empties_no_page(old @memory) and not @memory.is_mapped(Int(home))
 
   match @memory.unmap_home(home) {
     some(successor) => @open.rename(class, home, successor)
@@ -511,6 +523,7 @@ fn Allocator.mesh_class(
     <= tries_per_frame * (old @open).of_class(class).size
   claim @memory.frames_held() + report.frames_released
     == (old @memory).frames_held() + old report.frames_released
+  claim @memory.empties_no_page(old @memory)
 
   candidates = @candidates(class)
   spec given = candidates
@@ -519,6 +532,7 @@ fn Allocator.mesh_class(
 
   for done, merge in plan.merges {
     invariant @memory.keeps_all(old @memory) and @blank == old @blank
+    invariant @memory.empties_no_page(old @memory)
 
     invariant @open.differs_only_in(old @open, class)
     invariant @memory.frames_held() == (old @memory).frames_held() - done
@@ -582,6 +596,7 @@ fn Allocator.merge(edit self, class: SizeClass, source: FrameId, target: FrameId
 
   claim @open.differs_only_in(old @open, class)
   claim @memory.frames_held() == (old @memory).frames_held() - 1
+  claim @memory.empties_no_page(old @memory)
 
   old_home = @memory.home(target)
   @open.remove(class, @memory.home(source))

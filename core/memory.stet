@@ -89,6 +89,7 @@ pub inline fn Object.slot_has(self, at: Int, size: Int) -> Bool {
 pub fn Memory.new(page_limit: PageLimit = max_pages) -> Memory {
   claim result.is_valid()
   claim every address: Address { not result.is_live(address) }
+  claim every page: Int { not result.is_mapped(page) }
 
   Memory { runs: Runs.new(page_limit) }
 }
@@ -166,6 +167,7 @@ pub fn Memory.map_slots(edit self, class: SizeClass) -> PageId? {
   }
 
   claim @keeps_all(old self)
+  claim @empties_only(old self, if result is some(page) { Int(page) } else { -1 })
 
   page = try @reserve_run(1)
   @map(page, u16(size_class.slot_size(class)), class, :open_home, proof_only(Int(page)))
@@ -182,6 +184,7 @@ pub inline fn Memory.occupy(edit self, home: PageId, granule: Granule, is_last: 
   claim @others_stay_open(old self, if is_last { Int(home) } else { -1 })
   claim @has_added(old self, result)
   claim @size_at(result) == size_class.slot_size((old self).entry_at(Int(home)).class)
+  claim @empties_no_page(old self) and not @is_empty_page(Int(home))
 
   edit slots = @slots[Int(home)]
   if not slots.usable.has(granule) or slots.objects.has(granule) {
@@ -202,6 +205,7 @@ pub inline fn Memory.vacate_home(edit self, object: Object) -> Bool {
   claim @stays_open(old self) and @open_class(page_number(object.address)) == object.entry.class
   claim result == every granule: Granule { not @has_object(page_number(object.address), granule) }
   claim @has_removed(old self, object.address)
+  claim @empties_only(old self, if result { page_number(object.address) } else { -1 })
 
   @entries[object.page()].role = :open_home
   edit objects = @slots[Int(object.page())].objects
@@ -224,6 +228,7 @@ pub fn Memory.unmap_home(edit self, home: PageId) -> PageId? {
   }
 
   claim @keeps_all(old self)
+  claim @empties_no_page(old self) and not @is_mapped(Int(home))
 
   usable = @slots[Int(home)].usable
   successor = @link(home).next
@@ -248,6 +253,7 @@ pub fn Memory.vacate_guest(edit self, object: Object) {
   claim @open_class((old self).home_at((old self).frame_at(page_number(object.address))))
     == object.entry.class
   claim @has_removed(old self, object.address)
+  claim @empties_no_page(old self)
 
   page = object.page()
   home = @home(@frame_of(page))
@@ -264,6 +270,7 @@ fn Memory.unmap_guest(edit self, page: PageId) {
   proved require @is_valid() and @entry_at(Int(page)).role == :guest
   proved require every granule: Granule { not @has_object(Int(page), granule) }
   claim @is_valid() and @stays_open(old self) and @keeps_all(old self)
+  claim @empties_no_page(old self) and not @is_mapped(Int(page))
 
   @unmap(page)
   @runs.release(u32(Int(page)), 1)
@@ -281,6 +288,8 @@ pub fn Memory.map_large(edit self, page_count: Size) -> Address? {
   } else {
     @keeps_all(old self)
   }
+
+  claim @empties_no_page(old self)
 
   first = try @reserve_run(page_count)
   spec before = self
@@ -309,6 +318,7 @@ pub fn Memory.unmap_large(edit self, object: Object) {
   claim @is_valid()
   claim @stays_open(old self)
   claim @has_removed(old self, object.address)
+  claim @empties_no_page(old self)
 
   first = object.page()
   page_count = @link(first).page_count
@@ -360,6 +370,7 @@ pub fn Memory.merge(edit self, source: FrameId, target: FrameId) -> Int {
   claim @home_at(Int(target)) == (old self).home_at(Int(source))
     or (old self).open_class(@home_at(Int(target))) < 0
   claim @frames_held() == (old self).frames_held() - 1
+  claim @empties_no_page(old self)
 
   from = @home_entry(source)
   to = @home_entry(target)
@@ -505,6 +516,7 @@ pub fn Memory.trim(edit self, allowed: Size) {
   claim @stays_open(old self) and @frames_held() == (old self).frames_held()
   claim @keeps_all(old self)
   claim @is_trimmed(allowed)
+  claim @empties_no_page(old self)
 
   moves = @storage.trim(allowed)
   spec trimmed = @storage
@@ -884,6 +896,7 @@ fn Memory.release(edit self, frame: FrameId, block: Block) {
 fn Memory.trim_after_free(edit self) {
   proved require @is_valid()
   claim @is_valid() and @has_tables_of(old self) and @keeps_all(old self)
+  claim @empties_no_page(old self)
 
   @trim(@frame_count() + spare_allowance)
 }

@@ -81,6 +81,24 @@ pub spec fn Memory.is_taken(self, frame: Int, granule: Granule) -> Bool {
     and (@has_object(home, granule) or not @is_usable(home, granule))
 }
 
+// Says whether a page of small objects is mapped, and yet has none.
+pub spec fn Memory.is_empty_page(self, page: Int) -> Bool {
+  @is_mapped(page)
+    and not @is_large(page)
+    and every granule: Granule { not @has_object(page, granule) }
+}
+
+// Says whether each empty page was already empty.
+pub spec fn Memory.empties_no_page(self, before: Memory) -> Bool { @empties_only(before, -1) }
+
+pub spec fn Memory.empties_only(self, before: Memory, emptied: Int) -> Bool {
+  every page: Int {
+    if @is_empty_page(page) { page == emptied or before.is_empty_page(page) }
+  }
+}
+
+pub spec fn Memory.is_held(self, frame: Int) -> Bool { @storage.blocks.has(frame) }
+
 // Counts the frames that have a block.
 pub spec fn Memory.frames_held(self) -> Int { @storage.blocks.size() }
 
@@ -359,6 +377,21 @@ pub proof fn open_homes_have_frames(memory: Memory, homes: [PageId]) {
 
   open_pages_are_homes(memory)
   pigeonhole(homes, home => memory.frame_at(Int(home)), memory.storage.blocks.keys())
+}
+
+// A frame keeps its block, and isn't given out again, while any page maps to it. Any other has
+// none.
+pub proof fn frames_are_held_while_mapped(memory: Memory) {
+  require memory.is_valid()
+  claim every frame: Size {
+    memory.is_held(frame) == any page: Int { memory.frame_at(page) == frame }
+  }
+
+  claim every frame in memory.spare_frames { not memory.is_held(Int(frame)) }
+
+  prove every frame: Size {
+    memory.is_held(frame) == (memory.frame_at(memory.home_at(frame)) == frame)
+  }
 }
 
 pub proof fn zero_is_not_live(memory: Memory) {
