@@ -135,6 +135,8 @@ pub proof fn no_byte_is_shared(heap: Allocator, a: Address, i: Int, b: Address, 
 
 pub spec fn Allocator.frames_held(self) -> Int { @memory.frames_held() }
 
+pub spec fn Allocator.pages_left(self) -> Int { @memory.pages_left() }
+
 // Counts the frames that a pass looks at, which are those that are listed as having a vacant slot.
 pub spec fn Allocator.open_count(self) -> Int { @open.below(class_count).size }
 
@@ -175,6 +177,7 @@ const warm_frame_count = 1024
 pub fn Allocator.new(seed: Int = 0) -> Allocator {
   claim every address: Address { not result.is_live(address) }
   claim every page: Int { not result.memory.is_mapped(page) }
+  claim result.pages_left() == (1 << 32) - 1
 
   Allocator { memory: Memory.new(), open: OpenFrames.new(), rng: random.new(seed) }
 }
@@ -191,6 +194,11 @@ pub simd fn Allocator.allocate(edit self, size: Size) -> Address fails AllocateE
   }
 
   claim every other: Address { (succeeds and other == result) or @keeps(old self, other) }
+
+  // It's refused only when the page numbers are running out.
+  claim if fails {
+    @pages_left() * page_size < 2 * (size + page_size) and @footprint() == (old self).footprint()
+  }
 
   // This has no loop, but `simd` lets it use the newer instructions for shifting and counting bits.
   if @blank != no_address { @clear_blank() }
@@ -216,6 +224,7 @@ pub inline fn Allocator.free(edit self, address: Address) fails AccessError {
 
   claim not @is_live(address)
     and every other: Address { other == address or @keeps(old self, other) }
+  claim @frames_held() == (old self).frames_held() or @memory.is_trimmed(@frames_held() + 1024)
 
   object = @find(address)
   @objects -= 1
@@ -412,6 +421,7 @@ simd fn Allocator.read_any_into(self, address: Address, edit out: [u8], at: Int)
 fn Allocator.clear_blank(edit self) {
   claim @blank == no_address and every address: Address { @keeps(old self, address) }
   claim @memory.empties_no_page(old @memory)
+  claim @footprint() == (old self).footprint()
 
   proof memory.zero_is_not_live(@memory)
   object = @memory.find(replace(edit @blank, no_address)) else return
@@ -430,6 +440,7 @@ inline fn Allocator.allocate_small(edit self, class: SizeClass) -> Address {
 
   claim @blank == old @blank
   claim @memory.empties_no_page(old @memory)
+  claim if fails { @pages_left() < 2 and identical(self, old self) }
 
   home = @open.of_class(class).last() else { @add_frame(class) }
   vacant = @memory.vacant(home)
@@ -462,6 +473,7 @@ fn Allocator.add_frame(edit self, class: SizeClass) -> PageId {
   claim if succeeds { @open.of_class(class).last() == result }
   claim @memory.keeps_all(old @memory) and @blank == old @blank
   claim @memory.empties_only(old @memory, if succeeds { Int(result) } else { -1 })
+  claim if fails { @pages_left() < 2 and identical(self, old self) }
 
   home = @memory.map_slots(class) else fail AllocateError.out_of_addresses
   @open.add(class, home)
@@ -478,6 +490,7 @@ fn Allocator.allocate_large(edit self, page_count: Size) -> Address {
 
   claim @blank == old @blank
   claim @memory.empties_no_page(old @memory)
+  claim if fails { @pages_left() < 2 * page_count and identical(self, old self) }
 
   address = @memory.map_large(page_count) else fail AllocateError.out_of_addresses
   @object_bytes += page_count * page_size
@@ -488,6 +501,7 @@ fn Allocator.free_large_or_guest(edit self, object: Object) {
   proved require @memory.is_current(object) and object.entry.role is not :open_home | :full_home
   claim @memory.has_removed(old @memory, object.address) and @blank == old @blank
   claim @memory.empties_no_page(old @memory)
+  claim @frames_held() == (old self).frames_held() or @memory.is_trimmed(@frames_held() + 1024)
 
   @object_bytes -= @memory.size_of(object)
   if object.entry.role == :large { return @memory.unmap_large(object) }
@@ -502,6 +516,7 @@ fn Allocator.unmap_home(edit self, class: SizeClass, home: PageId) {
   proved require every granule: Granule { not @memory.has_object(Int(home), granule) }
   claim @memory.keeps_all(old @memory) and @blank == old @blank
   claim @memory.empties_no_page(old @memory) and not @memory.is_mapped(Int(home))
+  claim @memory.is_trimmed(@frames_held() + 1024)
 
   match @memory.unmap_home(home) {
     some(successor) => @open.rename(class, home, successor)

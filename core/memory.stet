@@ -90,6 +90,7 @@ pub fn Memory.new(page_limit: PageLimit = max_pages) -> Memory {
   claim result.is_valid()
   claim every address: Address { not result.is_live(address) }
   claim every page: Int { not result.is_mapped(page) }
+  claim result.pages_left() == page_limit - 1
 
   Memory { runs: Runs.new(page_limit) }
 }
@@ -168,6 +169,7 @@ pub fn Memory.map_slots(edit self, class: SizeClass) -> PageId? {
 
   claim @keeps_all(old self)
   claim @empties_only(old self, if result is some(page) { Int(page) } else { -1 })
+  claim if result is none { (old self).pages_left() < 2 and identical(self, old self) }
 
   page = try @reserve_run(1)
   @map(page, u16(size_class.slot_size(class)), class, :open_home, proof_only(Int(page)))
@@ -206,6 +208,7 @@ pub inline fn Memory.vacate_home(edit self, object: Object) -> Bool {
   claim result == every granule: Granule { not @has_object(page_number(object.address), granule) }
   claim @has_removed(old self, object.address)
   claim @empties_only(old self, if result { page_number(object.address) } else { -1 })
+  claim @frames_held() == (old self).frames_held()
 
   @entries[object.page()].role = :open_home
   edit objects = @slots[Int(object.page())].objects
@@ -229,6 +232,7 @@ pub fn Memory.unmap_home(edit self, home: PageId) -> PageId? {
 
   claim @keeps_all(old self)
   claim @empties_no_page(old self) and not @is_mapped(Int(home))
+  claim @is_trimmed(@frames_held() + spare_allowance)
 
   usable = @slots[Int(home)].usable
   successor = @link(home).next
@@ -254,6 +258,7 @@ pub fn Memory.vacate_guest(edit self, object: Object) {
     == object.entry.class
   claim @has_removed(old self, object.address)
   claim @empties_no_page(old self)
+  claim @frames_held() == (old self).frames_held()
 
   page = object.page()
   home = @home(@frame_of(page))
@@ -271,6 +276,7 @@ fn Memory.unmap_guest(edit self, page: PageId) {
   proved require every granule: Granule { not @has_object(Int(page), granule) }
   claim @is_valid() and @stays_open(old self) and @keeps_all(old self)
   claim @empties_no_page(old self) and not @is_mapped(Int(page))
+  claim @frames_held() == (old self).frames_held()
 
   @unmap(page)
   @runs.release(u32(Int(page)), 1)
@@ -290,6 +296,9 @@ pub fn Memory.map_large(edit self, page_count: Size) -> Address? {
   }
 
   claim @empties_no_page(old self)
+  claim if result is none {
+    (old self).pages_left() < 2 * page_count and identical(self, old self)
+  }
 
   first = try @reserve_run(page_count)
   spec before = self
@@ -319,6 +328,7 @@ pub fn Memory.unmap_large(edit self, object: Object) {
   claim @stays_open(old self)
   claim @has_removed(old self, object.address)
   claim @empties_no_page(old self)
+  claim @is_trimmed(@frames_held() + spare_allowance)
 
   first = object.page()
   page_count = @link(first).page_count
@@ -797,6 +807,10 @@ fn Memory.reserve_run(edit self, count: Size) -> PageId? {
       and every page in Int(first)..Int(first) + count { not @is_mapped(page) }
   }
 
+  claim if result is none {
+    (old self).pages_left() < 2 * count and identical(self, old self)
+  }
+
   first = try @runs.reserve(count)
   proof runs.runs_are_apart(@runs)
   @entries.grow_to(@runs.end, unmapped_entry)
@@ -856,6 +870,9 @@ fn Memory.unmap(edit self, page: PageId) {
     @home_at(frame) == if was == Int(page) { next_in(old @links, Int(page)) } else { was }
   }
 
+  claim @frames_held() == (old self).frames_held()
+    or (old self).home_at((old self).frame_at(Int(page))) == Int(page)
+
   link = @links[Int(page)].take() else panic("the page is mapped")
   entry = replace(edit @entries[page], unmapped_entry)
   @slots[Int(page)] = Slots {}
@@ -897,6 +914,7 @@ fn Memory.trim_after_free(edit self) {
   proved require @is_valid()
   claim @is_valid() and @has_tables_of(old self) and @keeps_all(old self)
   claim @empties_no_page(old self)
+  claim @is_trimmed(@frames_held() + spare_allowance)
 
   @trim(@frame_count() + spare_allowance)
 }

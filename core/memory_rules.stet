@@ -99,6 +99,9 @@ pub spec fn Memory.empties_only(self, before: Memory, emptied: Int) -> Bool {
 
 pub spec fn Memory.is_held(self, frame: Int) -> Bool { @storage.blocks.has(frame) }
 
+// Counts the page numbers that have never been used.
+pub spec fn Memory.pages_left(self) -> Int { @runs.limit - @runs.end }
+
 // Counts the frames that have a block.
 pub spec fn Memory.frames_held(self) -> Int { @storage.blocks.size() }
 

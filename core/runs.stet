@@ -63,7 +63,9 @@ spec fn is_order_for(order: Order, count: Int) -> Bool { count <= 1 << order < 2
 
 // Every page's number will be less than `limit`.
 pub fn Runs.new(limit: PageLimit) -> Runs {
-  claim result.end == 1 and every first: Int { result.reserved(first) == 0 }
+  claim result.limit == limit
+    and result.end == 1
+    and every first: Int { result.reserved(first) == 0 }
 
   Runs { limit }
 }
