@@ -229,3 +229,25 @@ test "thousands of open frames are refilled as the plain version does it" {
   pair.apply(:overwrite)
   expect pair.heap.footprint().frames == 1501
 }
+
+// Giving memory back moves frames' bytes, which no physical address shows. If two frames were left
+// with the same bytes, one's contents would overwrite the other's here.
+test "frames that have been moved share no bytes with later ones" {
+  var pair = Pair.new(5)
+  for _ in 0..2500 {
+    for size in [1024, 1024, 1024, 1024, 4096] { pair.allocate(size) }
+  }
+
+  // These take two segments. Some frames are moved by the frees, and more by the pass.
+  for step in [
+    Step.keep_about(8),
+    :mesh(8),
+    :allocate(:pages, 40),
+    :allocate(:half, 40),
+    :overwrite,
+  ] {
+    pair.apply(step)
+  }
+
+  expect pair.merges > 0
+}
