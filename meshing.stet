@@ -6,6 +6,8 @@
 
 pub module
 
+part meshing_rules
+
 import random
 import ./core/bitmap { Granule }
 import ./core/memory { FrameId, Memory, Object, PageId }
@@ -77,95 +79,6 @@ pub type Allocator {
   }
   // No page is kept once it holds nothing, and so no frame is.
   claim every pub method { @memory.empties_no_page(old @memory) }
-
-// The claims below describe an allocator by what a caller can see: which addresses have a live
-// object, each one's size, and its bytes.
-pub spec fn Allocator.is_live(self, address: Address) -> Bool { @memory.is_live(address) }
-
-pub spec fn Allocator.size(self, address: Address) -> Int { @memory.size_at(address) }
-
-pub spec fn Allocator.byte(self, address: Address, at: Int) -> u8 {
-  if address == @blank { 0 } else { @memory.byte(address, at) }
-}
-
-// Says whether an address has the object that it had before, with the same bytes, or still has
-// none.
-pub spec fn Allocator.keeps(self, before: Allocator, address: Address) -> Bool {
-  @is_live(address) == before.is_live(address)
-    and if before.is_live(address) {
-      @size(address) == before.size(address)
-        and every at in 0..before.size(address) { @byte(address, at) == before.byte(address, at) }
-    }
-}
-
-// Says whether a range is all inside a live object.
-pub spec fn Allocator.has_range(self, address: Address, at: Int, size: Int) -> Bool {
-  @is_live(address) and 0 <= at <= at + size <= @size(address)
-}
-
-// Says whether some bytes are now in an object at `at`, and no other byte of any object has
-// changed.
-pub spec fn Allocator.has_written(
-  self,
-  before: Allocator,
-  address: Address,
-  bytes: [u8],
-  at: Int,
-) -> Bool {
-  @is_live(address)
-    and @size(address) == before.size(address)
-    and (every i in 0..before.size(address) {
-      @byte(address, i)
-        == if at <= i < at + bytes.size { bytes[i - at] } else { before.byte(address, i) }
-    })
-    and every other: Address { other == address or @keeps(before, other) }
-}
-
-// No two bytes of live objects have the same physical address, or are kept in the same place.
-pub proof fn no_byte_is_shared(heap: Allocator, a: Address, i: Int, b: Address, j: Int) {
-  require heap.has_range(a, i, 1), heap.has_range(b, j, 1), a != b or i != j
-  claim if heap.physical_address(a, i) returns x and heap.physical_address(b, j) returns y {
-    x != y
-  }
-
-  claim heap.memory.stored_at(a, i) != heap.memory.stored_at(b, j)
-
-  memory.bytes_are_apart(heap.memory, a, i, b, j)
-}
-
-pub spec fn Allocator.frames_held(self) -> Int { @memory.frames_held() }
-
-pub spec fn Allocator.pages_left(self) -> Int { @memory.pages_left() }
-
-// Counts the frames that a pass looks at, which are those that are listed as having a vacant slot.
-pub spec fn Allocator.open_count(self) -> Int { @open.below(class_count).size }
-
-pub proof fn open_frames_are_held(heap: Allocator) {
-  claim heap.open_count() <= heap.frames_held()
-
-  open_homes_differ(heap, class_count)
-  memory.open_homes_have_frames(heap.memory, heap.open.below(class_count))
-}
-
-proof fn open_homes_differ(heap: Allocator, class: Int) {
-  require 0 <= class <= class_count
-  claim heap.open.below(class).all_distinct(home => home)
-  claim every home in heap.open.below(class) { 0 <= heap.memory.open_class(Int(home)) < class }
-
-  if class > 0 {
-    open_homes_differ(heap, class - 1)
-    homes = heap.open.of_class(u8(class - 1))
-    prove heap.open.below(class) == heap.open.below(class - 1) + homes
-    prove every home in homes { heap.memory.open_class(Int(home)) == class - 1 }
-  }
-}
-
-// Says whether each class's list has only the open homes of that class.
-spec fn lists_open_homes(open: OpenFrames, memory: Memory) -> Bool {
-  every class: SizeClass {
-    every home in open.of_class(class) { memory.open_class(Int(home)) == class }
-  }
-}
 
 const no_address = Address(0)
 
@@ -313,22 +226,17 @@ pub fn Allocator.physical_address(self, address: Address, at: Int = 0) -> Int fa
 // other pairs, and so may release more.
 pub fn Allocator.mesh(edit self, tries_per_frame: Size = 64) -> MeshReport {
   claim every address: Address { @keeps(old self, address) }
-  claim 0
-    <= result.frames_released
-    <= result.pairs_tried
-    <= tries_per_frame * (old self).open_count()
+  claim result.pairs_tried <= tries_per_frame * (old self).open_count()
+  claim 0 <= result.frames_released <= result.pairs_tried
   claim @frames_held() == (old self).frames_held() - result.frames_released
   claim @memory.is_trimmed(@frames_held() / 16)
 
   var report = MeshReport { pairs_tried: 0, frames_released: 0, bytes_copied: 0 }
   for class in 0..class_count {
-    invariant @memory.keeps_all(old @memory) and @blank == old @blank
-    invariant @memory.empties_no_page(old @memory)
-    invariant 0
-      <= report.frames_released
-      <= report.pairs_tried
-      <= tries_per_frame * (old @open).below(class).size
-    invariant @memory.frames_held() == (old @memory).frames_held() - report.frames_released
+    invariant @is_rearranged(old self)
+    invariant 0 <= report.frames_released <= report.pairs_tried
+    invariant report.pairs_tried <= tries_per_frame * (old @open).below(class).size
+    invariant @frames_held() == (old self).frames_held() - report.frames_released
     invariant every later: SizeClass {
       later < class or @open.of_class(later) == (old @open).of_class(later)
     }
@@ -432,14 +340,7 @@ fn Allocator.clear_blank(edit self) {
 // Uses the frame at the end of the open list. That's usually one that was full a moment ago, which
 // leaves the sparse frames to empty or to be meshed.
 inline fn Allocator.allocate_small(edit self, class: SizeClass) -> Address {
-  claim if succeeds {
-    @memory.has_added(old @memory, result) and @size(result) == size_class.slot_size(class)
-  } else {
-    @memory.keeps_all(old @memory)
-  }
-
-  claim @blank == old @blank
-  claim @memory.empties_no_page(old @memory)
+  claim if succeeds { @has_added(old self, result, size_class.slot_size(class)) }
   claim if fails { @pages_left() < 2 and identical(self, old self) }
 
   home = @open.of_class(class).last() else { @add_frame(class) }
@@ -482,14 +383,7 @@ fn Allocator.add_frame(edit self, class: SizeClass) -> PageId {
 
 fn Allocator.allocate_large(edit self, page_count: Size) -> Address {
   proved require page_count >= 1
-  claim if succeeds {
-    @memory.has_added(old @memory, result) and @size(result) == page_count * page_size
-  } else {
-    @memory.keeps_all(old @memory)
-  }
-
-  claim @blank == old @blank
-  claim @memory.empties_no_page(old @memory)
+  claim if succeeds { @has_added(old self, result, page_count * page_size) }
   claim if fails { @pages_left() < 2 * page_count and identical(self, old self) }
 
   address = @memory.map_large(page_count) else fail AllocateError.out_of_addresses
@@ -514,8 +408,7 @@ fn Allocator.free_large_or_guest(edit self, object: Object) {
 fn Allocator.unmap_home(edit self, class: SizeClass, home: PageId) {
   proved require @memory.open_class(Int(home)) == class
   proved require every granule: Granule { not @memory.has_object(Int(home), granule) }
-  claim @memory.keeps_all(old @memory) and @blank == old @blank
-  claim @memory.empties_no_page(old @memory) and not @memory.is_mapped(Int(home))
+  claim @is_rearranged(old self) and not @memory.is_mapped(Int(home))
   claim @memory.is_trimmed(@frames_held() + 1024)
 
   match @memory.unmap_home(home) {
@@ -530,15 +423,13 @@ fn Allocator.mesh_class(
   tries_per_frame: Size,
   edit report: MeshReport,
 ) {
-  claim @memory.keeps_all(old @memory) and @blank == old @blank
-  claim @open.differs_only_in(old @open, class)
+  claim @is_rearranged(old self) and @open.differs_only_in(old @open, class)
   claim 0
     <= report.frames_released - old report.frames_released
     <= report.pairs_tried - old report.pairs_tried
     <= tries_per_frame * (old @open).of_class(class).size
-  claim @memory.frames_held() + report.frames_released
-    == (old @memory).frames_held() + old report.frames_released
-  claim @memory.empties_no_page(old @memory)
+  claim @frames_held() + report.frames_released
+    == (old self).frames_held() + old report.frames_released
 
   candidates = @candidates(class)
   spec given = candidates
@@ -546,11 +437,9 @@ fn Allocator.mesh_class(
   report.pairs_tried += plan.pairs_tried
 
   for done, merge in plan.merges {
-    invariant @memory.keeps_all(old @memory) and @blank == old @blank
-    invariant @memory.empties_no_page(old @memory)
-
+    invariant @is_rearranged(old self)
     invariant @open.differs_only_in(old @open, class)
-    invariant @memory.frames_held() == (old @memory).frames_held() - done
+    invariant @frames_held() == (old self).frames_held() - done
     invariant report.frames_released == old report.frames_released + done
     invariant report.pairs_tried == old report.pairs_tried + plan.pairs_tried
 
@@ -592,26 +481,10 @@ fn Allocator.candidates(self, class: SizeClass) -> List<Candidate> {
 
 // Returns the number of bytes copied.
 fn Allocator.merge(edit self, class: SizeClass, source: FrameId, target: FrameId) -> Int {
-  proved require source != target
-  proved require @memory.frame_class(Int(source)) == class
+  proved require @memory.can_merge(Int(source), Int(target))
     and @memory.frame_class(Int(target)) == class
-  proved require every granule: Granule {
-    not (@memory.is_taken(Int(source), granule) and @memory.is_taken(Int(target), granule))
-  }
-
-  claim @memory.keeps_all(old @memory) and @blank == old @blank
-
-  claim @memory.keeps_other_frames(old @memory, Int(source), Int(target))
-  claim @memory.frame_class(Int(target)) == class
-  claim every granule: Granule {
-    if @memory.is_taken(Int(target), granule) {
-      (old @memory).is_taken(Int(target), granule) or (old @memory).is_taken(Int(source), granule)
-    }
-  }
-
-  claim @open.differs_only_in(old @open, class)
-  claim @memory.frames_held() == (old @memory).frames_held() - 1
-  claim @memory.empties_no_page(old @memory)
+  claim @is_rearranged(old self) and @open.differs_only_in(old @open, class)
+  claim @memory.has_merged(old @memory, Int(source), Int(target))
 
   old_home = @memory.home(target)
   @open.remove(class, @memory.home(source))

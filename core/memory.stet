@@ -161,8 +161,7 @@ pub fn Memory.size_of(self, object: Object) -> Size {
 // Maps a new page of empty slots to a new frame. Returns none if the page numbers are used up.
 pub fn Memory.map_slots(edit self, class: SizeClass) -> PageId? {
   proved require @is_valid()
-  claim @is_valid()
-  claim @stays_open(old self)
+  claim @is_valid() and @stays_open(old self)
   claim if result is some(page) {
     (old self).open_class(Int(page)) < 0 and @open_class(Int(page)) == class
   }
@@ -182,8 +181,7 @@ pub fn Memory.map_slots(edit self, class: SizeClass) -> PageId? {
 // the frame's only one.
 pub inline fn Memory.occupy(edit self, home: PageId, granule: Granule, is_last: Bool) -> Address {
   proved require @is_valid()
-  claim @is_valid()
-  claim @others_stay_open(old self, if is_last { Int(home) } else { -1 })
+  claim @is_valid() and @others_stay_open(old self, if is_last { Int(home) } else { -1 })
   claim @has_added(old self, result)
   claim @size_at(result) == size_class.slot_size((old self).entry_at(Int(home)).class)
   claim @empties_no_page(old self) and not @is_empty_page(Int(home))
@@ -223,8 +221,7 @@ pub inline fn Memory.vacate_home(edit self, object: Object) -> Bool {
 pub fn Memory.unmap_home(edit self, home: PageId) -> PageId? {
   proved require @is_valid() and @is_home(Int(home))
   proved require every granule: Granule { not @has_object(Int(home), granule) }
-  claim @is_valid()
-  claim @others_stay_open(old self, Int(home))
+  claim @is_valid() and @others_stay_open(old self, Int(home))
   claim if result is some(page) {
     (old self).open_class(Int(page)) < 0
       and @open_class(Int(page)) == (old self).entry_at(Int(home)).class
@@ -244,6 +241,18 @@ pub fn Memory.unmap_home(edit self, home: PageId) -> PageId? {
 
   @unmap(home)
   @runs.release(u32(Int(home)), 1)
+
+  // Taking the rules one at a time keeps this proof short.
+  proof {
+    prove every page: Int { @is_large(page) == (old self).is_large(page) }
+    prove @frames_are_valid()
+    prove @roles_are_valid()
+    prove @slots_are_valid()
+    prove @runs_are_valid()
+    prove @keeps_bytes(old self)
+    prove @keeps_sizes(old self)
+  }
+
   proof contents_are_kept(old self, self)
   @trim_after_free()
   successor
@@ -252,8 +261,7 @@ pub fn Memory.unmap_home(edit self, home: PageId) -> PageId? {
 // Removes a small object from a guest, which is unmapped with its last one.
 pub fn Memory.vacate_guest(edit self, object: Object) {
   proved require @is_valid() and @is_current(object) and object.entry.role == :guest
-  claim @is_valid()
-  claim @stays_open(old self)
+  claim @is_valid() and @stays_open(old self)
   claim @open_class((old self).home_at((old self).frame_at(page_number(object.address))))
     == object.entry.class
   claim @has_removed(old self, object.address)
@@ -266,7 +274,17 @@ pub fn Memory.vacate_guest(edit self, object: Object) {
   @entries[home].role = :open_home
   @slots[Int(home)].usable.add(granule)
   @slots[Int(page)].objects.remove(granule)
-  prove @is_valid()
+
+  // Taking the rules one at a time keeps this proof short.
+  proof {
+    prove @is_home(Int(home)) and (old self).is_home(Int(home))
+    prove every other: Int { @is_large(other) == (old self).is_large(other) }
+    prove @frames_are_valid()
+    prove @roles_are_valid()
+    prove @slots_are_valid()
+    prove @runs_are_valid()
+  }
+
   proof contents_are_kept(old self, self)
   if @slots[Int(page)].objects.is_empty() { @unmap_guest(page) }
 }
@@ -287,8 +305,7 @@ fn Memory.unmap_guest(edit self, page: PageId) {
 // Returns none if the page numbers are used up.
 pub fn Memory.map_large(edit self, page_count: Size) -> Address? {
   proved require @is_valid() and page_count >= 1
-  claim @is_valid()
-  claim @stays_open(old self)
+  claim @is_valid() and @stays_open(old self)
   claim if result is some(address) {
     @has_added(old self, address) and @size_at(address) == page_count * page_size
   } else {
@@ -324,8 +341,7 @@ pub fn Memory.map_large(edit self, page_count: Size) -> Address? {
 
 pub fn Memory.unmap_large(edit self, object: Object) {
   proved require @is_valid() and @is_current(object) and object.entry.role == :large
-  claim @is_valid()
-  claim @stays_open(old self)
+  claim @is_valid() and @stays_open(old self)
   claim @has_removed(old self, object.address)
   claim @empties_no_page(old self)
   claim @is_trimmed(@frames_held() + spare_allowance)
@@ -360,27 +376,11 @@ pub fn Memory.merge(edit self, source: FrameId, target: FrameId) -> Int {
   // These are tested on every merge, so a mistake in the search can't overwrite an object.
   require source != target, @home_entry(source).slot_size == @home_entry(target).slot_size
   require not @occupied(source).overlaps(@occupied(target))
-  proved require @is_valid() and source != target
-  proved require @frame_class(Int(source)) >= 0
-    and @frame_class(Int(source)) == @frame_class(Int(target))
-  proved require every granule: Granule {
-    not (@is_taken(Int(source), granule) and @is_taken(Int(target), granule))
-  }
-
-  claim @keeps_all(old self)
-
-  claim @is_valid() and @keeps_other_frames(old self, Int(source), Int(target))
-  claim @frame_class(Int(target)) == (old self).frame_class(Int(target))
-  claim every granule: Granule {
-    if @is_taken(Int(target), granule) {
-      (old self).is_taken(Int(target), granule) or (old self).is_taken(Int(source), granule)
-    }
-  }
-
+  proved require @is_valid() and @can_merge(Int(source), Int(target))
+  claim @is_valid() and @keeps_all(old self) and @empties_no_page(old self)
+  claim @has_merged(old self, Int(source), Int(target))
   claim @home_at(Int(target)) == (old self).home_at(Int(source))
     or (old self).open_class(@home_at(Int(target))) < 0
-  claim @frames_held() == (old self).frames_held() - 1
-  claim @empties_no_page(old self)
 
   from = @home_entry(source)
   to = @home_entry(target)

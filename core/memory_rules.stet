@@ -319,7 +319,29 @@ spec fn Memory.has_new_role(self, before: Memory, page: Int) -> Bool {
     }
 }
 
-pub spec fn Memory.keeps_other_frames(self, before: Memory, source: Int, target: Int) -> Bool {
+// Says whether two frames are of one size class, and don't overlap.
+pub spec fn Memory.can_merge(self, source: Int, target: Int) -> Bool {
+  source != target
+    and @frame_class(source) >= 0
+    and @frame_class(source) == @frame_class(target)
+    and every granule: Granule {
+      not (@is_taken(source, granule) and @is_taken(target, granule))
+    }
+}
+
+// Says whether one frame has gone, another has taken only its slots, and the rest are as they were.
+pub spec fn Memory.has_merged(self, before: Memory, source: Int, target: Int) -> Bool {
+  @frames_held() == before.frames_held() - 1
+    and @keeps_other_frames(before, source, target)
+    and @frame_class(target) == before.frame_class(target)
+    and every granule: Granule {
+      if @is_taken(target, granule) {
+        before.is_taken(target, granule) or before.is_taken(source, granule)
+      }
+    }
+}
+
+spec fn Memory.keeps_other_frames(self, before: Memory, source: Int, target: Int) -> Bool {
   (every page: Int {
     page == before.home_at(source)
       or page == before.home_at(target)
@@ -426,14 +448,7 @@ proof fn objects_are_taken(memory: Memory) {
 }
 
 proof fn merge_is_valid(before: Memory, merged: Memory, source: Int, target: Int) {
-  require before.is_valid(), source != target
-  require before.is_home(before.home_at(source)), before.is_home(before.home_at(target))
-  require before.entry_at(before.home_at(source)).class
-    == before.entry_at(before.home_at(target)).class
-  require every granule: Granule {
-    not (before.is_taken(source, granule) and before.is_taken(target, granule))
-  }
-
+  require before.is_valid(), before.can_merge(source, target)
   require merged.is_merge_of(before, source, target)
   claim merged.roles_are_valid()
   claim merged.slots_are_valid()

@@ -3,6 +3,8 @@
 // Blocks lie side by side in a few long segments, which the runtime puts in huge pages. A block's
 // number then says where its bytes are, with no pointer to fetch, and fetching one would often cost
 // a cache miss. The price is that blocks have to be moved together before memory can be given back.
+part storage_rules
+
 import ./size_class { page_size }
 
 const blocks_per_segment = 4096
@@ -34,102 +36,6 @@ pub type Storage {
   claim has_room_for(@segments, @owners.size)
   claim accounts_for(@owners, @spare, @blocks)
   claim @blocks.size() + @spare.size == @owners.size
-
-// Every block is either spare, and listed once, or belongs to the one owner that's recorded for it.
-spec fn accounts_for(owners: [Owner], spare: [Block], blocks: SpecMap<Int, Block>) -> Bool {
-  opaque
-
-  (every block in spare {
-    Int(block) < owners.size and blocks.get(owners[Int(block)]) != block
-  })
-    and spare.all_distinct(block => block)
-    and (every owner: Int {
-      if blocks.get(owner) is some(block) { owners.get(Int(block)) == owner }
-    })
-    and every number, owner in owners {
-      number < 1 << 32 and (blocks.get(owner) == Block(number) or spare.has(Block(number)))
-    }
-}
-
-// The segments hold exactly this many blocks.
-spec fn has_room_for(segments: Segments, count: Int) -> Bool {
-  opaque
-
-  segments.size == (count + blocks_per_segment - 1) / blocks_per_segment
-    and every index, segment in segments {
-      segment.size == page_size * min(blocks_per_segment, count - index * blocks_per_segment)
-    }
-}
-
-spec fn byte_in(segments: Segments, block: Int, offset: Int) -> u8 {
-  segment = segments.get(block / blocks_per_segment) else return 0
-  segment.get(block % blocks_per_segment * page_size + offset) else 0
-}
-
-spec fn has_same_blocks(segments: Segments, before: Segments, count: Int) -> Bool {
-  every block in 0..count {
-    every offset in 0..page_size {
-      byte_in(segments, block, offset) == byte_in(before, block, offset)
-    }
-  }
-}
-
-spec fn has_same_sizes(segments: Segments, before: Segments) -> Bool {
-  segments.size == before.size
-    and every index, segment in segments { segment.size == before[index].size }
-}
-
-// Returns one of an owner's bytes, wherever its block is now.
-pub spec fn Storage.byte(self, owner: Int, offset: Int) -> u8 {
-  if @blocks.get(owner) is some(block) { byte_in(@segments, Int(block), offset) } else { 0 }
-}
-
-pub spec fn is_in_block(start: Int, size: Int) -> Bool { 0 <= start <= start + size <= page_size }
-
-// Says whether every owner has the same block as before, and the same bytes outside one range.
-pub spec fn Storage.differs_only_in(
-  self,
-  before: Storage,
-  block: Block,
-  start: Int,
-  size: Int,
-) -> Bool {
-  identical(@blocks, before.blocks) and every owner: Int {
-    every offset in 0..page_size {
-      (@blocks.get(owner) == block and start <= offset < start + size)
-        or @byte(owner, offset) == before.byte(owner, offset)
-    }
-  }
-}
-
-// Says whether every owner that had a block, and still has one, has the same bytes as before.
-pub spec fn Storage.keeps_bytes(self, before: Storage) -> Bool {
-  every owner: Int {
-    every offset in 0..page_size {
-      if before.blocks.has(owner) and @blocks.has(owner) {
-        @byte(owner, offset) == before.byte(owner, offset)
-      }
-    }
-  }
-}
-
-// Returns the size of all the segments, spare blocks included.
-pub spec fn Storage.total_size(self) -> Int { @segments.sum(segment => segment.size) }
-
-// No two owners have the same block.
-pub proof fn blocks_are_apart(storage: Storage, owner: Int, other: Int) {
-  require owner != other, storage.blocks.has(owner)
-  claim storage.blocks.get(owner) != storage.blocks.get(other)
-}
-
-proof fn total_size_of(segments: Segments, count: Int) {
-  require count >= 0, has_room_for(segments, count)
-  claim segments.sum(segment => segment.size) == count * page_size
-
-  if segments.size > 0 {
-    total_size_of(segments[..segments.size - 1], (segments.size - 1) * blocks_per_segment)
-  }
-}
 
 pub fn Storage.new() -> Storage {
   claim result.blocks.size() == 0 and every owner: Int { not result.blocks.has(owner) }

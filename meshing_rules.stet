@@ -1,0 +1,105 @@
+// The terms that the allocator's claims use, and what follows from those claims. They describe an
+// allocator by what a caller can see: which addresses have a live object, its size and its bytes.
+part of meshing
+
+pub spec fn Allocator.is_live(self, address: Address) -> Bool { @memory.is_live(address) }
+
+pub spec fn Allocator.size(self, address: Address) -> Int { @memory.size_at(address) }
+
+pub spec fn Allocator.byte(self, address: Address, at: Int) -> u8 {
+  if address == @blank { 0 } else { @memory.byte(address, at) }
+}
+
+// Says whether an address has the object that it had before, with the same bytes, or still has
+// none.
+pub spec fn Allocator.keeps(self, before: Allocator, address: Address) -> Bool {
+  @is_live(address) == before.is_live(address)
+    and if before.is_live(address) {
+      @size(address) == before.size(address)
+        and every at in 0..before.size(address) { @byte(address, at) == before.byte(address, at) }
+    }
+}
+
+// Says whether a range is all inside a live object.
+pub spec fn Allocator.has_range(self, address: Address, at: Int, size: Int) -> Bool {
+  @is_live(address) and 0 <= at <= at + size <= @size(address)
+}
+
+// Says whether some bytes are now in an object at `at`, and no other byte of any object has
+// changed.
+pub spec fn Allocator.has_written(
+  self,
+  before: Allocator,
+  address: Address,
+  bytes: [u8],
+  at: Int,
+) -> Bool {
+  @is_live(address)
+    and @size(address) == before.size(address)
+    and (every i in 0..before.size(address) {
+      @byte(address, i)
+        == if at <= i < at + bytes.size { bytes[i - at] } else { before.byte(address, i) }
+    })
+    and every other: Address { other == address or @keeps(before, other) }
+}
+
+// No two bytes of live objects have the same physical address, or are kept in the same place.
+pub proof fn no_byte_is_shared(heap: Allocator, a: Address, i: Int, b: Address, j: Int) {
+  require heap.has_range(a, i, 1), heap.has_range(b, j, 1), a != b or i != j
+  claim if heap.physical_address(a, i) returns x and heap.physical_address(b, j) returns y {
+    x != y
+  }
+
+  claim heap.memory.stored_at(a, i) != heap.memory.stored_at(b, j)
+
+  memory.bytes_are_apart(heap.memory, a, i, b, j)
+}
+
+pub spec fn Allocator.frames_held(self) -> Int { @memory.frames_held() }
+
+pub spec fn Allocator.pages_left(self) -> Int { @memory.pages_left() }
+
+// Counts the frames that a pass looks at, which are those that are listed as having a vacant slot.
+pub spec fn Allocator.open_count(self) -> Int { @open.below(class_count).size }
+
+pub proof fn open_frames_are_held(heap: Allocator) {
+  claim heap.open_count() <= heap.frames_held()
+
+  open_homes_differ(heap, class_count)
+  memory.open_homes_have_frames(heap.memory, heap.open.below(class_count))
+}
+
+proof fn open_homes_differ(heap: Allocator, class: Int) {
+  require 0 <= class <= class_count
+  claim heap.open.below(class).all_distinct(home => home)
+  claim every home in heap.open.below(class) { 0 <= heap.memory.open_class(Int(home)) < class }
+
+  if class > 0 {
+    open_homes_differ(heap, class - 1)
+    homes = heap.open.of_class(u8(class - 1))
+    prove heap.open.below(class) == heap.open.below(class - 1) + homes
+    prove every home in homes { heap.memory.open_class(Int(home)) == class - 1 }
+  }
+}
+
+// Says whether each class's list has only the open homes of that class.
+spec fn lists_open_homes(open: OpenFrames, memory: Memory) -> Bool {
+  every class: SizeClass {
+    every home in open.of_class(class) { memory.open_class(Int(home)) == class }
+  }
+}
+
+// Says whether objects may have changed frames, but are otherwise as they were.
+spec fn Allocator.is_rearranged(self, before: Allocator) -> Bool {
+  @memory.keeps_all(before.memory)
+    and @memory.empties_no_page(before.memory)
+    and @blank == before.blank
+}
+
+// Says whether the only change is a new object of this size, whose bytes may be anything.
+spec fn Allocator.has_added(self, before: Allocator, address: Address, size: Int) -> Bool {
+  @memory.has_added(before.memory, address)
+    and @size(address) == size
+    and @memory.empties_no_page(before.memory)
+    and @blank == before.blank
+}
