@@ -234,15 +234,11 @@ pub fn Allocator.mesh(edit self, tries_per_frame: Size = 64) -> MeshReport {
   var report = MeshReport { pairs_tried: 0, frames_released: 0, bytes_copied: 0 }
   for class in 0..class_count {
     invariant @is_rearranged(old self)
-    invariant 0 <= report.frames_released <= report.pairs_tried
     invariant report.pairs_tried <= tries_per_frame * (old @open).below(class).size
-    invariant @frames_held() == (old self).frames_held() - report.frames_released
     invariant every later: SizeClass {
       later < class or @open.of_class(later) == (old @open).of_class(later)
     }
 
-    prove (old @open).below(class + 1).size
-      == (old @open).below(class).size + @open.of_class(u8(class)).size
     @mesh_class(u8(class), tries_per_frame, edit report)
   }
 
@@ -437,11 +433,7 @@ fn Allocator.mesh_class(
   report.pairs_tried += plan.pairs_tried
 
   for done, merge in plan.merges {
-    invariant @is_rearranged(old self)
-    invariant @open.differs_only_in(old @open, class)
     invariant @frames_held() == (old self).frames_held() - done
-    invariant report.frames_released == old report.frames_released + done
-    invariant report.pairs_tried == old report.pairs_tried + plan.pairs_tried
 
     // Each merge that's still to come is of two frames of this class that don't overlap.
     invariant every later in done..plan.merges.size {

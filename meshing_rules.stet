@@ -74,12 +74,7 @@ proof fn open_homes_differ(heap: Allocator, class: Int) {
   claim heap.open.below(class).all_distinct(home => home)
   claim every home in heap.open.below(class) { 0 <= heap.memory.open_class(Int(home)) < class }
 
-  if class > 0 {
-    open_homes_differ(heap, class - 1)
-    homes = heap.open.of_class(u8(class - 1))
-    prove heap.open.below(class) == heap.open.below(class - 1) + homes
-    prove every home in homes { heap.memory.open_class(Int(home)) == class - 1 }
-  }
+  if class > 0 { open_homes_differ(heap, class - 1) }
 }
 
 // Says whether each class's list has only the open homes of that class.

@@ -33,8 +33,6 @@ pub inline fn Bitmap.remove(edit self, granule: Granule) {
 pub inline fn Bitmap.is_empty(self) -> Bool {
   claim result == every granule: Granule { not @has(granule) }
 
-  prove @words == [0; 4] or @has(lowest(@words)) by { lowest_is_a_member(self) }
-
   (@words[0] | @words[1] | @words[2] | @words[3]) == 0
 }
 
@@ -45,7 +43,6 @@ pub inline fn Bitmap.pop(edit self) -> Granule? {
 
   if @is_empty() { return none }
   granule = lowest(@words)
-  proof lowest_is_a_member(self)
   @remove(granule)
   granule
 }
@@ -56,10 +53,6 @@ fn lowest(words: [u64; 4]) -> Granule {
   }
 
   0
-}
-
-proof fn lowest_is_a_member(bitmap: Bitmap) {
-  claim bitmap.words == [0; 4] or bitmap.has(lowest(bitmap.words))
 }
 
 pub inline fn Bitmap.count(self) -> Int {

@@ -556,8 +556,6 @@ fn Memory.point_pages(edit self, frame: Size, block: Block) {
 
   var next = @homes[frame]
   while next is some(page) {
-    invariant identical(self, Memory { ..old self, entries: @entries })
-      and @entries.size == old @entries.size
     invariant if next is some(page) { @frame_at(Int(page)) == frame }
     invariant every other: Int {
       was = (old self).entry_at(other)
@@ -592,7 +590,6 @@ pub inline fn Memory.fetch(self, object: Object, at: Int, size: Int) -> [u8] {
 
   start = page_offset(object.address) + at
   proof slot_is_a_piece(self, object, at, size)
-  proof piece_is_in_frame(self, object.address, at, size, page_number(object.address), start)
   bytes = @storage.bytes(object.entry.block, start, size)
   prefetch(bytes)
   bytes
@@ -673,7 +670,6 @@ pub fn Memory.store(edit self, object: Object, at: Size, bytes: [u8]) {
 
   var done = 0
   while done < bytes.size {
-    invariant 0 <= done <= bytes.size
     invariant @is_valid() and @differs_only_in(old self, object.address, at, at + done)
     invariant every i in at..at + done { @byte(object.address, i) == bytes[i - at] }
     decreases bytes.size - done
@@ -730,19 +726,10 @@ pub fn Memory.load(self, object: Object, at: Size, edit out: [u8]) {
 
   var done = 0
   while done < out.size {
-    invariant 0 <= done <= out.size
     invariant every i in 0..done { out[i] == @byte(object.address, at + i) }
     decreases out.size - done
 
     Piece { block, start, size } = @piece(object, at + done, out.size - done)
-    proof piece_is_in_frame(
-      self,
-      object.address,
-      at + done,
-      size,
-      page_for(object.address, at + done),
-      start,
-    )
     out[done..done + size].copy_from(@storage.bytes(block, start, size))
     done += size
   }

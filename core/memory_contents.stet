@@ -101,19 +101,17 @@ pub proof fn bytes_are_apart(memory: Memory, a: Address, i: Int, b: Address, j: 
   if memory.frame_at(page) != memory.frame_at(other) {
     storage.blocks_are_apart(memory.storage, memory.frame_at(page), memory.frame_at(other))
   } else if memory.is_large(page) {
+    // A large object's page has its frame to itself.
     prove page == other
-    prove a == b
   } else {
     class = memory.entry_at(page).class
     prove not memory.is_large(other) and memory.entry_at(other).class == class
-    prove page == page_number(a) and other == page_number(b)
-    prove memory.size_at(a) == size_class.slot_size(class)
-      and memory.size_at(b) == size_class.slot_size(class)
-    prove a == b or granule_of(a) != granule_of(b)
     prove size_class.slot_starts(class).has(granule_of(a))
       and size_class.slot_starts(class).has(granule_of(b))
+
+    // Two small objects in one frame are in different slots, whichever pages they're in.
+    prove a == b or granule_of(a) != granule_of(b)
     size_class.slots_are_apart(class)
-    prove offset_for(a, i) != offset_for(b, j)
   }
 }
 
@@ -196,9 +194,6 @@ proof fn byte_is_outside(
     same_offset = at + offset_for(other, i) - start
     bytes_are_placed(memory)
     bytes_are_apart(memory, address, same_offset, other, i)
-    prove page_for(address, same_offset) == page
-      and offset_for(address, same_offset) == offset_for(other, i)
-    prove memory.is_mapped(page_for(other, i))
   }
 }
 
@@ -279,14 +274,7 @@ proof fn contents_are_kept(before: Memory, edited: Memory) {
     edited.keeps_sizes(before)
   claim edited.keeps_contents(before)
 
-  prove every address: Address {
-    if before.is_live(address) and edited.is_live(address) {
-      edited.size_at(address) == before.size_at(address)
-    }
-  }
-
   bytes_are_placed(before)
-  bytes_are_placed(edited)
 }
 
 // Says whether one frame has been given another's bytes in some slots, and kept its other slots'.
@@ -345,7 +333,6 @@ proof fn merge_keeps_all(
   claim merged.keeps_all(before)
 
   prove every page: Int { merged.is_large(page) == before.is_large(page) }
-  prove every address: Address { merged.size_at(address) == before.size_at(address) }
   prove every address: Address {
     every at in 0..before.size_at(address) {
       if before.is_live(address) { merged.byte(address, at) == before.byte(address, at) }
@@ -362,8 +349,6 @@ proof fn merge_keeps_all(
       class = before.entry_at(before.home_at(source)).class
       prove not before.is_large(page) and before.entry_at(page).class == class
       prove page == page_number(address) and before.size_at(address) == size_class.slot_size(class)
-      prove before.is_taken(frame, granule_of(address))
-      prove copied.byte(target, offset) == before.storage.byte(frame, offset)
     }
   }
 }

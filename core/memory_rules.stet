@@ -400,7 +400,6 @@ pub proof fn open_homes_have_frames(memory: Memory, homes: [PageId]) {
   require every home in homes { memory.open_class(Int(home)) >= 0 }
   claim homes.size <= memory.frames_held()
 
-  open_pages_are_homes(memory)
   pigeonhole(homes, home => memory.frame_at(Int(home)), memory.storage.blocks.keys())
 }
 
@@ -413,17 +412,11 @@ pub proof fn frames_are_held_while_mapped(memory: Memory) {
   }
 
   claim every frame in memory.spare_frames { not memory.is_held(Int(frame)) }
-
-  prove every frame: Size {
-    memory.is_held(frame) == (memory.frame_at(memory.home_at(frame)) == frame)
-  }
 }
 
 pub proof fn zero_is_not_live(memory: Memory) {
   require memory.is_valid()
   claim not memory.is_live(Address(0))
-
-  runs.runs_are_apart(memory.runs)
 }
 
 // An open page is its frame's home, and so no two of them have the same frame.

@@ -64,8 +64,6 @@ pub fn plan(
 
   spec given = candidates
   candidates.sort_by_int(candidate => -candidate.occupied.count())
-  prove candidates.all_distinct(candidate => candidate.frame)
-  prove every candidate in candidates { given.has(candidate) }
   prove every candidate in candidates {
     has_frame(given, candidate.frame) and every granule: Granule {
       occupies(given, candidate.frame, granule) == candidate.occupied.has(granule)
