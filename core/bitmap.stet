@@ -36,10 +36,14 @@ pub inline fn Bitmap.is_empty(self) -> Bool {
   (@words[0] | @words[1] | @words[2] | @words[3]) == 0
 }
 
+// This falls whenever a member is removed, which shows that a loop of pops ends.
+pub spec fn Bitmap.weight(self) -> Int { Int(@words[0]) + @words[1] + @words[2] + @words[3] }
+
 // Removes the lowest member, and returns it.
 pub inline fn Bitmap.pop(edit self) -> Granule? {
   claim if result is some(granule) { (old self).has(granule) } else { (old self).is_empty() }
   claim every other: Granule { @has(other) == (result != other and (old self).has(other)) }
+  claim result is none or 0 <= @weight() < (old self).weight()
 
   if @is_empty() { return none }
   granule = lowest(@words)

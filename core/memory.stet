@@ -467,6 +467,8 @@ fn Memory.copy_slots(edit self, source: FrameId, target: FrameId, slots: Bitmap)
       if uncopied.has(granule) { slots.has(granule) }
     }
 
+    decreases uncopied.weight()
+
     @storage.copy_range(from.block, to.block, granule * granule_size, from.slot_size)
   }
 }
