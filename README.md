@@ -79,23 +79,49 @@ come from memory. It peaks at about 230 MiB, of which 200 MiB is frames, and fal
 after the busy day's messages have expired and been meshed.
 
 ## How sure it is
-**Proved**
-- Adding or removing a bitmap's member changes no other, union and difference are exact, and two
-  bitmaps with a member in common are always seen to overlap.
-- In one size class, the search's count of pairs tried is at most `tries_per_frame` times the frames
-  that it was given.
-- A scan for a partner never picks a bitmap that overlaps the one it was given. That it finds a
-  partner at all, and that the right frames are then merged, is only tested.
+The claims are at the top of each call in meshing.stet, and meshing_rules.stet defines their terms.
 
-**Checked on every call,** with a panic if the package has a bug
-- Two frames are merged only if they have the same slot size and don't overlap.
-- A new object's slot is vacant in its frame, whichever pages share that frame.
-- A frame is released only when its list of pages is empty.
+**Proved,** for any calls in any order
+- An object keeps its address, size and contents until you write to it or free it, through any
+  merges, and when its bytes are moved to give memory back.
+- No two bytes of live objects are in the same place, even after allocations into meshed pages. That
+  holds of their physical addresses, and of where the bytes are really kept.
+- A new object is all zeros and at least as large as you asked, at an address that isn't in use,
+  isn't 0 and is a multiple of 16. A write changes just the bytes that it names, and a read returns
+  what's there.
+- A frame is held exactly while some page maps to it, and a page is mapped only while it holds an
+  object or a part of one. The footprint's `frames` counts those frames.
+- A call is refused just when its address or range is bad, with the error that fits, and then changes
+  nothing. `allocate` is refused only when the unused page numbers are fewer than about twice what it
+  needs, and then changes no object and nothing in the footprint.
+- Each merge is of two frames of one size class whose objects don't overlap, also when one frame
+  takes in several.
+- `mesh` reports at most `tries_per_frame` pairs for each frame that's listed as having a vacant
+  slot, and no more are listed than the footprint has. The search counts each pair that it compares.
+  The footprint falls by exactly the frames that are reported as released.
+- After a pass, the segments' spare bytes are under a sixteenth of what's in use, plus 8 MiB. After a
+  `free` that releases a frame, they're under all that's in use, plus 12 MiB.
 
-**Only tested.** The main promises aren't proved: that objects keep their addresses and contents, that
-no two share a physical byte, that a frame is held exactly while it's in use, and that a bad address
-or range changes nothing. tests/model.tests checks them against a plain version after each of many
-generated steps, and through repeated merges. It also checks that new objects read as zeros, and that
-each address, frame and meshing report is the one that tests/plain.tests gives. The chat workload and
-the benchmark check every message, and test/bench.sh compares the benchmark's report with the untuned
-allocator's. Running out of page numbers is tested only with a single object that's too large.
+**Where the proofs stop**
+- They cover the calls that return or fail. That a call never panics or loops forever is only tested.
+- They'd all hold if a pass never merged anything, so that it wins space back is only tested.
+- They count the bytes in the segments. That the runtime really frees the rest is only tested.
+- A program that adds the package proves some of its claims again. Its first `stet prove` takes about
+  half a minute for that, on four cores.
+
+**Checked on every call,** with a panic if the package has a bug. The proofs rely on these.
+- The slot that was picked for a new object is vacant in its frame.
+- A frame that's taken off its class's list, or gets a new home there, was on that list.
+- A trim has a gap for each block that it moves.
+
+**Only tested**
+- tests/model.tests compares the allocator with a plain version after each of many generated steps,
+  and through repeated merges. That covers what the claims leave open: which slot, page and frame an
+  object gets, which frames are merged, the exact numbers in a pass's report, and the footprint's
+  objects, bytes and pages. It also shows that the listed frames are just the partly filled ones.
+- tests/giving_back.tests runs under a memory limit, and shows that the program can use the memory
+  that a pass or a `free` has given back.
+- Running out of page numbers is tested at the real limit in core/runs.tests, and with a limit of
+  six pages for the whole allocator.
+- The chat workload and the benchmark check every message, and test/bench.sh compares the benchmark's
+  report with the untuned allocator's.
