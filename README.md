@@ -91,28 +91,31 @@ The claims are at the top of each call in meshing.stet, and meshing_rules.stet d
   what's there.
 - A frame is held exactly while some page maps to it, and a page is mapped only while it holds an
   object or a part of one. The footprint's `frames` counts those frames.
-- A call is refused just when its address or range is bad, with the error that fits, and then changes
-  nothing. `allocate` is refused only when the unused page numbers are fewer than about twice what it
-  needs, and then changes no object and nothing in the footprint.
+- A call is refused just when its address or range is bad, with the error that fits, and then
+  changes nothing. `allocate` is refused only when the unused page numbers are fewer than about
+  twice what it needs, and then changes no object and nothing in the footprint.
 - Each merge is of two frames of one size class whose objects don't overlap, also when one frame
   takes in several.
 - `mesh` reports at most `tries_per_frame` pairs for each frame that's listed as having a vacant
   slot, and no more are listed than the footprint has. The search counts each pair that it compares.
   The footprint falls by exactly the frames that are reported as released.
-- After a pass, the segments' spare bytes are under a sixteenth of what's in use, plus 8 MiB. After a
-  `free` that releases a frame, they're under all that's in use, plus 12 MiB.
+- After a pass, the segments' spare bytes are under a sixteenth of what's in use, plus 8 MiB. After
+  a `free` that releases a frame, they're under all that's in use, plus 12 MiB.
 
 **Where the proofs stop**
-- They cover the calls that return or fail. That a call never panics or loops forever is only tested.
+- They cover the calls that return or fail. That a call never panics or loops forever is only
+  tested.
 - They'd all hold if a pass never merged anything, so that it wins space back is only tested.
 - They count the bytes in the segments. That the runtime really frees the rest is only tested.
-- A program that adds the package proves some of its claims again. Its first `stet prove` takes about
-  half a minute for that, on four cores.
+- A program that adds the package proves some of its claims again. Its first `stet prove` takes
+  about half a minute for that, on four cores.
 
 **Checked on every call,** with a panic if the package has a bug. The proofs rely on these.
 - The slot that was picked for a new object is vacant in its frame.
 - A frame that's taken off its class's list, or gets a new home there, was on that list.
 - A trim has a gap for each block that it moves.
+
+The conditions for a merge and for a frame's release are proved, and are still checked as well.
 
 **Only tested**
 - tests/model.tests compares the allocator with a plain version after each of many generated steps,
@@ -123,5 +126,5 @@ The claims are at the top of each call in meshing.stet, and meshing_rules.stet d
   that a pass or a `free` has given back.
 - Running out of page numbers is tested at the real limit in core/runs.tests, and with a limit of
   six pages for the whole allocator.
-- The chat workload and the benchmark check every message, and test/bench.sh compares the benchmark's
-  report with the untuned allocator's.
+- The chat workload and the benchmark check every message, and test/bench.sh compares the
+  benchmark's report with the untuned allocator's.
