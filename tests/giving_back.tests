@@ -53,3 +53,10 @@ test "freeing alone gives memory back to the program" {
     expect has_room == (kept == 0)
   }
 }
+
+test "a heap of just over 1 MiB leaves the rest of the program's memory alone" {
+  expect leaves_room(8 * mib, 20 * mib, (edit heap) => {
+    for _ in 0..5500 { _ = heap.allocate(200) }
+    _ = heap.mesh()
+  })
+}
