@@ -1,0 +1,75 @@
+// Checks README.md's limits on spare memory against what the runtime charges the program. That
+// includes the room that a List has reserved, which no claim can see.
+import meshing { Address, Allocator }
+import runtime
+import tasks
+
+const mib = 1 << 20
+
+type Heap {
+  allocator: Allocator = Allocator.new(),
+  live: List<Address>,
+  left_at_start: Int,
+  last_page: Int = 0,
+}
+
+fn memory_left() -> Int {
+  runtime.read(:memory_left) else panic("the work has a limit")
+}
+
+// Gives some work an empty heap, which is all that takes memory while it runs.
+fn with_heap(work: fn(edit Heap)) {
+  tasks.isolated(limits: tasks.Limits { memory: 1024 * mib }, () => {
+    var live = List<Address>()
+    live.reserve(1 << 17)
+    var heap = Heap { live, left_at_start: memory_left() }
+    work(edit heap)
+  })
+}
+
+// Returns what the program is charged, beyond the frames and the most that the tables may take.
+fn Heap.spare(self) -> Int {
+  @left_at_start - memory_left() - @in_use() - 256 * @last_page
+}
+
+fn Heap.in_use(self) -> Int { @allocator.footprint().physical_bytes() }
+
+fn Heap.allocate(edit self, size: Size) {
+  address = @allocator.allocate(size)
+  @live.push(address)
+  @last_page = max(@last_page, (Int(address) + size) / 4096)
+}
+
+fn Heap.free(edit self, index: Size) {
+  before = @in_use()
+  @allocator.free(@live.swap_remove(index))
+  if @in_use() < before { expect @spare() < @in_use() + 12 * mib }
+}
+
+fn Heap.mesh(edit self) {
+  _ = @allocator.mesh(4)
+  expect @spare() < @in_use() / 16 + 8 * mib
+}
+
+table Kind | size: Size {
+  small    | 2048
+  large    | 32_768
+}
+
+type FrameCount = Int where 0 <= it <= 6000
+type Percent = Int where 0 <= it <= 100
+
+// Some frames are filled, some of all the objects are freed, and a pass is run.
+data Round { kind: Kind, frames: FrameCount, freed: Percent }
+
+test "however a heap grows and shrinks, its spare memory is within the limits" (
+  rounds: [Round; 4],
+) {
+  with_heap((edit heap) => {
+    for round in rounds {
+      for _ in 0..round.frames * 4096 / round.kind.size { heap.allocate(round.kind.size) }
+      for done in 0..heap.live.size * round.freed / 100 { heap.free(3 * done % heap.live.size) }
+      heap.mesh()
+    }
+  })
+}
