@@ -39,7 +39,7 @@ fn main() {
 - **Use an address as `allocate` returned it,** and reach inside the object with `at`. Any other
   address fails with `:not_allocated`, and a range outside the object with `:out_of_bounds`. As with
   malloc, a freed address may be given to a later object, so don't keep one.
-- **Frames come from the program's own memory,** in segments of up to 16 MiB. There's no limit on
+- **Frames come from the program's own memory,** in segments of up to 4 MiB. There's no limit on
   them, so asking for more than the machine has ends the program, as a huge List would.
 - **A released frame's memory is reused, and goes back to the program in batches.** That happens
   after a pass, if it would save more than a sixteenth of what's in use, and in a `free`, once it

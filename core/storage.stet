@@ -1,14 +1,15 @@
 // The program's own memory, in blocks that each hold the bytes of one frame.
 //
-// Blocks lie side by side in a few long segments, which the runtime puts in huge pages. A block's
+// Blocks lie side by side in long segments, which the runtime can put in huge pages. A block's
 // number then says where its bytes are, with no pointer to fetch, and fetching one would often cost
 // a cache miss. The price is that blocks have to be moved together before memory can be given back.
 part storage_rules
 
 import ./size_class { page_size }
 
-const blocks_per_segment = 4096
-const small_block_count = 256
+// The last segment's unused room counts against the program's memory limit, and so has to fit in
+// what README.md allows to be spare.
+const blocks_per_segment = 1024
 
 // Clearing this many bytes takes two stores and no branch. It covers what's left over in a slot of
 // up to 288 bytes, when the size that was asked for is written.
@@ -258,9 +259,9 @@ fn grow(edit segments: Segments, count: Size) {
   if count % blocks_per_segment == 0 { segments.push([]) }
   edit last = segments[segments.size - 1]
 
-  // A small heap grows by doubling. Any other gets a whole segment's room, which takes no memory
-  // until it's used, and saves copying it.
-  if count >= small_block_count {
+  // A small heap grows by doubling, until that could take it past a segment's size. Any other gets
+  // a whole segment's room, which saves copying it.
+  if count >= blocks_per_segment / 2 {
     last.reserve_exact(blocks_per_segment * page_size - last.size)
   }
 

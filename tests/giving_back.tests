@@ -29,9 +29,13 @@ fn fragment(edit heap: Allocator, bytes: Size) {
   }
 }
 
-// The smaller heap is all in one segment, which has to be shrunk. The larger drops whole ones too.
+// The smallest heap is all in one segment, which has to be shrunk. The others drop whole ones too.
 test "a pass gives the released frames' memory back to the program" {
-  (size, room, limit) = each((12 * mib, 20 * mib, 26 * mib), (48 * mib, 44 * mib, 60 * mib))
+  (size, room, limit) = each(
+    (3 * mib, 5 * mib, 7 * mib),
+    (12 * mib, 20 * mib, 26 * mib),
+    (48 * mib, 44 * mib, 60 * mib),
+  )
   sim.allow_panics(1)  // Without a pass, the list goes over the limit.
   expect not leaves_room(room, limit, (edit heap) => fragment(edit heap, size))
   expect leaves_room(room, limit, (edit heap) => {

@@ -238,7 +238,7 @@ test "frames that have been moved share no bytes with later ones" {
     for size in [1024, 1024, 1024, 1024, 4096] { pair.allocate(size) }
   }
 
-  // These take two segments. Some frames are moved by the frees, and more by the pass.
+  // These take several segments. Some frames are moved by the frees, and more by the pass.
   for step in [
     Step.keep_about(8),
     :mesh(8),
