@@ -105,9 +105,10 @@ pub spec fn Memory.pages_left(self) -> Int { @runs.limit - @runs.end }
 // Counts the frames that have a block.
 pub spec fn Memory.frames_held(self) -> Int { @storage.blocks.size() }
 
-// Says whether the storage is less than 8 MiB larger than the frames, and this many spare ones.
+// Says whether the storage is less than 2 MiB larger than the frames, and this many spare ones. The
+// rest of README.md's 8 MiB is left for the last segment's unused room, which no claim can see.
 pub spec fn Memory.is_trimmed(self, allowed: Int) -> Bool {
-  @storage.total_size() < (@frames_held() + allowed) * page_size + (8 << 20)
+  @storage.total_size() < (@frames_held() + allowed) * page_size + (2 << 20)
 }
 
 pub spec fn Memory.is_valid(self) -> Bool {
