@@ -96,8 +96,8 @@ The claims are at the top of each call in meshing.stet, and meshing_rules.stet d
   twice what it needs, and then changes no object and nothing in the footprint.
 - Each merge is of two frames of one size class whose objects don't overlap, also when one frame
   takes in several.
-- `mesh` reports at most `tries_per_frame` pairs for each frame that's listed as having a vacant
-  slot, and no more are listed than the footprint has. The search counts each pair that it compares.
+- `mesh` compares at most `tries_per_frame` pairs for each frame that's listed as having a vacant
+  slot, and no more are listed than the footprint has. It reports exactly how many it compared.
   The footprint falls by exactly the frames that are reported as released.
 - After a pass, the segments' spare bytes are under a sixteenth of what's in use, plus 8 MiB. After
   a `free` that releases a frame, they're under all that's in use, plus 12 MiB.
