@@ -92,8 +92,10 @@ The claims are at the top of each call in meshing.stet, and meshing_rules.stet d
 - A frame is held exactly while some page maps to it, and a page is mapped only while it holds an
   object or a part of one. The footprint's `frames` counts those frames.
 - A call is refused just when its address or range is bad, with the error that fits, and then
-  changes nothing. `allocate` is refused only when the unused page numbers are fewer than about
-  twice what it needs, and then changes no object and nothing in the footprint.
+  changes nothing.
+- `allocate` uses up at most about twice the page numbers that it needs, and no other call uses any.
+  It's refused only when fewer than that have never been used, and then changes no object and
+  nothing in the footprint. That freed page numbers are reused is only tested.
 - Each merge is of two frames of one size class whose objects don't overlap, also when one frame
   takes in several.
 - `mesh` compares at most `tries_per_frame` pairs for each frame that's listed as having a vacant

@@ -79,6 +79,8 @@ pub type Allocator {
   }
   // No page is kept once it holds nothing, and so no frame is.
   claim every pub method { @memory.empties_no_page(old @memory) }
+  // Only a new object uses up page numbers.
+  claim every pub method except [allocate] { @pages_left() == (old self).pages_left() }
 
 const no_address = Address(0)
 
@@ -108,9 +110,11 @@ pub simd fn Allocator.allocate(edit self, size: Size) -> Address fails AllocateE
 
   claim every other: Address { (succeeds and other == result) or @keeps(old self, other) }
 
-  // It's refused only when the page numbers are running out.
+  // It uses up no more than about twice its pages' numbers, and is refused only if fewer are left.
+  claim ((old self).pages_left() - @pages_left()) * page_size < 2 * (size + page_size)
   claim if fails {
-    @pages_left() * page_size < 2 * (size + page_size) and @footprint() == (old self).footprint()
+    (old self).pages_left() * page_size < 2 * (size + page_size)
+      and @footprint() == (old self).footprint()
   }
 
   // This has no loop, but `simd` lets it use the newer instructions for shifting and counting bits.
@@ -339,6 +343,7 @@ fn Allocator.clear_blank(edit self) {
 // leaves the sparse frames to empty or to be meshed.
 inline fn Allocator.allocate_small(edit self, class: SizeClass) -> Address {
   claim if succeeds { @has_added(old self, result, size_class.slot_size(class)) }
+  claim @pages_left() >= (old self).pages_left() - 1
   claim if fails { @pages_left() < 2 and identical(self, old self) }
 
   home = @open.of_class(class).last() else { @add_frame(class) }
@@ -372,6 +377,7 @@ fn Allocator.add_frame(edit self, class: SizeClass) -> PageId {
   claim if succeeds { @open.of_class(class).last() == result }
   claim @memory.keeps_all(old @memory) and @blank == old @blank
   claim @memory.empties_only(old @memory, if succeeds { Int(result) } else { -1 })
+  claim @pages_left() >= (old self).pages_left() - 1
   claim if fails { @pages_left() < 2 and identical(self, old self) }
 
   home = @memory.map_slots(class) else fail AllocateError.out_of_addresses
@@ -382,6 +388,7 @@ fn Allocator.add_frame(edit self, class: SizeClass) -> PageId {
 fn Allocator.allocate_large(edit self, page_count: Size) -> Address {
   proved require page_count >= 1
   claim if succeeds { @has_added(old self, result, page_count * page_size) }
+  claim @pages_left() > (old self).pages_left() - 2 * page_count
   claim if fails { @pages_left() < 2 * page_count and identical(self, old self) }
 
   address = @memory.map_large(page_count) else fail AllocateError.out_of_addresses

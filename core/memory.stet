@@ -168,6 +168,7 @@ pub fn Memory.map_slots(edit self, class: SizeClass) -> PageId? {
 
   claim @keeps_all(old self)
   claim @empties_only(old self, if result is some(page) { Int(page) } else { -1 })
+  claim @pages_left() >= (old self).pages_left() - 1
   claim if result is none { (old self).pages_left() < 2 and identical(self, old self) }
 
   page = try @reserve_run(1)
@@ -313,6 +314,7 @@ pub fn Memory.map_large(edit self, page_count: Size) -> Address? {
   }
 
   claim @empties_no_page(old self)
+  claim @pages_left() > (old self).pages_left() - 2 * page_count
   claim if result is none {
     (old self).pages_left() < 2 * page_count and identical(self, old self)
   }
@@ -796,6 +798,7 @@ fn Memory.reserve_run(edit self, count: Size) -> PageId? {
       and every page in Int(first)..Int(first) + count { not @is_mapped(page) }
   }
 
+  claim @pages_left() > (old self).pages_left() - 2 * count
   claim if result is none {
     (old self).pages_left() < 2 * count and identical(self, old self)
   }

@@ -81,7 +81,7 @@ pub fn Runs.reserve(edit self, count: Size) -> u32? {
     result == other or @reserved(other) == (old self).reserved(other)
   }
 
-  claim @end >= old @end
+  claim old @end <= @end < old @end + 2 * count
 
   // It refuses only when the page numbers really are running out, and then changes nothing.
   claim if result is none { identical(self, old self) and @end + 2 * count > @limit }
