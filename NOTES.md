@@ -3,6 +3,9 @@
 ## Open questions
 - Should an address that was freed be refused for good? SPEC.md doesn't say. Addresses are reused,
   as malloc's are, so an old one is refused only until a new object gets it.
+- Should freed runs of page numbers be split and joined? SPEC.md doesn't say, and they aren't. A heap
+  that never held over 64 MiB, in 14 sizes of large object one after another, keeps 61 MiB of tables
+  once it's empty. Joining runs would avoid most of that, but would change a seed's addresses.
 
 ## Rules that must always hold
 1. My object keeps its address and its contents until I free it, through any number of merges.
@@ -13,8 +16,7 @@
 5. A call with a bad address or range is refused and changes nothing, so it can't reach a neighbor.
 
 ## Other rules
-- The address space has 2^32 pages. A large object reserves a run of them whose length is a power
-  of two, so the largest object is 8 TiB. A freed run is reused only for a run of the same length.
+- The address space has 2^32 pages, and the largest object is 8 TiB.
 - An address is never 0, and is a multiple of 16. An object of 0 bytes gets a 16-byte slot.
 - A small object takes a new frame only if every frame of its size class is full, meshed ones too.
 - A page is unmapped as soon as its last object is freed, even if it shares its frame with others.

@@ -45,8 +45,11 @@ fn main() {
   after a pass, if it would save more than a sixteenth of what's in use, and in a `free`, once it
   would save 4 MiB more than all that's in use. Such a call takes longer, since it moves frames'
   bytes together, but it changes no address, virtual or physical. Up to 8 MiB more may stay spare.
-- **The footprint leaves out** that spare memory, and the tables, which take about 110 bytes for
-  each page at the peak, and don't shrink.
+- **The footprint leaves out** that spare memory, and the tables, which don't shrink. They take
+  about 110 bytes for each page number that has ever been used, and may reserve as much again. A
+  large object uses a run of numbers whose length is a power of two, and a freed run is only reused
+  at the same length. So the tables grow with the sum of each length's peak, which can be many times
+  the peak of the footprint's `pages`.
 
 demo/main.stet is a short program to start from.
 

@@ -73,3 +73,18 @@ test "however a heap grows and shrinks, its spare memory is within the limits" (
     }
   })
 }
+
+// Runs of different lengths don't reuse each other's page numbers, so these take the most tables.
+test "once everything is freed, a pass leaves only the tables" {
+  largest_order = each(0, 8)
+  with_heap((edit heap) => {
+    for order in 0..=largest_order {
+      for _ in 0..1024 >> order { heap.allocate((2048 << order) + 1) }
+      while not heap.live.is_empty() { heap.free(0) }
+    }
+
+    heap.mesh()
+    expect heap.last_page <= 1024 * (largest_order + 1)
+    expect heap.in_use() == 0 and heap.spare() <= 0
+  })
+}
