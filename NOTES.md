@@ -2,7 +2,12 @@
 
 ## Open questions
 - Should an address that was freed be refused for good? SPEC.md doesn't say. Addresses are reused,
-  as malloc's are, so an old one is refused only until a new object gets it.
+  as malloc's are, so an old one is refused only until a new object gets it. That can be the very
+  next one, which a second `free` of the old address would then end.
+- Should a pass skip frames that are too full to be a match? SPEC.md leaves the pairing open, and it
+  doesn't. A default pass releases 3,437 of 4,000 frames that are an eighth full. Beside 4,000 nearly
+  full frames it releases 1,142, and beside 40,000 only 208. The chat workload isn't affected.
+  Skipping them would change a seed's addresses, and so tests/bench_report.txt.
 - Should freed runs of page numbers be split and joined? SPEC.md doesn't say, and they aren't. A heap
   that never held over 64 MiB, in 14 sizes of large object one after another, keeps 61 MiB of tables
   once it's empty. Joining runs would avoid most of that, but would change a seed's addresses.

@@ -33,7 +33,8 @@ fn main() {
 
 - **You choose when to mesh,** such as when the program is idle, or when the footprint's
   `physical_bytes()` is twice its `object_bytes`. A pass tries at most `tries_per_frame` pairs for
-  each partly filled frame.
+  each partly filled frame. Nearly full frames use up the sparse ones' tries, so a heap with many of
+  them needs more tries, or more passes, to win its space back.
 - **Pages have 4,096 bytes.** Objects of up to 2,048 bytes go in 23 size classes. A larger one gets
   whole pages, and isn't meshed.
 - **Use an address as `allocate` returned it,** and reach inside the object with `at`. Any other
@@ -44,7 +45,8 @@ fn main() {
 - **A released frame's memory is reused, and goes back to the program in batches.** That happens
   after a pass, if it would save more than a sixteenth of what's in use, and in a `free`, once it
   would save 4 MiB more than all that's in use. Such a call takes longer, since it moves frames'
-  bytes together, but it changes no address, virtual or physical. Up to 8 MiB more may stay spare.
+  bytes together, but it changes no address, virtual or physical. Up to 8 MiB more may stay spare,
+  counting room that's reserved and not yet used.
 - **The footprint leaves out** that spare memory, and the tables, which don't shrink. They take
   about 110 bytes for each page number that has ever been used, and may reserve as much again. A
   large object uses a run of numbers whose length is a power of two, and a freed run is only reused
@@ -104,14 +106,16 @@ The claims are at the top of each call in meshing.stet, and meshing_rules.stet d
 - `mesh` compares at most `tries_per_frame` pairs for each frame that's listed as having a vacant
   slot, and no more are listed than the footprint has. It reports exactly how many it compared.
   The footprint falls by exactly the frames that are reported as released.
-- After a pass, the segments' spare bytes are under a sixteenth of what's in use, plus 8 MiB. After
-  a `free` that releases a frame, they're under all that's in use, plus 12 MiB.
+- After a pass, the bytes kept from released frames are under a sixteenth of what's in use, plus
+  2 MiB. After a `free` that releases a frame, they're under all that's in use, plus 6 MiB.
 
 **Where the proofs stop**
 - They cover the calls that return or fail. That a call never panics or loops forever is only
   tested.
 - They'd all hold if a pass never merged anything, so that it wins space back is only tested.
-- They count the bytes in the segments. That the runtime really frees the rest is only tested.
+- They count the bytes in the segments, and not the room, under 4 MiB, that the last one has
+  reserved. What the runtime charges the program is only tested.
+- They set no upper limit on an object's size, so how far it's rounded up is only tested.
 - A program that adds the package proves some of its claims again. Its first `stet prove` takes
   about half a minute for that, on four cores.
 
@@ -129,6 +133,8 @@ The conditions for a merge and for a frame's release are proved, and are still c
   objects, bytes and pages. It also shows that the listed frames are just the partly filled ones.
 - tests/giving_back.tests runs under a memory limit, and shows that the program can use the memory
   that a pass or a `free` has given back.
+- tests/memory_limits.tests checks the limits on spare memory and on the tables against the
+  runtime's own count, on generated heaps.
 - Running out of page numbers is tested at the real limit in core/runs.tests, and with a limit of
   six pages for the whole allocator.
 - The chat workload and the benchmark check every message, and test/bench.sh compares the
