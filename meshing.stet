@@ -9,7 +9,7 @@ pub module
 part meshing_rules
 
 import random
-import ./core/bitmap { Bitmap, Granule }
+import ./core/bitmap { Granule }
 import ./core/memory { FrameId, Memory, Object, PageId }
 import ./core/open_frames { OpenFrames }
 import ./core/pairing { Candidate, Merge }
@@ -231,7 +231,7 @@ pub fn Allocator.physical_address(self, address: Address, at: Int = 0) -> Int fa
 pub fn Allocator.mesh(edit self, tries_per_frame: Size = 64) -> MeshReport {
   claim every address: Address { @keeps(old self, address) }
   claim result.pairs_tried <= tries_per_frame * (old self).open_count()
-  claim Bitmap.overlaps.calls.size == result.pairs_tried
+  claim pairs_searched() == result.pairs_tried
   claim 0 <= result.frames_released <= result.pairs_tried
   claim @frames_held() == (old self).frames_held() - result.frames_released
   claim @memory.is_trimmed(@frames_held() / 16)
@@ -239,7 +239,7 @@ pub fn Allocator.mesh(edit self, tries_per_frame: Size = 64) -> MeshReport {
   var report = MeshReport { pairs_tried: 0, frames_released: 0, bytes_copied: 0 }
   for class in 0..class_count {
     invariant @is_rearranged(old self)
-    invariant Bitmap.overlaps.calls.size == report.pairs_tried
+    invariant pairs_searched() == report.pairs_tried
     invariant report.pairs_tried <= tries_per_frame * (old @open).below(class).size
     invariant every later: SizeClass {
       later < class or @open.of_class(later) == (old @open).of_class(later)
@@ -433,7 +433,7 @@ fn Allocator.mesh_class(
     <= report.frames_released - old report.frames_released
     <= report.pairs_tried - old report.pairs_tried
     <= tries_per_frame * (old @open).of_class(class).size
-  claim Bitmap.overlaps.calls.size == report.pairs_tried - old report.pairs_tried
+  claim pairs_searched() == report.pairs_tried - old report.pairs_tried
   claim @frames_held() + report.frames_released
     == (old self).frames_held() + old report.frames_released
 

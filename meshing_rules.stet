@@ -62,6 +62,11 @@ pub spec fn Allocator.pages_left(self) -> Int { @memory.pages_left() }
 // Counts the frames that a pass looks at, which are those that are listed as having a vacant slot.
 pub spec fn Allocator.open_count(self) -> Int { @open.below(class_count).size }
 
+// Counts the pairs that a call's searches have compared. Each plan claims that its count is exact.
+spec fn pairs_searched() -> Int {
+  pairing.plan.calls.sum(call => call.result?.pairs_tried else 0)
+}
+
 pub proof fn open_frames_are_held(heap: Allocator) {
   claim heap.open_count() <= heap.frames_held()
 
