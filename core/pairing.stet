@@ -72,6 +72,7 @@ pub fn plan(
 
   var targets = List<Candidate>(), merges = List<Merge>(), pairs_tried = 0
   for done, source in candidates {
+    // The plan so far is safe, and within its bound.
     invariant merges.size <= pairs_tried <= tries_per_frame * done
     invariant Bitmap.overlaps.calls.size == pairs_tried
     invariant are_safe(merges, given)
