@@ -11,6 +11,12 @@ echo "$report" | awk '
   $4 == "MiB" { rows++; if ($7 > $5 * 2 / 3 || $7 > $3 * 1.3 || $7 < $3) bad = 1 }
   END { exit bad || rows != 4 }'
 
+# The weeks end at no more than these sizes, in MiB.
+echo "$report" | awk '
+  BEGIN { split("3.7 6.2 6.7 6.7", most) }
+  $4 == "MiB" && $7 > most[$1] { bad = 1 }
+  END { exit bad }'
+
 # With no tries, nothing is saved.
 report=$("$PROGRAM" --messages 100000 --tries 0)
 test "$(echo "$report" | grep -c ' 0% ')" = 4

@@ -1,0 +1,80 @@
+// Checks how much a pass wins back, which no claim says. The limits don't depend on which pairs a
+// pass tries, so they still notice a weaker search once plain.tests and bench_report.txt follow it.
+import meshing { Address, Allocator, MeshReport }
+import random
+
+// All the objects are of one size, and each starts and ends with its own address.
+type Heap { allocator: Allocator, size: Size, live: List<Address> = [] }
+
+// Some frames that each have the same number of objects.
+data Frames { count: Size, objects: Size }
+
+// Allocates some objects, and then frees those that aren't kept, which it asks by their position.
+fn Heap.new(seed: Int, size: Size, count: Size, is_kept: fn(Int) -> Bool) -> Heap {
+  var heap = Heap { allocator: Allocator.new(seed), size }
+  for index, address in List.filled_by(count, _ => heap.allocator.allocate(size)) {
+    if is_kept(index) { heap.keep(address) } else { heap.allocator.free(address) }
+  }
+
+  heap
+}
+
+// Spreads the sparse frames evenly among the fuller ones. Each frame keeps its latest objects.
+fn Heap.mixed(seed: Int, size: Size, sparse: Frames, fuller: Frames) -> Heap {
+  slots = 4096 / size
+  total = sparse.count + fuller.count
+  Heap.new(seed, size, total * slots, index => {
+    is_sparse = index / slots * sparse.count % total < sparse.count
+    index % slots >= slots - if is_sparse { sparse.objects } else { fuller.objects }
+  })
+}
+
+fn Heap.keep(edit self, address: Address) {
+  for at in [0, @size - 8] { @allocator.write(address, u64(address).le_bytes(), at) }
+  @live.push(address)
+}
+
+// Runs a pass, with the default tries unless they're given, and then checks every object.
+fn Heap.mesh(edit self, tries: Size? = none) -> ignorable MeshReport {
+  report = if tries is some(given) { @allocator.mesh(given) } else { @allocator.mesh() }
+  var expected = List.filled(@size, u8(0))
+  for address in @live {
+    for at in [0, @size - 8] { expected[at..at + 8].copy_from(u64(address).le_bytes()) }
+    expect @allocator.read(address, @size) == expected
+  }
+
+  report
+}
+
+fn frames(count: Size, objects: Size) -> Frames { Frames { count, objects } }
+
+// The sparse frames alone could release only 3,000.
+test "nearly full frames take in the sparse ones that fit them" {
+  var heap = Heap.mixed(each(0..3), 1024, frames(4000, objects: 1), frames(4000, objects: 3))
+  expect heap.mesh().frames_released >= 3800
+}
+
+test "a pass wins back most of an evenly thinned heap" {
+  set_time_limit(120s)
+  seed = each(0..3)
+  var rng = random.stream(seed, 1)
+  var heap = Heap.new(seed, 64, 1_562_500, _ => rng.below(10) == 0)
+  heap.mesh()
+  expect heap.allocator.footprint().frames <= 6000
+}
+
+test "a pass among many fuller frames keeps to the tries that it's given" {
+  set_time_limit(120s)
+  var heap = Heap.mixed(each(0..3), 256, frames(4000, objects: 2), frames(40_000, objects: 15))
+  expect heap.mesh(tries: 0) == MeshReport { pairs_tried: 0, frames_released: 0, bytes_copied: 0 }
+  expect heap.mesh(tries: 1).pairs_tried <= 44_000
+}
+
+// Any two of these frames have room for each other's objects, but they all overlap.
+test "a frame that fits no other uses all its tries, which are 64 by default" {
+  var heap = Heap.new(0, 64, 300 * 64, index => index % 64 < 30)
+  tries = each(none, some(1), some(200))
+  expected = List.filled_by(300, earlier => min(earlier, tries else 64)).sum()
+  expect heap.mesh(tries)
+    == MeshReport { pairs_tried: expected, frames_released: 0, bytes_copied: 0 }
+}
