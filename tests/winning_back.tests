@@ -48,6 +48,20 @@ fn Heap.mesh(edit self, tries: Size? = none) -> ignorable MeshReport {
 
 fn frames(count: Size, objects: Size) -> Frames { Frames { count, objects } }
 
+test "sparse frames are merged among nearly full ones" {
+  set_time_limit(120s)
+  fuller = frames(each(0, 4000, 40_000), objects: 15)
+  var heap = Heap.mixed(each(0..3), 256, frames(4000, objects: 2), fuller)
+  expect heap.mesh().frames_released >= 3200
+}
+
+test "sparse frames are merged among fuller ones, even those that have room for them" {
+  set_time_limit(120s)
+  fuller = frames(40_000, objects: each(63, 48, 32))
+  var heap = Heap.mixed(each(0..3), 64, frames(4000, objects: 8), fuller)
+  expect heap.mesh().frames_released >= 2400
+}
+
 // The sparse frames alone could release only 3,000.
 test "nearly full frames take in the sparse ones that fit them" {
   var heap = Heap.mixed(each(0..3), 1024, frames(4000, objects: 1), frames(4000, objects: 3))
