@@ -62,6 +62,35 @@ test "sparse frames are merged among fuller ones, even those that have room for 
   expect heap.mesh().frames_released >= 2400
 }
 
+// A larger object has half a frame, so a frame that's fuller than a sparse one would be full.
+type ObjectSize = Int where 0 <= it <= 1360
+
+fn slot_size(size: ObjectSize) -> Size {
+  var allocator = Allocator.new()
+  address = allocator.allocate(size)
+  allocator.size_of(address)
+}
+
+test "beside any fuller frames, a pass releases nine tenths of what the sparse ones give alone" (
+  asked: ObjectSize,
+  seed: Int,
+) {
+  set_time_limit(120s)
+  var rng = random.stream(seed, asked)
+  size = slot_size(asked)
+  slots = 4096 / size
+
+  // The fullest of these sparse frames need most of their tries to find a match.
+  sparse = frames(3000, objects: rng.between(1, min((3 * slots).isqrt(), 2 * slots / 5)))
+  var alone = Heap.mixed(seed, size, sparse, frames(0, objects: 0))
+  released = alone.mesh().frames_released
+  expect released >= 1000
+
+  fuller = frames(rng.between(1, 12_000), objects: rng.between(sparse.objects + 1, slots - 1))
+  var beside = Heap.mixed(seed, size, sparse, fuller)
+  expect 10 * beside.mesh().frames_released >= 9 * released
+}
+
 // The sparse frames alone could release only 3,000.
 test "nearly full frames take in the sparse ones that fit them" {
   var heap = Heap.mixed(each(0..3), 1024, frames(4000, objects: 1), frames(4000, objects: 3))
