@@ -4,10 +4,6 @@
 - Should an address that was freed be refused for good? SPEC.md doesn't say. Addresses are reused,
   as malloc's are, so an old one is refused only until a new object gets it. That can be the very
   next one, which a second `free` of the old address would then end.
-- Should a pass skip frames that are too full to be a match? SPEC.md leaves the pairing open, and it
-  doesn't. A default pass releases 3,437 of 4,000 frames that are an eighth full. Beside 4,000 nearly
-  full frames it releases 1,142, and beside 40,000 only 208. The chat workload isn't affected.
-  Skipping them would change a seed's addresses, and so tests/bench_report.txt.
 - Should freed runs of page numbers be split and joined? SPEC.md doesn't say, and they aren't. A heap
   that never held over 64 MiB, in 14 sizes of large object one after another, keeps 61 MiB of tables
   once it's empty. Joining runs would avoid most of that, but would change a seed's addresses.
@@ -19,6 +15,8 @@
    Its memory may be kept for reuse, within the limits that README.md gives.
 4. A meshing pass tries no more pairs than I allowed, and never makes the footprint larger.
 5. A call with a bad address or range is refused and changes nothing, so it can't reach a neighbor.
+6. Fuller frames don't keep a pass from merging my sparse ones, and a nearly full frame can still
+   take in a sparse one that fits it. README.md gives the numbers.
 
 ## Other rules
 - The address space has 2^32 pages, and the largest object is 8 TiB.

@@ -33,8 +33,11 @@ fn main() {
 
 - **You choose when to mesh,** such as when the program is idle, or when the footprint's
   `physical_bytes()` is twice its `object_bytes`. A pass tries at most `tries_per_frame` pairs for
-  each partly filled frame. Nearly full frames use up the sparse ones' tries, so a heap with many of
-  them needs more tries, or more passes, to win its space back.
+  each partly filled frame.
+- **Fuller frames don't keep a pass from merging sparse ones.** A frame tries the emptiest frames
+  first, and then fuller ones that have room for it, however full. Where a default pass would release
+  1,000 frames or more from some sparse frames alone, it releases at least nine tenths as many with
+  any number of fuller ones beside them. That's for objects in the random slots that they were given.
 - **Pages have 4,096 bytes.** Objects of up to 2,048 bytes go in 23 size classes. A larger one gets
   whole pages, and isn't meshed.
 - **Use an address as `allocate` returned it,** and reach inside the object with `at`. Any other
@@ -131,6 +134,8 @@ The conditions for a merge and for a frame's release are proved, and are still c
   and through repeated merges. That covers what the claims leave open: which slot, page and frame an
   object gets, which frames are merged, the exact numbers in a pass's report, and the footprint's
   objects, bytes and pages. It also shows that the listed frames are just the partly filled ones.
+- tests/winning_back.tests checks how much a pass releases, from an evenly thinned heap and from
+  sparse frames among fuller ones, in generated size classes and mixes.
 - tests/giving_back.tests runs under a memory limit, and shows that the program can use the memory
   that a pass or a `free` has given back.
 - tests/memory_limits.tests checks the limits on spare memory and on the tables against the
@@ -138,4 +143,4 @@ The conditions for a merge and for a frame's release are proved, and are still c
 - Running out of page numbers is tested at the real limit in core/runs.tests, and with a limit of
   six pages for the whole allocator.
 - The chat workload and the benchmark check every message, and test/bench.sh compares the
-  benchmark's report with the untuned allocator's.
+  benchmark's report with a saved one.

@@ -9,6 +9,12 @@ pub data Merge { source: FrameId, target: FrameId }
 // The merges have to be made in order.
 pub data Plan { merges: List<Merge>, pairs_tried: Int }
 
+// The targets that have the same number of objects, each by its index in the list of targets.
+type Group = List<Size>
+
+// Where a target is among the groups.
+data Place { objects: Size, position: Size }
+
 pub spec fn has_frame(candidates: [Candidate], frame: FrameId) -> Bool {
   opaque
 
@@ -48,9 +54,9 @@ pub spec fn are_safe(merges: [Merge], candidates: [Candidate]) -> Bool {
     }
 }
 
-// Packs the frames much as first-fit decreasing packs bins. Starting with the fullest, each frame
-// tries some of the frames that have been kept so far, and is kept itself if it fits none. So the
-// sparser of a pair is the one that's copied, and one frame can take in many others.
+// Starting with the fullest, each frame tries some of the frames that have been kept so far, and is
+// kept itself if it fits none. So the sparser of a pair is the one that's copied, and one frame can
+// take in many others.
 pub fn plan(
   take candidates: List<Candidate>,
   slots: Size,
@@ -71,6 +77,7 @@ pub fn plan(
   }
 
   var targets = List<Candidate>(), merges = List<Merge>(), pairs_tried = 0
+  var by_objects = List.filled(slots + 1, Group())
   for done, source in candidates {
     // The plan so far is safe, and within its bound.
     invariant merges.size <= pairs_tried <= tries_per_frame * done
@@ -102,39 +109,91 @@ pub fn plan(
       }
     }
 
-    // The start is random, so that the next pass tries other pairs.
-    start = if targets.is_empty() { 0 } else { rng.below(targets.size) }
-    (found, tries) =
-      find_target(targets, source.occupied, start, min(tries_per_frame, targets.size))
+    (found, tries) = find_target(targets, by_objects, source.occupied, tries_per_frame, edit rng)
     pairs_tried += tries
-    index = found else {
+    place = found else {
+      by_objects[source.occupied.count()].push(targets.size)
       targets.push(source)
       continue
     }
 
+    index = by_objects[place.objects].swap_remove(place.position)
     edit target = targets[index]
     merges.push(Merge { source: source.frame, target: target.frame })
     target.occupied = target.occupied.union(source.occupied)
-    if target.occupied.count() == slots { _ = targets.swap_remove(index) }
+    by_objects[target.occupied.count()].push(index)
   }
 
   Plan { merges, pairs_tried }
 }
 
-// Tries targets in turn from `start`, wrapping around. Returns the position of the first that
-// doesn't overlap the source, and how many were tried.
-fn find_target(targets: [Candidate], source: Bitmap, start: Size, max_tries: Size) -> (Int?, Int) {
-  require start <= targets.size, max_tries <= targets.size
+// Tries the emptiest targets first, since they're the likeliest to fit, and so fuller ones get only
+// the tries that are left. Returns one that doesn't overlap the source, and how many were tried.
+fn find_target(
+  targets: [Candidate],
+  by_objects: [Group],
+  source: Bitmap,
+  max_tries: Size,
+  edit rng: random.Rng,
+) -> (Place?, Int) {
   claim 0 <= result.1 <= max_tries
   claim Bitmap.overlaps.calls.size == result.1
-  claim if result.0 is some(index) {
-    result.1 >= 1 and not targets[index].occupied.overlaps(source)
+  claim if result.0 is some(place) {
+    result.1 >= 1
+      and not targets[by_objects[place.objects][place.position]].occupied.overlaps(source)
   }
 
-  for tried in 0..max_tries {
-    index = if start + tried < targets.size { start + tried } else { start + tried - targets.size }
-    if not targets[index].occupied.overlaps(source) { return (index, tried + 1) }
+  // No target is sparser than the source, and one with more than `most` objects has no room for it.
+  fewest = source.count()
+  most = by_objects.size - 1 - fewest
+  if most < fewest { return (none, 0) }
+  group_count = most - fewest + 1
+
+  // Unless the first group offers a choice, each pass would try much the same pairs. So now and
+  // then the search starts at another, which costs under one try on average.
+  is_detour = by_objects[fewest].size <= max_tries and rng.below(max_tries + 1) == 0
+  start = if is_detour { rng.below(group_count) } else { 0 }
+
+  var tried = 0
+  for step in 0..group_count {
+    objects = fewest + wrap(start + step, group_count)
+    if by_objects[objects].is_empty() { continue }
+    if tried == max_tries { break }
+    (found, tries) =
+      find_in_group(targets, by_objects[objects], source, max_tries - tried, edit rng)
+    tried += tries
+    if found is some(position) { return (Place { objects, position }, tried) }
   }
 
-  (none, max_tries)
+  (none, tried)
+}
+
+// Tries a group's targets in turn. The start is random, so that the next pass tries other pairs.
+fn find_in_group(
+  targets: [Candidate],
+  group: [Size],
+  source: Bitmap,
+  max_tries: Size,
+  edit rng: random.Rng,
+) -> (Size?, Int) {
+  require not group.is_empty()
+  claim 0 <= result.1 <= max_tries
+  claim Bitmap.overlaps.calls.size == result.1
+  claim if result.0 is some(position) {
+    result.1 >= 1 and not targets[group[position]].occupied.overlaps(source)
+  }
+
+  start = rng.below(group.size)
+  tries = min(max_tries, group.size)
+  for tried in 0..tries {
+    position = wrap(start + tried, group.size)
+    if not targets[group[position]].occupied.overlaps(source) { return (position, tried + 1) }
+  }
+
+  (none, tries)
+}
+
+// This is `position % size` for a position under twice the size, without the division.
+fn wrap(position: Int, size: Int) -> Int {
+  if position < size { position } else { position - size }
 }

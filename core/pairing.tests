@@ -45,6 +45,18 @@ test "no tries are spent on a frame that has become full" {
   expect plan_for([0b1111_1100, 0b0000_0011, 0b0000_0001], 64).pairs_tried == 1
 }
 
+test "no tries are spent on a frame that has too few vacant slots" {
+  expect plan_for([0b1111_1110, 0b0111_1111, 0b0000_0011], 64).pairs_tried == 0
+}
+
+// The last page fits only the first, and the emptier ones between them would take all its tries.
+test "some pass reaches a fuller frame that fits, past emptier ones that don't" {
+  pages: List<Page> = [0b1111_1110, 0b0000_0111, 0b0000_0011, 0b0000_0001]
+  tries = each(1, 2)
+  merged = List.filled_by(200, seed => plan_for(pages, tries, seed).merges)
+  expect merged.has([Merge { source: FrameId(3), target: FrameId(0) }])
+}
+
 test "a plan is safe, and keeps to its bound" (pages: List<Page>, tries: u8, seed: Int) {
   found = plan_for(pages, tries, seed)
   _ = carry_out(pages, found.merges)

@@ -1,6 +1,6 @@
 #!/bin/sh
 # Runs the benchmark at full size, which fails if any message changes. Its report has to be the one
-# that the allocator gave before it was tuned, down to the hash of all 12 million addresses.
+# that's saved, down to the hash of all 12 million addresses, so a seed repeats its addresses.
 set -e
 
 folder=$(mktemp -d)

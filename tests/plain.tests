@@ -68,32 +68,59 @@ pub fn Placement.physical_address(self, address: Int) -> Int {
 pub fn Placement.mesh(edit self, tries_per_frame: Int) -> MeshReport {
   var report = MeshReport { pairs_tried: 0, frames_released: 0, bytes_copied: 0 }
   for size in slot_sizes {
-    var targets = List<Int>()
+    // These are the frames that have been kept so far, by how many objects they have.
+    var targets = List.filled(4096 / size + 1, List<Int>())
     sources = copy @open.get_or_insert(size, [])
     for source in sources.sorted_by(frame => -@occupied(frame).size) {
       moved = @occupied(source)
-      start = if targets.is_empty() { 0 } else { @rng.below(targets.size) }
-      tries = (targets[start..] + targets[..start]).first_items(tries_per_frame).list()
-      found = tries.find_where(target => not @occupied(target).has_any(moved)) else {
-        report.pairs_tried += tries.size
-        targets.push(source)
+      target = @take_target(edit targets, moved, tries_per_frame, edit report) else {
+        targets[moved.size].push(source)
         continue
       }
 
-      target = tries[found]
-      report.pairs_tried += found + 1
       report.frames_released += 1
       report.bytes_copied += size * moved.size
       @merge(source, target)
       @close(size, source)
-      if @occupied(target).size == 4096 / size {
-        @close(size, target)
-        _ = targets.swap_remove((start + found) % targets.size)
-      }
+      targets[@occupied(target).size].push(target)
+      if @occupied(target).size == 4096 / size { @close(size, target) }
     }
   }
 
   report
+}
+
+// Tries the targets that have room for some objects, emptiest first, and removes one that they fit.
+fn Placement.take_target(
+  edit self,
+  edit targets: List<List<Int>>,
+  moved: Set<Int>,
+  tries: Int,
+  edit report: MeshReport,
+) -> Int? {
+  slots = targets.size - 1
+  var counts =
+    List.filled_by(slots, count => count).filter(count => moved.size <= count <= slots - moved.size)
+  if counts.is_empty() { return none }
+  if targets[moved.size].size <= tries and @rng.below(tries + 1) == 0 { counts = @rotated(counts) }
+
+  limit = report.pairs_tried + tries
+  for count in counts {
+    if targets[count].is_empty() or report.pairs_tried == limit { continue }
+    in_turn = @rotated(targets[count])
+    for target in in_turn.first_items(limit - report.pairs_tried) {
+      report.pairs_tried += 1
+      if @occupied(target).has_any(moved) { continue }
+      return targets[count].swap_remove(targets[count].find(target) else panic("it's a target"))
+    }
+  }
+
+  none
+}
+
+fn Placement.rotated(edit self, items: [Int]) -> List<Int> {
+  start = @rng.below(items.size)
+  items[start..] + items[..start]
 }
 
 fn Placement.merge(edit self, source: Int, target: Int) {
