@@ -356,8 +356,6 @@ inline fn Allocator.allocate_small(edit self, class: SizeClass) -> Address {
     return @memory.occupy(home, vacant.nth(@rng.below(vacant_count)), is_last: false)
   }
 
-  // There's no choice, but a number is drawn as `below(1)` would, so a seed keeps its addresses.
-  _ = @rng.next()
   @open.remove_last(class)
   @filled_since_free += 1
   if @filled_since_free > warm_frame_count { @prefetch_next_frames(class) }

@@ -39,7 +39,7 @@ pub fn Placement.allocate(edit self, size: Int) -> Int {
   vacant =
     List.filled_by(4096 / slot_size, slot => slot * slot_size).filter(at => not occupied.has(at))
   if vacant.size == 1 { @close(slot_size, frame) }
-  offset = vacant[@rng.below(vacant.size)]
+  offset = if vacant is [only] { only } else { vacant[@rng.below(vacant.size)] }
   number = @frames[frame][0]
   @page(number).offsets.push(offset)
   4096 * number + offset

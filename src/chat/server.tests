@@ -10,6 +10,17 @@ test "a run posts all its messages, and each pass wins back space" {
   expect server.allocations == 20_000
 }
 
+// test/chat.sh checks the same limits, but sees only the rounded sizes.
+test "the whole workload ends each week within its limit" {
+  set_time_limit(120s)
+  var server = Server.new(3_000_000, 1)
+  for week, most_mib in [3.7, 6.2, 6.7, 6.7] {
+    server.run_week(week)
+    meshed = server.mesh(64)
+    expect F64(meshed.after.physical_bytes()) / 1_048_576.0 <= most_mib
+  }
+}
+
 test "a message that has changed is noticed, both after a pass and when it expires" {
   var server = Server.new(0, 1)
   server.post(0)
