@@ -110,6 +110,18 @@ test "a steady turnover of objects needs no more addresses" {
   expect pages.size == 2
 }
 
+test "allocating and freeing one size over and over reaches no higher page than doing it once" {
+  var heap = Allocator.new()
+  size = each(0, 2048, 2049, 1 << 20, 2 << 20, (4 << 20) + 1)
+  pages = List.filled_by(101, _ => {
+    address = heap.allocate(size)
+    heap.free(address)
+    u64(address) / 4096
+  })
+
+  expect pages.max() == pages[0]
+}
+
 test "an object that the address space can't hold is refused" {
   var heap = Allocator.new()
   expect heap.allocate(each((1 << 43) + 1, 1 << 44, 1 << 56)) fails :out_of_addresses

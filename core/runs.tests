@@ -20,3 +20,13 @@ test "a released run is reused only for one of the same length" {
   runs.release(1, 3)
   expect runs.reserve(each(1, 2, 5)) is none and runs.reserve(4) == 1
 }
+
+test "a released run of any length is reused" {
+  var runs = Runs.new(max_pages)
+  length = 1 << each(0..32)
+  count = each(length / 2 + 1, length)
+  for _ in 0..3 {
+    expect runs.reserve(count) == 1 and runs.end == 1 + length
+    runs.release(1, count)
+  }
+}
