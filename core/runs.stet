@@ -41,9 +41,20 @@ pub type Runs {
     }
   }
   claim every firsts in @spare { firsts.all_distinct(first => first) }
+  // No run is lost: each is in use, or is spare.
+  claim every first: Int {
+    if @orders.get(first) is some(order) { @counts.has(first) or @spare[order].has(u32(first)) }
+  }
 
 // Returns how many pages are reserved from `first` on, or 0 if no run in use starts there.
 pub spec fn Runs.reserved(self, first: Int) -> Int { @counts.get(first) else 0 }
+
+// Says whether there's a spare run of the length that this many pages get.
+pub spec fn Runs.can_reuse(self, count: Int) -> Bool {
+  opaque
+
+  any order: Order { is_order_for(order, count) and not @spare[order].is_empty() }
+}
 
 // No page is reserved twice.
 pub spec fn Runs.are_apart(self) -> Bool {
@@ -82,6 +93,7 @@ pub fn Runs.reserve(edit self, count: Size) -> u32? {
   }
 
   claim old @end <= @end < old @end + 2 * count
+  claim if (old self).can_reuse(count) { result is not none and @end == old @end }
 
   // It refuses only when the page numbers really are running out, and then changes nothing.
   claim if result is none { identical(self, old self) and @end + 2 * count > @limit }
@@ -105,7 +117,7 @@ pub fn Runs.reserve(edit self, count: Size) -> u32? {
 // Takes back a run, given the count that it was reserved with.
 pub fn Runs.release(edit self, first: u32, count: Size) {
   proved require count >= 1 and @reserved(first) == count
-  claim @reserved(first) == 0 and @end == old @end
+  claim @reserved(first) == 0 and @end == old @end and @can_reuse(count)
   claim every other: Int {
     other == first or @reserved(other) == (old self).reserved(other)
   }
