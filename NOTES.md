@@ -17,6 +17,7 @@
 5. A call with a bad address or range is refused and changes nothing, so it can't reach a neighbor.
 6. Fuller frames don't keep a pass from merging my sparse ones, and a nearly full frame can still
    take in a sparse one that fits it. README.md gives the numbers.
+7. Allocating and freeing one size over and over uses no more page numbers than doing it once.
 
 ## Other rules
 - The address space has 2^32 pages, and the largest object is 8 TiB.

@@ -103,7 +103,11 @@ The claims are at the top of each call in meshing.stet, and meshing_rules.stet d
   changes nothing.
 - `allocate` uses up at most about twice the page numbers that it needs, and no other call uses any.
   It's refused only when fewer than that have never been used, and then changes no object and
-  nothing in the footprint. That freed page numbers are reused is only tested.
+  nothing in the footprint.
+- Freeing a large object, or a page's last small one, makes its page numbers spare, and `allocate`
+  uses up none while a spare run has the right length. So allocating and freeing one large size over
+  and over uses no more than doing it once. For a small size that's only tested, since it also needs
+  a vacant slot to be reused.
 - Each merge is of two frames of one size class whose objects don't overlap, also when one frame
   takes in several.
 - `mesh` compares at most `tries_per_frame` pairs for each frame that's listed as having a vacant
@@ -118,7 +122,8 @@ The claims are at the top of each call in meshing.stet, and meshing_rules.stet d
 - They'd all hold if a pass never merged anything, so that it wins space back is only tested.
 - They count the bytes in the segments, and not the room, under 4 MiB, that the last one has
   reserved. What the runtime charges the program is only tested.
-- They set no upper limit on an object's size, so how far it's rounded up is only tested.
+- They only limit an object's size to the pages that it needs, so how far a small one is rounded up
+  is only tested.
 - A program that adds the package proves some of its claims again. Its first `stet prove` takes
   about half a minute for that, on four cores.
 

@@ -117,6 +117,10 @@ pub simd fn Allocator.allocate(edit self, size: Size) -> Address fails AllocateE
       and @footprint() == (old self).footprint()
   }
 
+  // It uses up none if some that suit it have been freed.
+  claim if (old self).can_reuse(size) { succeeds and @pages_left() == (old self).pages_left() }
+  claim if succeeds { pages_for(@size(result)) == pages_for(size) }
+
   // This has no loop, but `simd` lets it use the newer instructions for shifting and counting bits.
   if @blank != no_address { @clear_blank() }
   address = if size <= max_small_size {
@@ -142,6 +146,12 @@ pub inline fn Allocator.free(edit self, address: Address) fails AccessError {
   claim not @is_live(address)
     and every other: Address { other == address or @keeps(old self, other) }
   claim @frames_held() == (old self).frames_held() or @memory.is_trimmed(@frames_held() + 1024)
+
+  // A large object's page numbers can be reused, and so can that of a page that's left empty.
+  claim if succeeds {
+    size = (old self).size(address)
+    @can_reuse(size) or (size <= max_small_size and @memory.is_mapped(Int(address) / page_size))
+  }
 
   object = @find(address)
   @objects -= 1
@@ -344,6 +354,7 @@ fn Allocator.clear_blank(edit self) {
 inline fn Allocator.allocate_small(edit self, class: SizeClass) -> Address {
   claim if succeeds { @has_added(old self, result, size_class.slot_size(class)) }
   claim @pages_left() >= (old self).pages_left() - 1
+  claim if (old @memory).can_reuse(1) { succeeds and @pages_left() == (old self).pages_left() }
   claim if fails { @pages_left() < 2 and identical(self, old self) }
 
   home = @open.of_class(class).last() else { @add_frame(class) }
@@ -376,6 +387,7 @@ fn Allocator.add_frame(edit self, class: SizeClass) -> PageId {
   claim @memory.keeps_all(old @memory) and @blank == old @blank
   claim @memory.empties_only(old @memory, if succeeds { Int(result) } else { -1 })
   claim @pages_left() >= (old self).pages_left() - 1
+  claim if (old @memory).can_reuse(1) { succeeds and @pages_left() == (old self).pages_left() }
   claim if fails { @pages_left() < 2 and identical(self, old self) }
 
   home = @memory.map_slots(class) else fail AllocateError.out_of_addresses
@@ -387,6 +399,10 @@ fn Allocator.allocate_large(edit self, page_count: Size) -> Address {
   proved require page_count >= 1
   claim if succeeds { @has_added(old self, result, page_count * page_size) }
   claim @pages_left() > (old self).pages_left() - 2 * page_count
+  claim if (old @memory).can_reuse(page_count) {
+    succeeds and @pages_left() == (old self).pages_left()
+  }
+
   claim if fails { @pages_left() < 2 * page_count and identical(self, old self) }
 
   address = @memory.map_large(page_count) else fail AllocateError.out_of_addresses
@@ -399,6 +415,8 @@ fn Allocator.free_large_or_guest(edit self, object: Object) {
   claim @memory.has_removed(old @memory, object.address) and @blank == old @blank
   claim @memory.empties_no_page(old @memory)
   claim @frames_held() == (old self).frames_held() or @memory.is_trimmed(@frames_held() + 1024)
+  claim @can_reuse((old self).size(object.address))
+    or (object.entry.role == :guest and @memory.is_mapped(Int(object.address) / page_size))
 
   @object_bytes -= @memory.size_of(object)
   if object.entry.role == :large { return @memory.unmap_large(object) }
@@ -412,7 +430,7 @@ fn Allocator.unmap_home(edit self, class: SizeClass, home: PageId) {
   proved require @memory.open_class(Int(home)) == class
   proved require every granule: Granule { not @memory.has_object(Int(home), granule) }
   claim @is_rearranged(old self) and not @memory.is_mapped(Int(home))
-  claim @memory.is_trimmed(@frames_held() + 1024)
+  claim @memory.is_trimmed(@frames_held() + 1024) and @memory.can_reuse(1)
 
   match @memory.unmap_home(home) {
     some(successor) => @open.rename(class, home, successor)

@@ -59,6 +59,11 @@ pub spec fn Allocator.frames_held(self) -> Int { @memory.frames_held() }
 
 pub spec fn Allocator.pages_left(self) -> Int { @memory.pages_left() }
 
+// Says whether some page numbers that have been freed would suit an object of this size.
+pub spec fn Allocator.can_reuse(self, size: Int) -> Bool { @memory.can_reuse(pages_for(size)) }
+
+spec fn pages_for(size: Int) -> Int { max(size, 1).ceil_div(page_size) }
+
 // Counts the frames that a pass looks at, which are those that are listed as having a vacant slot.
 pub spec fn Allocator.open_count(self) -> Int { @open.below(class_count).size }
 

@@ -169,6 +169,10 @@ pub fn Memory.map_slots(edit self, class: SizeClass) -> PageId? {
   claim @keeps_all(old self)
   claim @empties_only(old self, if result is some(page) { Int(page) } else { -1 })
   claim @pages_left() >= (old self).pages_left() - 1
+  claim if (old self).can_reuse(1) {
+    result is not none and @pages_left() == (old self).pages_left()
+  }
+
   claim if result is none { (old self).pages_left() < 2 and identical(self, old self) }
 
   page = try @reserve_run(1)
@@ -229,7 +233,7 @@ pub fn Memory.unmap_home(edit self, home: PageId) -> PageId? {
   }
 
   claim @keeps_all(old self)
-  claim @empties_no_page(old self) and not @is_mapped(Int(home))
+  claim @empties_no_page(old self) and not @is_mapped(Int(home)) and @can_reuse(1)
   claim @is_trimmed(@frames_held() + spare_allowance)
 
   usable = @slots[Int(home)].usable
@@ -268,6 +272,7 @@ pub fn Memory.vacate_guest(edit self, object: Object) {
   claim @has_removed(old self, object.address)
   claim @empties_no_page(old self)
   claim @frames_held() == (old self).frames_held()
+  claim @is_mapped(page_number(object.address)) or @can_reuse(1)
 
   page = object.page()
   home = @home(@frame_of(page))
@@ -294,7 +299,7 @@ fn Memory.unmap_guest(edit self, page: PageId) {
   proved require @is_valid() and @entry_at(Int(page)).role == :guest
   proved require every granule: Granule { not @has_object(Int(page), granule) }
   claim @is_valid() and @stays_open(old self) and @keeps_all(old self)
-  claim @empties_no_page(old self) and not @is_mapped(Int(page))
+  claim @empties_no_page(old self) and not @is_mapped(Int(page)) and @can_reuse(1)
   claim @frames_held() == (old self).frames_held()
 
   @unmap(page)
@@ -315,6 +320,10 @@ pub fn Memory.map_large(edit self, page_count: Size) -> Address? {
 
   claim @empties_no_page(old self)
   claim @pages_left() > (old self).pages_left() - 2 * page_count
+  claim if (old self).can_reuse(page_count) {
+    result is not none and @pages_left() == (old self).pages_left()
+  }
+
   claim if result is none {
     (old self).pages_left() < 2 * page_count and identical(self, old self)
   }
@@ -347,6 +356,7 @@ pub fn Memory.unmap_large(edit self, object: Object) {
   claim @has_removed(old self, object.address)
   claim @empties_no_page(old self)
   claim @is_trimmed(@frames_held() + spare_allowance)
+  claim @can_reuse((old self).size_at(object.address) / page_size)
 
   first = object.page()
   page_count = @link(first).page_count
@@ -799,6 +809,10 @@ fn Memory.reserve_run(edit self, count: Size) -> PageId? {
   }
 
   claim @pages_left() > (old self).pages_left() - 2 * count
+  claim if (old self).can_reuse(count) {
+    result is not none and @pages_left() == (old self).pages_left()
+  }
+
   claim if result is none {
     (old self).pages_left() < 2 * count and identical(self, old self)
   }

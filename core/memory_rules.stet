@@ -102,6 +102,9 @@ pub spec fn Memory.is_held(self, frame: Int) -> Bool { @storage.blocks.has(frame
 // Counts the page numbers that have never been used.
 pub spec fn Memory.pages_left(self) -> Int { @runs.limit - @runs.end }
 
+// Says whether this many pages can be given numbers that have been used before.
+pub spec fn Memory.can_reuse(self, page_count: Int) -> Bool { @runs.can_reuse(page_count) }
+
 // Counts the frames that have a block.
 pub spec fn Memory.frames_held(self) -> Int { @storage.blocks.size() }
 

@@ -164,6 +164,18 @@ test "the allocator agrees with the plain version" (seed: Int, steps: Steps) {
   expect pair.heap.footprint().frames == 0
 }
 
+test "in any heap, a turnover of one size stays in one page" (seed: Int, steps: Steps, kind: Kind) {
+  var pair = Pair.new(seed), pages = Set<Int>()
+  for step in steps { pair.apply(step) }
+  for _ in 0..5 {
+    address = pair.heap.allocate(kind.size)
+    pair.heap.free(address)
+    pages.add(Int(address) / 4096)
+  }
+
+  expect pages.size == 1
+}
+
 // Generated steps seldom mesh a frame that was meshed before, so this does it round after round.
 test "objects survive many merges, with allocations and frees between them" {
   var pair = Pair.new(1)
