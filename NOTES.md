@@ -1,12 +1,7 @@
 # Notes
 
 ## Open questions
-- Should an address that was freed be refused for good? SPEC.md doesn't say. Addresses are reused,
-  as malloc's are, so an old one is refused only until a new object gets it. That can be the very
-  next one, which a second `free` of the old address would then end.
-- Should freed runs of page numbers be split and joined? SPEC.md doesn't say, and they aren't. A heap
-  that never held over 64 MiB, in 14 sizes of large object one after another, keeps 61 MiB of tables
-  once it's empty. Joining runs would avoid most of that, but would change a seed's addresses.
+None.
 
 ## Rules that must always hold
 1. My object keeps its address and its contents until I free it, through any number of merges.
@@ -24,3 +19,7 @@
 - An address is never 0, and is a multiple of 16. An object of 0 bytes gets a 16-byte slot.
 - A small object takes a new frame only if every frame of its size class is full, meshed ones too.
 - A page is unmapped as soon as its last object is freed, even if it shares its frame with others.
+- A freed address may be reused, as malloc's are, even by the very next object, which a second
+  `free` of the old address would then end. The owner has settled that this stays.
+- Freed runs of page numbers aren't split or joined, and README.md gives what that costs. The owner
+  has settled that this stays too.
