@@ -37,7 +37,8 @@ fn main() {
 - **Fuller frames don't keep a pass from merging sparse ones.** A frame tries the emptiest frames
   first, and then fuller ones that have room for it, however full. Where a default pass would release
   1,000 frames or more from some sparse frames alone, it releases at least nine tenths as many with
-  any number of fuller ones beside them. That's for objects in the random slots that they were given.
+  any number of fuller ones beside them. That's for objects in the random slots that they were given,
+  so each count varies by chance, by a few percent if the frames seldom fit each other.
 - **Pages have 4,096 bytes.** Objects of up to 2,048 bytes go in 23 size classes. A larger one gets
   whole pages, and isn't meshed.
 - **Use an address as `allocate` returned it,** and reach inside the object with `at`. Any other
@@ -65,13 +66,13 @@ the rest expire within a day. It meshes at the end of each week, and `--help` li
     stet build src/chat/main.stet -o tmp/chat && tmp/chat
 
 ```text
-week  messages   in use    before    after  saved  pairs tried     pass
-   1    14,731  3.0 MiB   8.2 MiB  3.6 MiB    56%       10,862   8.9 ms
-   2    26,026  5.3 MiB  26.6 MiB  6.1 MiB    77%       65,375  19.5 ms
-   3    27,708  5.5 MiB  12.5 MiB  6.6 MiB    47%       39,587   9.3 ms
-   4    26,256  5.3 MiB  11.8 MiB  6.6 MiB    44%       38,589  10.3 ms
+week  messages   in use    before    after  saved  pairs tried    pass
+   1    14,731  3.0 MiB   8.2 MiB  3.6 MiB    56%        7,122  1.3 ms
+   2    26,026  5.3 MiB  26.6 MiB  6.1 MiB    76%       42,218  5.6 ms
+   3    27,708  5.5 MiB  12.5 MiB  6.7 MiB    46%       20,356  2.4 ms
+   4    26,256  5.3 MiB  11.8 MiB  6.7 MiB    43%       25,830  1.4 ms
 
-3,000,000 allocations and 2,973,744 frees in 1.96 s.
+3,000,000 allocations and 2,973,744 frees in 0.79 s.
 Every message was intact after each pass, and when it was freed.
 ```
 
