@@ -13,6 +13,10 @@ None.
 6. Fuller frames don't keep a pass from merging my sparse ones, and a nearly full frame can still
    take in a sparse one that fits it. README.md gives the numbers.
 7. Allocating and freeing one size over and over uses no more page numbers than doing it once.
+8. A step does no more than my budget allows, however large the heap is, and steps always bring a
+   pass to its end.
+9. Rules 1 to 3 hold whatever I do between the steps of a pass.
+10. A free's work follows the frames that it releases, and not the size of the heap.
 
 ## Other rules
 - The address space has 2^32 pages, and the largest object is 8 TiB.
@@ -23,3 +27,6 @@ None.
   `free` of the old address would then end. The owner has settled that this stays.
 - Freed runs of page numbers aren't split or joined, and README.md gives what that costs. The owner
   has settled that this stays too.
+- A step with a budget of 0 doesn't start a pass, and a step that finishes one doesn't start the
+  next, whatever is left of its budget.
+- The chat workload's steps use its `--tries`, and each weekly pass drops an unfinished one.
