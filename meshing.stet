@@ -391,7 +391,7 @@ fn Allocator.add_frame(edit self, class: SizeClass) -> PageId {
   claim if fails { @pages_left() < 2 and identical(self, old self) }
 
   home = @memory.map_slots(class) else fail AllocateError.out_of_addresses
-  @open.add(class, home)
+  @open.add_new(class, home)
   home
 }
 
@@ -434,7 +434,7 @@ fn Allocator.unmap_home(edit self, class: SizeClass, home: PageId) {
 
   match @memory.unmap_home(home) {
     some(successor) => @open.rename(class, home, successor)
-    none => @open.remove(class, home)
+    none => @open.remove_released(class, home)
   }
 }
 
@@ -505,7 +505,7 @@ fn Allocator.merge(edit self, class: SizeClass, source: FrameId, target: FrameId
   claim @memory.has_merged(old @memory, Int(source), Int(target))
 
   old_home = @memory.home(target)
-  @open.remove(class, @memory.home(source))
+  @open.remove_released(class, @memory.home(source))
   bytes_copied = @memory.merge(source, target)
   home = @memory.home(target)
   @open.rename(class, old_home, home)

@@ -855,6 +855,7 @@ fn Memory.map(
 
   frame = @spare_frames.pop() else {
     @homes.push(none)
+    @spare_frames.reserve(@homes.size)  // A release then never has to grow the list.
     FrameId(@homes.size - 1)
   }
 

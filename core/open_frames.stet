@@ -1,12 +1,10 @@
-// The frames of each size class that have a vacant slot, each known by its home page. Every
-// operation takes constant time on average.
+// The frames of each size class that have a vacant slot, each known by its home page. The tables
+// grow only for a new page, and all else takes constant time, so that a free can't stall here.
 import ./memory { PageId }
 import ./size_class { SizeClass, class_count }
 
-// Most frames are added and then popped, without anyone asking where they are. So a frame's
-// position is only recorded once some frame has to be found, and the first `recorded` homes have
-// theirs.
-type OpenList { homes: List<PageId> = [], recorded: Size = 0 }
+// `homes` has room for all the class's frames, which `frame_count` counts, full ones too.
+type OpenList { homes: List<PageId> = [], frame_count: Size = 0 }
 
 pub type OpenFrames {
   by_class: [OpenList; class_count],
@@ -36,12 +34,28 @@ pub fn OpenFrames.new() -> OpenFrames {
 
 pub inline fn OpenFrames.of_class(self, class: SizeClass) -> [PageId] { @by_class[class].homes }
 
+// Adds a frame that has just been mapped.
+pub fn OpenFrames.add_new(edit self, class: SizeClass, home: PageId) {
+  proved require not @has(class, home)
+  claim @of_class(class) == (old self).of_class(class) + [home]
+    and @differs_only_in(old self, class)
+
+  edit list = @by_class[class]
+  list.frame_count += 1
+  list.homes.reserve(list.frame_count - list.homes.size)
+  @positions.grow_to(Int(home) + 1, 0)
+  @add(class, home)
+}
+
+// Adds a frame that was full.
 pub inline fn OpenFrames.add(edit self, class: SizeClass, home: PageId) {
   proved require not @has(class, home)
   claim @of_class(class) == (old self).of_class(class) + [home]
     and @differs_only_in(old self, class)
 
-  @by_class[class].homes.push(home)
+  edit homes = @by_class[class].homes
+  @positions[Int(home)] = u32(homes.size)
+  homes.push(home)
 }
 
 pub inline fn OpenFrames.remove_last(edit self, class: SizeClass) {
@@ -51,9 +65,8 @@ pub inline fn OpenFrames.remove_last(edit self, class: SizeClass) {
     and @of_class(class) == was[..was.size - 1]
     and @differs_only_in(old self, class)
 
-  edit list = @by_class[class]
-  list.homes.truncate(list.homes.size - 1)
-  list.recorded = min(list.recorded, list.homes.size)
+  edit homes = @by_class[class].homes
+  homes.truncate(homes.size - 1)
 }
 
 // The last frame takes the place of the one that's removed.
@@ -69,6 +82,18 @@ pub fn OpenFrames.remove(edit self, class: SizeClass, home: PageId) {
   if home != last { @rename(class, home, last) }
 }
 
+// Removes a frame that has been released.
+pub fn OpenFrames.remove_released(edit self, class: SizeClass, home: PageId) {
+  claim every page: PageId {
+    @has(class, page) == (page != home and (old self).has(class, page))
+  }
+
+  claim @differs_only_in(old self, class)
+
+  @by_class[class].frame_count -= 1
+  @remove(class, home)
+}
+
 // Keeps a frame's place in its list when it gets a new home.
 pub fn OpenFrames.rename(edit self, class: SizeClass, home: PageId, new_home: PageId) {
   proved require not @has(class, new_home)
@@ -77,19 +102,10 @@ pub fn OpenFrames.rename(edit self, class: SizeClass, home: PageId, new_home: Pa
     @has(class, page) == (page == new_home or (page != home and (old self).has(class, page)))
   }
 
-  edit list = @by_class[class]
-  for position in list.recorded..list.homes.size {
-    record(edit @positions, list.homes[position], position)
-  }
-
-  list.recorded = list.homes.size
+  edit homes = @by_class[class].homes
   position = @positions[Int(home)]
-  if list.homes[position] != home { panic("only an open frame is looked for") }
-  list.homes[position] = new_home
-  record(edit @positions, new_home, position)
-}
-
-fn record(edit positions: List<u32>, home: PageId, position: Size) {
-  positions.grow_to(Int(home) + 1, 0)
-  positions[Int(home)] = u32(position)
+  if homes[position] != home { panic("only an open frame is looked for") }
+  homes[position] = new_home
+  @positions.grow_to(Int(new_home) + 1, 0)
+  @positions[Int(new_home)] = position
 }

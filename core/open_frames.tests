@@ -5,7 +5,7 @@ test "the open frames agree with a plain list" (steps: List<Step>) {
   for number, step in steps {
     match step {
       :add => {
-        open.add(3, PageId(number))
+        open.add_new(3, PageId(number))
         plain.push(PageId(number))
       }
       _ if plain.is_empty() => {}

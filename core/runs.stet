@@ -109,6 +109,9 @@ pub fn Runs.reserve(edit self, count: Size) -> u32? {
   end = first + (1 << order)
   if end > @limit { return none }
   @end = end
+
+  // This is room for every run of this length, so that `release` never has to grow the list.
+  @spare[order].reserve(end >> order)
   @orders = proof_only(@orders.with_entry(first, order))
   @counts = proof_only(@counts.with_entry(first, count))
   u32(first)

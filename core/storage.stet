@@ -61,6 +61,7 @@ pub fn Storage.acquire(edit self, owner: Owner) -> Block {
   block = Block(@owners.size)
   grow(edit @segments, @owners.size)
   @owners.push(owner)
+  @spare.reserve(@owners.size)  // A release then never has to grow the list.
   @blocks = proof_only(@blocks.with_entry(owner, block))
   block
 }

@@ -88,3 +88,15 @@ test "once everything is freed, a pass leaves only the tables" {
     expect heap.in_use() == 0 and heap.spare() <= 0
   })
 }
+
+// Growing a table may copy it, which takes longer on a larger heap.
+test "a free grows no table" {
+  size = each(2048, 4096)
+  with_heap((edit heap) => {
+    for _ in 0..1000 { heap.allocate(size) }
+    left = memory_left()
+    for index in reverse 0..500 { heap.free(2 * index) }
+    while not heap.live.is_empty() { heap.free(0) }
+    expect memory_left() == left
+  })
+}
