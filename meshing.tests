@@ -219,6 +219,23 @@ test "a pass with nothing to try changes nothing" {
   expect heap.mesh(0) == nothing_done
 }
 
+test "a free moves at most two frames' bytes for each that it releases" {
+  var heap = Allocator.new()
+  size = each(1000, 4096, 1 << 20)
+  addresses = List.filled_by((48 << 20) / size, _ => heap.allocate(size))
+  for address in addresses { heap.write(address, u64(address).le_bytes()) }
+  for address in addresses {
+    expect holds_its_address(heap, address)
+    frames = heap.footprint().frames
+    moved = heap.memory.bytes_moved()
+    heap.free(address)
+    expect heap.memory.bytes_moved() - moved <= 2 * 4096 * (frames - heap.footprint().frames)
+  }
+
+  // Together they moved more than any one free may.
+  expect heap.memory.bytes_moved() > 12 << 20
+}
+
 test "a failure says what went wrong" {
   expect "{AllocateError.out_of_addresses}"
     == "the virtual address space has no room for the object"

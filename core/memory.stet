@@ -101,6 +101,9 @@ pub fn Memory.frame_count(self) -> Size {
   @homes.size - @spare_frames.size
 }
 
+// Counts all the bytes that have ever been moved to give memory back.
+pub fn Memory.bytes_moved(self) -> Int { @storage.bytes_moved }
+
 pub fn Memory.frame_of(self, page: PageId) -> FrameId { @link(page).frame }
 
 pub fn Memory.home(self, frame: FrameId) -> PageId {
@@ -542,19 +545,17 @@ pub fn Memory.trim(edit self, allowed: Size) {
   claim @is_trimmed(allowed)
   claim @empties_no_page(old self)
 
-  moves = @storage.trim(allowed)
-  spec trimmed = @storage
-  for done, move in moves {
-    invariant @has_tables_of(old self) and identical(@storage, trimmed)
-    invariant every page: Int {
-      not @is_mapped(page)
-        or @storage.blocks.get(@frame_at(page)) == @entry_at(page).block
-        or any later in done..moves.size { moves[later].owner == @frame_at(page) }
-    }
+  excess = @storage.excess(allowed)
+  for _ in 0..excess { @drop_block() }
+  if excess > 0 { @storage.shrink_to_fit() }
+}
 
-    @point_pages(move.owner, move.block)
-  }
+// Leaves one spare block fewer, which may move one frame's bytes.
+fn Memory.drop_block(edit self) {
+  proved require @is_valid() and @storage.spare_count() > 0
+  claim @is_valid() and @has_tables_of(old self) and @keeps_all(old self)
 
+  if @storage.drop_block() is some(move) { @point_pages(move.owner, move.block) }
   proof contents_are_kept(old self, self)
 }
 
@@ -916,12 +917,13 @@ fn Memory.release(edit self, frame: FrameId, block: Block) {
   @storage.release(block)
 }
 
-// Waiting until half the blocks are spare means that each release pays for a move or two at most.
+// Drops just the blocks that are over the limit. A release adds a spare block and lowers the limit
+// by one, so it pays for two moves at most.
 fn Memory.trim_after_free(edit self) {
   proved require @is_valid()
   claim @is_valid() and @has_tables_of(old self) and @keeps_all(old self)
   claim @empties_no_page(old self)
   claim @is_trimmed(@frames_held() + spare_allowance)
 
-  @trim(@frame_count() + spare_allowance)
+  while @storage.spare_count() > @frame_count() + spare_allowance { @drop_block() }
 }

@@ -15,6 +15,9 @@ const blocks_per_segment = 1024
 // up to 288 bytes, when the size that was asked for is written.
 const short_tail = 32
 
+// The search for a gap looks at no more blocks than this for each move.
+const max_gap_probes = 64
+
 // Every segment but the last is full.
 type Segments = List<List<u8>>
 
@@ -23,14 +26,18 @@ pub type Block = distinct u32
 // The number of a frame that has a block.
 pub type Owner = u32
 
-// A trim has put an owner's bytes in another block.
+// An owner's bytes have been put in another block.
 pub data Move { owner: Owner, block: Block }
 
 pub type Storage {
   segments: Segments = [],
-  // Who each block was last taken for.
+  // Each block's owner. A spare block has its position in `spare` instead, so that it can be taken
+  // off that list without a search.
   owners: List<Owner> = [],
   spare: List<Block> = [],
+  last_probed: Size = 0,  // The search for a gap carries on from this block.
+  // All the bytes that have ever been moved to give memory back.
+  pub readonly bytes_moved: Int = 0,
   // The block that each owner has now.
   pub readonly blocks: ProofOnly<SpecMap<Int, Block>> = proof_only(SpecMap<Int, Block>()),
 }
@@ -75,6 +82,7 @@ pub fn Storage.release(edit self, block: Block) {
   claim @keeps_bytes(old self)
 
   @blocks = proof_only(@blocks.without(@owners[Int(block)]))
+  @owners[Int(block)] = u32(@spare.size)
   @spare.push(block)
 }
 
@@ -153,103 +161,79 @@ pub fn Storage.copy_range(edit self, source: Block, target: Block, start: Int, s
   copy_between(edit @segments, source, target, start, size)
 }
 
-// Gives spare blocks' memory back to the program, unless that would save no more than `allowed` of
-// them. The last blocks move into the gaps.
-pub fn Storage.trim(edit self, allowed: Size) -> List<Move> {
-  claim @keeps_bytes(old self) and @blocks.size() == old @blocks.size()
-  claim every owner: Int { @blocks.has(owner) == (old @blocks).has(owner) }
-  claim every move in result { @blocks.get(move.owner) == move.block }
-  claim every owner: Int {
-    @blocks.get(owner) == (old @blocks).get(owner) or result.any(move => move.owner == owner)
-  }
-
-  claim @total_size() < (@blocks.size() + allowed + blocks_per_segment / 2) * page_size
-
-  proof total_size_of(@segments, @owners.size)
-  if @spare_count() <= allowed { return [] }
-  kept = @size_when_trimmed()
-  if @owners.size - kept <= allowed { return [] }
-
-  var is_used = List.filled(@owners.size - kept, true), moves = List<Move>()
-  for done, block in @spare {
-    invariant is_used.size == @owners.size - kept
-    invariant every number in kept..@owners.size {
-      is_used[number - kept] == not @spare[..done].has(Block(number))
-    }
-
-    invariant is_used.count(each => not each) + @spare[..done].count(each => Int(each) < kept)
-      == done
-
-    if Int(block) >= kept { is_used[Int(block) - kept] = false }
-  }
-
-  spec before = self
-  @spare.retain(block => Int(block) < kept)
-  for number in kept..@owners.size {
-    invariant @owners.size == before.owners.size and has_room_for(@segments, @owners.size)
-    invariant @owners[number..] == before.owners[number..]
-    invariant @blocks.size() == before.blocks.size()
-    invariant @spare.size == kept - @blocks.size() + is_used[number - kept..].count(each => each)
-    invariant @spare.all_distinct(block => block)
-    invariant every block in @spare {
-      Int(block) < kept and @blocks.get(@owners[Int(block)]) != block
-    }
-
-    invariant every low in 0..kept {
-      @blocks.get(@owners[low]) == Block(low) or @spare.has(Block(low))
-    }
-
-    invariant every high in number..@owners.size {
-      is_used[high - kept] == (@blocks.get(@owners[high]) == Block(high))
-    }
-
-    invariant every owner: Int { @blocks.has(owner) == before.blocks.has(owner) }
-    invariant every owner: Int {
-      if @blocks.get(owner) is some(block) {
-        @owners.get(Int(block)) == owner and not kept <= Int(block) < number
-      }
-    }
-
-    invariant every move in moves {
-      @blocks.get(move.owner) == move.block and Int(move.block) < kept
-    }
-
-    invariant every owner: Int {
-      @blocks.get(owner) == before.blocks.get(owner) or moves.any(move => move.owner == owner)
-    }
-
-    invariant every owner: Int {
-      every offset in 0..page_size {
-        if @blocks.get(owner) is some(block) {
-          byte_in(@segments, Int(block), offset) == before.byte(owner, offset)
-        }
-      }
-    }
-
-    if not is_used[number - kept] { continue }
-    gap = @spare.pop() else panic("the blocks that are kept have room for every frame")
-    copy_between(edit @segments, Block(number), gap, 0, page_size)
-    @owners[Int(gap)] = @owners[number]
-    @blocks = proof_only(@blocks.with_entry(@owners[number], gap))
-    moves.push(Move { owner: @owners[number], block: gap })
-  }
-
-  @owners.truncate(kept)
-  shrink(edit @segments, kept)
-  proof total_size_of(@segments, kept)
-  moves
-}
-
-// Returns how many blocks a trim would keep. A segment has to be copied to be shrunk, which is only
-// worth it if that halves it.
-fn Storage.size_when_trimmed(self) -> Size {
-  claim @blocks.size() <= result <= @owners.size
-    and result < @blocks.size() + blocks_per_segment / 2
+// Returns how many blocks are worth dropping, or 0 if that's no more than `allowed`. A segment has
+// to be copied to be shrunk, which is only worth it if that halves it.
+pub fn Storage.excess(self, allowed: Size) -> Size {
+  claim result <= @spare_count() < result + allowed + blocks_per_segment / 2
 
   used = @owners.size - @spare.size
   start = used - used % blocks_per_segment
   end = min(start + blocks_per_segment, @owners.size)
-  if 2 * (used - start) <= end - start { used } else { end }
+  kept = if 2 * (used - start) <= end - start { used } else { end }
+  if @owners.size - kept > allowed { @owners.size - kept } else { 0 }
+}
+
+// Removes the last block, and first moves its bytes into a gap if it's in use. A segment's memory
+// goes back to the program with the last of its blocks.
+pub fn Storage.drop_block(edit self) -> Move? {
+  proved require @spare_count() > 0
+  claim @keeps_bytes(old self) and @spare_count() == (old self).spare_count() - 1
+  claim if result is some(move) {
+    (old @blocks).has(move.owner)
+      and identical(@blocks, (old @blocks).with_entry(move.owner, move.block))
+      and @bytes_moved == old @bytes_moved + page_size
+  } else {
+    identical(@blocks, old @blocks) and @bytes_moved == old @bytes_moved
+  }
+
+  last = Block(@owners.size - 1)
+  gap = if is_spare(@owners, @spare, Int(last)) { last } else { @find_gap() }
+  owner = @owners[Int(last)]
+  position = @owners[Int(gap)]
+  @owners[Int(@spare[@spare.size - 1])] = position
+  @spare.swap_remove(position)
+  if gap != last {
+    copy_between(edit @segments, last, gap, 0, page_size)
+    @bytes_moved += page_size
+    @owners[Int(gap)] = owner
+    @blocks = proof_only(@blocks.with_entry(owner, gap))
+  }
+
+  @owners.pop()
+  shrink(edit @segments, @owners.size)
+  if gap != last { Move { owner, block: gap } } else { none }
+}
+
+// Gives back the room that dropped blocks have left in the last segment, if it's at most half full.
+pub fn Storage.shrink_to_fit(edit self) {
+  claim @keeps_bytes(old self) and identical(@blocks, old @blocks)
+  claim @spare_count() == (old self).spare_count()
+  claim 0 <= @bytes_moved - old @bytes_moved <= blocks_per_segment / 2 * page_size
+
+  count = @owners.size % blocks_per_segment
+  if count == 0 or count > blocks_per_segment / 2 { return }
+  @segments[@segments.size - 1].shrink_to_fit()
+  @bytes_moved += count * page_size
+}
+
+// Returns a spare block. It prefers one that would be left if all the spare ones were dropped, so
+// that the same bytes needn't move again, but it doesn't look for long.
+fn Storage.find_gap(edit self) -> Block {
+  proved require @spare.size > 0
+  claim identical(self, Storage { ..old self, last_probed: @last_probed })
+  claim Int(result) < @owners.size and is_spare(@owners, @spare, Int(result))
+
+  used = @owners.size - @spare.size
+  for _ in 0..max_gap_probes {
+    @last_probed = if @last_probed + 1 < used { @last_probed + 1 } else { 0 }
+    if is_spare(@owners, @spare, @last_probed) { return Block(@last_probed) }
+  }
+
+  @spare[@spare.size - 1]
+}
+
+fn is_spare(owners: [Owner], spare: [Block], number: Int) -> Bool {
+  spare.get(owners[number]) is some(block) and Int(block) == number
 }
 
 // Adds a block to the `count` that the segments have.
@@ -269,18 +253,15 @@ fn grow(edit segments: Segments, count: Size) {
   last.grow_by(page_size, 0)
 }
 
-// Frees all but the first `count` blocks.
+// Removes the last block, which leaves `count` of them.
 fn shrink(edit segments: Segments, count: Size) {
-  proved require any total: Size { total >= count and has_room_for(segments, total) }
+  proved require has_room_for(segments, count + 1)
   claim has_room_for(segments, count) and has_same_blocks(segments, old segments, count)
 
-  segments.truncate(count.ceil_div(blocks_per_segment))
-
-  // Shrinking copies the segment, so it comes after the others have been dropped.
-  if count % blocks_per_segment != 0 {
-    edit last = segments[count / blocks_per_segment]
-    last.truncate(count % blocks_per_segment * page_size)
-    last.shrink_to_fit()
+  if count % blocks_per_segment == 0 {
+    segments.pop()
+  } else {
+    segments[count / blocks_per_segment].truncate(count % blocks_per_segment * page_size)
   }
 }
 

@@ -21,7 +21,11 @@ fn Marked.release(edit self, is_released: fn(u32) -> Bool) {
 }
 
 fn Marked.trim(edit self) {
-  for move in @storage.trim(0) { @blocks[move.owner] = move.block }
+  for _ in 0..@storage.excess(0) {
+    if @storage.drop_block() is some(move) { @blocks[move.owner] = move.block }
+  }
+
+  @storage.shrink_to_fit()
   spare = @storage.spare_count()
   expect @storage.segments.sum(segment => segment.size) == 4096 * (@blocks.size + spare)
 
@@ -70,8 +74,32 @@ test "a segment isn't copied to save less than half of it, or no more than is al
   expect marked.storage.spare_count() == 49
 
   marked.release(owner => owner == 49)
-  expect marked.storage.trim(50).is_empty()
+  expect marked.storage.excess(50) == 0
   expect marked.storage.spare_count() == 50
   marked.trim()
   expect marked.storage.spare_count() == 0
+}
+
+test "trimming a thinned storage moves no block twice" {
+  var marked = Marked {}
+  marked.acquire(8 * blocks_per_segment)
+  marked.release(owner => owner % 8 != 0)
+  marked.trim()
+  expect marked.storage.bytes_moved == 4096 * (blocks_per_segment - blocks_per_segment / 8)
+}
+
+test "a block is moved even if no gap is near where the search is" {
+  var marked = Marked {}
+  marked.acquire(blocks_per_segment + 1)
+  marked.release(owner => owner == 1000)
+  marked.trim()
+  expect marked.blocks.get(blocks_per_segment) == Block(1000)
+}
+
+test "shrinking a segment counts the bytes that it copies" {
+  var marked = Marked {}
+  marked.acquire(100)
+  marked.release(owner => owner >= 10)
+  marked.trim()
+  expect marked.storage.bytes_moved == 10 * 4096
 }

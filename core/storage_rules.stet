@@ -1,19 +1,19 @@
 // The terms that a Storage's claims use, and what follows from those claims.
 part of storage
 
-// Every block is either spare, and listed once, or belongs to the one owner that's recorded for it.
+// Every block is either spare, and has its position recorded, or else belongs to the one owner
+// that's recorded for it.
 spec fn accounts_for(owners: [Owner], spare: [Block], blocks: SpecMap<Int, Block>) -> Bool {
   opaque
 
-  (every block in spare {
-    Int(block) < owners.size and blocks.get(owners[Int(block)]) != block
+  (every position, block in spare {
+    Int(block) < owners.size and owners[Int(block)] == position and blocks.get(position) != block
   })
-    and spare.all_distinct(block => block)
     and (every owner: Int {
       if blocks.get(owner) is some(block) { owners.get(Int(block)) == owner }
     })
     and every number, owner in owners {
-      number < 1 << 32 and (blocks.get(owner) == Block(number) or spare.has(Block(number)))
+      number < 1 << 32 and (blocks.get(owner) == Block(number) or spare.get(owner) == Block(number))
     }
 }
 
