@@ -10,9 +10,10 @@ part meshing_rules
 
 import random
 import ./core/bitmap { Granule }
-import ./core/memory { FrameId, Memory, Object, PageId }
+import ./core/memory { Memory, Object, PageId }
 import ./core/open_frames { OpenFrames }
-import ./core/pairing { Candidate, Merge }
+import ./core/pairing
+import ./core/pass { Pass, lists_open_homes }
 import ./core/size_class { SizeClass, class_count, max_small_size }
 
 pub const page_size = size_class.page_size
@@ -54,8 +55,8 @@ pub data Footprint {
 
 pub fn Footprint.physical_bytes(self) -> Int { @frames * page_size }
 
-// What one meshing pass did.
-pub data MeshReport { pairs_tried: Int, frames_released: Int, bytes_copied: Int }
+// What one meshing pass did: its `pairs_tried`, `frames_released` and `bytes_copied`.
+pub type MeshReport = pass.MeshReport
 
 pub type Allocator {
   memory: Memory,
@@ -246,21 +247,8 @@ pub fn Allocator.mesh(edit self, tries_per_frame: Size = 64) -> MeshReport {
   claim @frames_held() == (old self).frames_held() - result.frames_released
   claim @memory.is_trimmed(@frames_held() / 16)
 
-  var report = MeshReport { pairs_tried: 0, frames_released: 0, bytes_copied: 0 }
-  for class in 0..class_count {
-    invariant @is_rearranged(old self)
-    invariant pairs_searched() == report.pairs_tried
-    invariant report.pairs_tried <= tries_per_frame * (old @open).below(class).size
-    invariant every later: SizeClass {
-      later < class or @open.of_class(later) == (old @open).of_class(later)
-    }
-
-    @mesh_class(u8(class), tries_per_frame, edit report)
-  }
-
-  // A pass is run to win memory back, so it leaves only a little spare.
-  @memory.trim(@memory.frame_count() / 16)
-  report
+  var whole = Pass.new(@memory, @open)
+  whole.run(edit @memory, edit @open, edit @rng, whole.work_left(), tries_per_frame)
 }
 
 pub fn Allocator.footprint(self) -> Footprint {
@@ -436,87 +424,4 @@ fn Allocator.unmap_home(edit self, class: SizeClass, home: PageId) {
     some(successor) => @open.rename(class, home, successor)
     none => @open.remove_released(class, home)
   }
-}
-
-fn Allocator.mesh_class(
-  edit self,
-  class: SizeClass,
-  tries_per_frame: Size,
-  edit report: MeshReport,
-) {
-  claim @is_rearranged(old self) and @open.differs_only_in(old @open, class)
-  claim 0
-    <= report.frames_released - old report.frames_released
-    <= report.pairs_tried - old report.pairs_tried
-    <= tries_per_frame * (old @open).of_class(class).size
-  claim pairs_searched() == report.pairs_tried - old report.pairs_tried
-  claim @frames_held() + report.frames_released
-    == (old self).frames_held() + old report.frames_released
-
-  candidates = @candidates(class)
-  spec given = candidates
-  plan = pairing.plan(candidates, size_class.slot_starts(class).count(), tries_per_frame, edit @rng)
-  report.pairs_tried += plan.pairs_tried
-
-  for done, merge in plan.merges {
-    invariant @frames_held() == (old self).frames_held() - done
-
-    // Each merge that's still to come is of two frames of this class that don't overlap.
-    invariant every later in done..plan.merges.size {
-      Merge { source, target } = plan.merges[later]
-      @memory.frame_class(Int(source)) == class
-        and @memory.frame_class(Int(target)) == class
-        and every granule: Granule {
-          if pairing.occupies(given, source, granule) {
-            not @memory.is_taken(Int(target), granule)
-          } else {
-            not @memory.is_taken(Int(source), granule)
-          }
-        }
-    }
-
-    report.bytes_copied += @merge(class, merge.source, merge.target)
-    report.frames_released += 1
-  }
-}
-
-fn Allocator.candidates(self, class: SizeClass) -> List<Candidate> {
-  claim result.size == @open.of_class(class).size and result.all_distinct(each => each.frame)
-  claim every frame: FrameId {
-    if pairing.has_frame(result, frame) {
-      @memory.frame_class(Int(frame)) == class and every granule: Granule {
-        pairing.occupies(result, frame, granule) == @memory.is_taken(Int(frame), granule)
-      }
-    }
-  }
-
-  proof memory.open_pages_are_homes(@memory)
-  starts = size_class.slot_starts(class)
-  @open.of_class(class).map(home => {
-    Candidate { frame: @memory.frame_of(home), occupied: starts.without(@memory.vacant(home)) }
-  })
-}
-
-// Returns the number of bytes copied.
-fn Allocator.merge(edit self, class: SizeClass, source: FrameId, target: FrameId) -> Int {
-  proved require @memory.can_merge(Int(source), Int(target))
-    and @memory.frame_class(Int(target)) == class
-  claim @is_rearranged(old self) and @open.differs_only_in(old @open, class)
-  claim @memory.has_merged(old @memory, Int(source), Int(target))
-
-  old_home = @memory.home(target)
-  @open.remove_released(class, @memory.home(source))
-  bytes_copied = @memory.merge(source, target)
-  home = @memory.home(target)
-  @open.rename(class, old_home, home)
-  prove every page in @open.of_class(class) {
-    page == home or @memory.open_class(Int(page)) == class
-  }
-
-  prove every other: SizeClass {
-    every page in @open.of_class(other) { other == class or @memory.open_class(Int(page)) == other }
-  }
-
-  if @memory.role(home) == :full_home { @open.remove(class, home) }
-  bytes_copied
 }

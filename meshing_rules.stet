@@ -67,10 +67,8 @@ spec fn pages_for(size: Int) -> Int { max(size, 1).ceil_div(page_size) }
 // Counts the frames that a pass looks at, which are those that are listed as having a vacant slot.
 pub spec fn Allocator.open_count(self) -> Int { @open.below(class_count).size }
 
-// Counts the pairs that a call's searches have compared. Each plan claims that its count is exact.
-spec fn pairs_searched() -> Int {
-  pairing.plan.calls.sum(call => call.result?.pairs_tried else 0)
-}
+// Counts the pairs that a call's searches have compared. Each one claims that its count is exact.
+spec fn pairs_searched() -> Int { pairing.take_target.calls.sum(call => call.result?.1 else 0) }
 
 pub proof fn open_frames_are_held(heap: Allocator) {
   claim heap.open_count() <= heap.frames_held()
@@ -85,13 +83,6 @@ proof fn open_homes_differ(heap: Allocator, class: Int) {
   claim every home in heap.open.below(class) { 0 <= heap.memory.open_class(Int(home)) < class }
 
   if class > 0 { open_homes_differ(heap, class - 1) }
-}
-
-// Says whether each class's list has only the open homes of that class.
-spec fn lists_open_homes(open: OpenFrames, memory: Memory) -> Bool {
-  every class: SizeClass {
-    every home in open.of_class(class) { memory.open_class(Int(home)) == class }
-  }
 }
 
 // Says whether objects may have changed frames, but are otherwise as they were.

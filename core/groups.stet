@@ -19,6 +19,11 @@ pub inline fn Group.at(self, position: Size) -> edit Item {
   @chunks[position / chunk_size][position % chunk_size]
 }
 
+// Returns the items from a position to the end of its chunk.
+pub inline fn Group.chunk_from(self, position: Size) -> [Item] {
+  @chunks[position / chunk_size][position % chunk_size..]
+}
+
 pub fn Groups.new() -> Groups<Item> {
   claim result.size == 0
 
@@ -52,6 +57,12 @@ pub fn Groups.swap_remove(edit self, objects: Size, position: Size) -> Item {
   if group.size % chunk_size == 0 { group.chunks.pop() }
   @size -= 1
   item
+}
+
+// Returns the item that would be popped after this many others, if it's in the latest one's group.
+pub inline fn Groups.upcoming(self, ahead: Size) -> Item? {
+  group = @by_objects[@most_objects]
+  if ahead < group.size { group.at(group.size - 1 - ahead) } else { none }
 }
 
 // Removes the last of the items that have the most objects.

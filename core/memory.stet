@@ -101,6 +101,9 @@ pub fn Memory.frame_count(self) -> Size {
   @homes.size - @spare_frames.size
 }
 
+// Counts the blocks that are kept from released frames.
+pub fn Memory.spare_count(self) -> Size { @storage.spare_count() }
+
 // Counts all the bytes that have ever been moved to give memory back.
 pub fn Memory.bytes_moved(self) -> Int { @storage.bytes_moved }
 
@@ -130,9 +133,30 @@ pub fn Memory.occupied(self, frame: FrameId) -> Bitmap {
   size_class.slot_starts(@entries[home].class).without(@vacant(home))
 }
 
+// Does what `occupied` does, if the frame is held for this size class and has a vacant slot.
+pub fn Memory.occupied_if_open(self, frame: FrameId, class: SizeClass) -> Bitmap? {
+  claim (result is not none) == (@open_class(@home_at(Int(frame))) == class)
+  claim if result is some(occupied) {
+    every granule: Granule { occupied.has(granule) == @is_taken(Int(frame), granule) }
+  }
+
+  entry = @entries[try @homes[frame]]
+  if entry.role == :open_home and entry.class == class { @occupied(frame) } else { none }
+}
+
 pub inline fn Memory.prefetch_page(self, page: PageId) {
   @entries.prefetch(Int(page))
   @slots.prefetch(Int(page))
+}
+
+// Starts to fetch all that a pass reads about a home.
+pub inline fn Memory.prefetch_home(self, home: PageId) {
+  @prefetch_page(home)
+  @links.prefetch(Int(home))
+}
+
+pub inline fn Memory.prefetch_frame(self, frame: FrameId) {
+  if @homes[frame] is some(home) { @prefetch_home(home) }
 }
 
 pub inline fn Memory.prefetch_vacant(self, home: PageId) {
@@ -536,23 +560,21 @@ fn Memory.move_pages(edit self, source: FrameId, target: FrameId, block: Block) 
   }
 }
 
-// Gives the bytes of released frames back to the program, if that would save over `allowed` frames.
-pub fn Memory.trim(edit self, allowed: Size) {
-  proved require @is_valid()
-  claim @is_valid() and @has_tables_of(old self)
-  claim @stays_open(old self) and @frames_held() == (old self).frames_held()
-  claim @keeps_all(old self)
-  claim @is_trimmed(allowed)
-  claim @empties_no_page(old self)
+// Returns how many spare blocks are worth dropping, or 0 if that's no more than `allowed`.
+pub fn Memory.excess(self, allowed: Size) -> Size { @storage.excess(allowed) }
 
-  excess = @storage.excess(allowed)
-  for _ in 0..excess { @drop_block() }
-  if excess > 0 { @storage.shrink_to_fit() }
+// Gives back the room that dropped blocks have left, unless that would take a long copy.
+pub fn Memory.shrink_to_fit(edit self) {
+  proved require @is_valid()
+  claim @is_valid() and @has_tables_of(old self) and @keeps_all(old self)
+
+  @storage.shrink_to_fit()
+  proof contents_are_kept(old self, self)
 }
 
 // Leaves one spare block fewer, which may move one frame's bytes.
-fn Memory.drop_block(edit self) {
-  proved require @is_valid() and @storage.spare_count() > 0
+pub fn Memory.drop_block(edit self) {
+  proved require @is_valid() and @spare_count() > 0
   claim @is_valid() and @has_tables_of(old self) and @keeps_all(old self)
 
   if @storage.drop_block() is some(move) { @point_pages(move.owner, move.block) }
@@ -925,5 +947,5 @@ fn Memory.trim_after_free(edit self) {
   claim @empties_no_page(old self)
   claim @is_trimmed(@frames_held() + spare_allowance)
 
-  while @storage.spare_count() > @frame_count() + spare_allowance { @drop_block() }
+  while @spare_count() > @frame_count() + spare_allowance { @drop_block() }
 }

@@ -130,7 +130,8 @@ test "trimming gives back a released frame's bytes, and every page follows its f
   frames = List.filled_by(4, _ => memory.new_frame(16))
   addresses = List.filled_by(4, index => memory.put(frames[index], index, u8(index)))
   for source in 0..2 { _ = memory.merge(frames[source], frames[3]) }
-  memory.trim(0)
+  for _ in 0..memory.excess(0) { memory.drop_block() }
+  memory.shrink_to_fit()
   expect memory.storage.spare_count() == 0
 
   for index, address in addresses {

@@ -1,18 +1,48 @@
 // These tests use pages of eight slots, and write a page as a byte with one bit for each slot.
 type Page = u8 where 0 < it < 255
 
-fn plan_for(pages: [Page], tries_per_frame: Size, seed: Int = 0) -> Plan {
-  var candidates = List<Candidate>(), rng = random.new(seed)
-  for index, page in pages {
-    var occupied = Bitmap.empty()
-    for slot in 0..8 {
-      if (page >> slot) & 1 == 1 { occupied.add(32 * slot) }
-    }
+const eight_slots = size_class.of(512)
 
-    candidates.push(Candidate { frame: FrameId(index), occupied })
+data Merge { source: FrameId, target: FrameId }
+
+// The merges that a pass made, in order.
+data Plan { merges: List<Merge>, pairs_tried: Int }
+
+// Each page has a frame, whose number is the page's index.
+type Heap { memory: Memory = Memory.new(), open: OpenFrames = OpenFrames.new(), rng: random.Rng }
+
+fn Heap.new(pages: [Page], seed: Int = 0) -> Heap {
+  var heap = Heap { rng: random.new(seed) }
+  for page in pages {
+    home = heap.memory.map_slots(eight_slots) else panic("there are page numbers left")
+    heap.open.add_new(eight_slots, home)
+    for slot in 0..8 {
+      if (page >> slot) & 1 == 1 { _ = heap.memory.occupy(home, 32 * slot, is_last: false) }
+    }
   }
 
-  plan(candidates, 8, tries_per_frame, edit rng)
+  heap
+}
+
+fn Heap.run(edit self, edit pass: Pass, budget: Size, tries: Size = 64) -> MeshReport {
+  pass.run(edit @memory, edit @open, edit @rng, budget, tries)
+}
+
+// Runs a pass one unit at a time, and finds each merge by the frame that has gone.
+fn plan_for(pages: [Page], tries_per_frame: Size, seed: Int = 0) -> Plan {
+  var heap = Heap.new(pages, seed), plan = Plan { merges: [], pairs_tried: 0 }
+  var pass = Pass.new(heap.memory, heap.open)
+  var homes = heap.open.of_class(eight_slots).map(home => (home, heap.memory.frame_of(home)))
+  while not pass.is_finished() {
+    report = heap.run(edit pass, 1, tries_per_frame)
+    plan.pairs_tried += report.pairs_tried
+    if report.frames_released == 0 { continue }
+    gone = homes.find_where(((home, frame)) => heap.memory.frame_of(home) != frame)
+    (home, source) = homes.remove(gone else panic("a page has changed frames"))
+    plan.merges.push(Merge { source, target: heap.memory.frame_of(home) })
+  }
+
+  plan
 }
 
 // Returns the pages that are left after a plan's merges, each of which has to be safe.

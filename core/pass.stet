@@ -1,0 +1,184 @@
+// A meshing pass, which can be put aside after any unit of its work. A unit deals with one frame or
+// one block.
+//
+// The pass takes one size class at a time. It lists the class's open frames. Then, starting with
+// the fullest, each tries some of the targets that have been kept so far, and becomes one itself if
+// it fits none. So the sparser of a pair is the one that's copied, and one frame can take in many
+// others. After the last class, the pass gives spare memory back.
+//
+// Anything may have happened to a frame since the pass last saw it. So what the pass remembers is
+// only a hint, and it looks at both frames again before a merge. No other call has to keep it up to
+// date.
+import random
+import ./bitmap { Bitmap }
+import ./groups { Groups }
+import ./memory { FrameId, Memory }
+import ./open_frames { OpenFrames }
+import ./pairing { Candidate }
+import ./size_class { SizeClass, class_count }
+
+// A unit starts to fetch the tables for the frame that comes this many units later.
+const prefetch_distance = 8
+
+// What one meshing pass did.
+pub data MeshReport { pairs_tried: Int, frames_released: Int, bytes_copied: Int }
+
+pub type Pass {
+  classes_done: Size = 0,
+  // How much of each class's open list is still to be listed. These start as the lists' sizes, so
+  // later frames can't make the pass longer.
+  unlisted: List<Size>,
+  sources: Groups<FrameId> = Groups.new(),
+  targets: Groups<Candidate> = Groups.new(),
+  // The most blocks that it may still drop. That's limited from the start too.
+  drops_left: Size,
+}
+
+// Says whether each class's list has only the open homes of that class.
+pub spec fn lists_open_homes(open: OpenFrames, memory: Memory) -> Bool {
+  every class: SizeClass {
+    every home in open.of_class(class) { memory.open_class(Int(home)) == class }
+  }
+}
+
+pub fn Pass.new(memory: Memory, open: OpenFrames) -> Pass {
+  Pass {
+    unlisted: List.filled_by(class_count, class => open.of_class(u8(class)).size),
+    drops_left: memory.frame_count() + memory.spare_count(),
+  }
+}
+
+pub fn Pass.is_finished(self) -> Bool { @classes_done == class_count and @drops_left == 0 }
+
+// Does up to `budget` units of work, each of which tries at most `tries` pairs.
+pub simd fn Pass.run(
+  edit self,
+  edit memory: Memory,
+  edit open: OpenFrames,
+  edit rng: random.Rng,
+  budget: Size,
+  tries: Size,
+) -> MeshReport {
+  var report = MeshReport { pairs_tried: 0, frames_released: 0, bytes_copied: 0 }
+  for _ in 0..budget {
+    if @is_finished() { break }
+    if @classes_done == class_count {
+      @give_back(edit memory)
+    } else if @unlisted[@classes_done] > 0 {
+      @list_frame(memory, open)
+    } else if @sources.pop_fullest() is some(source) {
+      (found, tried) = @match_source(source, memory, tries, edit rng)
+      report.pairs_tried += tried
+      target = found else continue
+      report.bytes_copied += merge(edit memory, edit open, @class(), source, target)
+      report.frames_released += 1
+    } else if @targets.pop_fullest() is none {
+      // The targets are forgotten one at a time, since freeing them all could take long.
+      @finish_class(memory)
+    }
+  }
+
+  report
+}
+
+// Returns the most units of work that may be left. A frame is listed, matched and forgotten.
+pub fn Pass.work_left(self) -> Size {
+  frames = 3 * @unlisted.sum() + 2 * @sources.size + @targets.size
+  frames + (class_count - @classes_done) + @drops_left
+}
+
+fn Pass.class(self) -> SizeClass { u8(@classes_done) }
+
+// A frame only ever moves toward the front of its open list, so going backward misses none that has
+// stayed open. It may list one twice.
+fn Pass.list_frame(edit self, memory: Memory, open: OpenFrames) {
+  @unlisted[@classes_done] -= 1
+  homes = open.of_class(@class())
+  position = @unlisted[@classes_done]
+  if homes.get(position - prefetch_distance) is some(later) { memory.prefetch_home(later) }
+  home = homes.get(position) else return
+  occupied = size_class.slot_starts(@class()).without(memory.vacant(home))
+  @sources.add(occupied.count(), memory.frame_of(home))
+}
+
+// Returns the frame that a source should be merged into, and how many pairs were tried.
+fn Pass.match_source(
+  edit self,
+  source: FrameId,
+  memory: Memory,
+  max_tries: Size,
+  edit rng: random.Rng,
+) -> (FrameId?, Int) {
+  if @sources.upcoming(prefetch_distance) is some(later) { memory.prefetch_frame(later) }
+  moved = memory.occupied_if_open(source, @class()) else return (none, 0)
+  slots = size_class.slot_starts(@class()).count()
+  var tried = 0
+  loop {
+    (found, tries) = pairing.take_target(edit @targets, moved, slots, max_tries - tried, edit rng)
+    tried += tries
+    target = found else break
+    memory.prefetch_frame(target.frame)
+    occupied = memory.occupied_if_open(target.frame, @class()) else continue
+    if target.frame == source { continue }
+    if not occupied.overlaps(moved) {
+      @keep_target(target.frame, occupied.union(moved))
+      return (target.frame, tried)
+    }
+
+    @keep_target(target.frame, occupied)
+  }
+
+  @keep_target(source, moved)
+  (none, tried)
+}
+
+fn Pass.keep_target(edit self, frame: FrameId, occupied: Bitmap) {
+  @targets.add(occupied.count(), Candidate { frame, occupied })
+}
+
+fn Pass.finish_class(edit self, memory: Memory) {
+  @classes_done += 1
+  if @classes_done < class_count { return }
+
+  // A pass is run to win memory back, so it leaves only a little spare.
+  @drops_left = min(@drops_left, memory.excess(memory.frame_count() / 16))
+}
+
+fn Pass.give_back(edit self, edit memory: Memory) {
+  @drops_left -= 1
+
+  // New frames may have taken the spare blocks since they were counted.
+  if memory.spare_count() > 0 { memory.drop_block() } else { @drops_left = 0 }
+  if @drops_left == 0 { memory.shrink_to_fit() }
+}
+
+// Returns the number of bytes copied.
+fn merge(
+  edit memory: Memory,
+  edit open: OpenFrames,
+  class: SizeClass,
+  source: FrameId,
+  target: FrameId,
+) -> Int {
+  proved require memory.is_valid() and lists_open_homes(open, memory)
+  proved require memory.can_merge(Int(source), Int(target))
+    and memory.frame_class(Int(target)) == class
+  claim memory.is_valid() and lists_open_homes(open, memory)
+  claim memory.keeps_all(old memory) and memory.empties_no_page(old memory)
+  claim open.differs_only_in(old open, class)
+  claim memory.has_merged(old memory, Int(source), Int(target))
+
+  old_home = memory.home(target)
+  open.remove_released(class, memory.home(source))
+  bytes_copied = memory.merge(source, target)
+  home = memory.home(target)
+  open.rename(class, old_home, home)
+  prove every page in open.of_class(class) { page == home or memory.open_class(Int(page)) == class }
+
+  prove every other: SizeClass {
+    every page in open.of_class(other) { other == class or memory.open_class(Int(page)) == other }
+  }
+
+  if memory.role(home) == :full_home { open.remove(class, home) }
+  bytes_copied
+}
