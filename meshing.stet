@@ -58,10 +58,20 @@ pub fn Footprint.physical_bytes(self) -> Int { @frames * page_size }
 // What one meshing pass did: its `pairs_tried`, `frames_released` and `bytes_copied`.
 pub type MeshReport = pass.MeshReport
 
+// What one step of a pass did.
+pub data StepReport {
+  pairs_tried: Int,
+  frames_released: Int,
+  bytes_copied: Int,  // These were copied by merges.
+  bytes_moved: Int,   // These were moved to give memory back.
+  is_finished: Bool,  // This says that the step finished the pass.
+}
+
 pub type Allocator {
   memory: Memory,
   open: OpenFrames,
   rng: random.Rng,
+  unfinished: Pass? = none,  // This is the pass that the next step carries on.
   objects: Size = 0,
   object_bytes: Size = 0,
   // The newest object, if nothing has been written to it. Its slot still has an earlier object's
@@ -84,6 +94,14 @@ pub type Allocator {
   claim every pub method except [allocate] { @pages_left() == (old self).pages_left() }
 
 const no_address = Address(0)
+
+const idle_step = StepReport {
+  pairs_tried: 0,
+  frames_released: 0,
+  bytes_copied: 0,
+  bytes_moved: 0,
+  is_finished: false,
+}
 
 // The frames that were opened last are filled first, and about this many of them are likely to be
 // in the cache still. Prefetching those would only cost time.
@@ -238,7 +256,7 @@ pub fn Allocator.physical_address(self, address: Address, at: Int = 0) -> Int fa
 
 // Merges frames of the same size class whose objects don't overlap, and releases the spare ones. It
 // tries at most `tries_per_frame` pairs for each frame that's partly filled. Another pass tries
-// other pairs, and so may release more.
+// other pairs, and so may release more. It drops a pass that steps have left unfinished.
 pub fn Allocator.mesh(edit self, tries_per_frame: Size = 64) -> MeshReport {
   claim every address: Address { @keeps(old self, address) }
   claim result.pairs_tried <= tries_per_frame * (old self).open_count()
@@ -247,8 +265,25 @@ pub fn Allocator.mesh(edit self, tries_per_frame: Size = 64) -> MeshReport {
   claim @frames_held() == (old self).frames_held() - result.frames_released
   claim @memory.is_trimmed(@frames_held() / 16)
 
+  @unfinished = none
   var whole = Pass.new(@memory, @open)
   whole.run(edit @memory, edit @open, edit @rng, whole.work_left(), tries_per_frame)
+}
+
+// Does one step of a pass, and starts a pass if none is under way. Its time follows the budget, and
+// not the heap's size. Any other call may come between steps.
+pub fn Allocator.mesh_step(edit self, budget: Size, tries_per_frame: Size = 64) -> StepReport {
+  if budget == 0 { return idle_step }
+
+  moved_before = @memory.bytes_moved()
+  var current = @unfinished.take() else Pass.new(@memory, @open)
+  MeshReport { pairs_tried, frames_released, bytes_copied } =
+    current.run(edit @memory, edit @open, edit @rng, budget, tries_per_frame)
+  @memory.limit_spare()
+  bytes_moved = @memory.bytes_moved() - moved_before
+  is_finished = current.is_finished()
+  if not is_finished { @unfinished = take current }
+  StepReport { pairs_tried, frames_released, bytes_copied, bytes_moved, is_finished }
 }
 
 pub fn Allocator.footprint(self) -> Footprint {

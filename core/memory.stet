@@ -286,7 +286,7 @@ pub fn Memory.unmap_home(edit self, home: PageId) -> PageId? {
   }
 
   proof contents_are_kept(old self, self)
-  @trim_after_free()
+  @limit_spare()
   successor
 }
 
@@ -406,7 +406,7 @@ pub fn Memory.unmap_large(edit self, object: Object) {
 
   @runs.release(u32(Int(first)), page_count)
   proof contents_are_kept(old self, self)
-  @trim_after_free()
+  @limit_spare()
 }
 
 // Copies one frame's objects into another at the same offsets, points its pages there, and releases
@@ -941,7 +941,7 @@ fn Memory.release(edit self, frame: FrameId, block: Block) {
 
 // Drops just the blocks that are over the limit. A release adds a spare block and lowers the limit
 // by one, so it pays for two moves at most.
-fn Memory.trim_after_free(edit self) {
+pub fn Memory.limit_spare(edit self) {
   proved require @is_valid()
   claim @is_valid() and @has_tables_of(old self) and @keeps_all(old self)
   claim @empties_no_page(old self)

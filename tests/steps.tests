@@ -1,0 +1,178 @@
+// Checks meshing in steps against the limits that README.md gives, whatever its search. Every step
+// here is checked against all of them.
+import meshing { Address, Allocator, Footprint, MeshReport, StepReport }
+import random
+
+const mib = 1 << 20
+
+const nothing_done = MeshReport { pairs_tried: 0, frames_released: 0, bytes_copied: 0 }
+
+// Each object starts and ends with its own address.
+type Heap { allocator: Allocator, rng: random.Rng, live: List<Address> = [] }
+
+// What a pass's steps have done in all.
+data Totals { steps: Int = 0, report: MeshReport = nothing_done }
+
+fn Heap.new(seed: Int = 0) -> Heap {
+  Heap { allocator: Allocator.new(seed), rng: random.stream(seed, 1) }
+}
+
+// Allocates some objects, and then frees those that aren't kept, which it asks by their position.
+fn Heap.add_some(edit self, count: Size, size: Size, is_kept: fn(Int) -> Bool) {
+  for index, address in List.filled_by(count, _ => @allocator.allocate(size)) {
+    if is_kept(index) { @keep(address) } else { @allocator.free(address) }
+  }
+}
+
+fn Heap.add(edit self, count: Size, size: Size) { @add_some(count, size, _ => true) }
+
+fn Heap.add_thinned(edit self, count: Size, size: Size) {
+  is_kept = List.filled_by(count, _ => @rng.below(10) == 0)
+  @add_some(count, size, index => is_kept[index])
+}
+
+fn Heap.keep(edit self, address: Address) {
+  size = @allocator.size_of(address)
+  for at in [0, size - 8] { @allocator.write(address, u64(address).le_bytes(), at) }
+  @live.push(address)
+}
+
+fn Heap.free_any(edit self, count: Size) {
+  for _ in 0..count { @allocator.free(@live.swap_remove(@rng.below(@live.size))) }
+}
+
+fn Heap.frames(self) -> Int { @allocator.footprint().frames }
+
+fn Heap.check_contents(self) {
+  for address in @live {
+    var expected = List.filled(@allocator.size_of(address), u8(0))
+    for at in [0, expected.size - 8] { expected[at..at + 8].copy_from(u64(address).le_bytes()) }
+    expect @allocator.read(address, expected.size) == expected
+  }
+}
+
+// Takes a step, with the default tries unless they're given.
+fn Heap.step(edit self, budget: Size, tries: Size? = none) -> StepReport {
+  before = @allocator.footprint()
+  report = match tries {
+    some(given) => @allocator.mesh_step(budget, given)
+    none => @allocator.mesh_step(budget)
+  }
+
+  expect 0 <= report.pairs_tried <= i128(budget) * (tries else 64)
+  expect 0 <= report.frames_released <= budget
+  expect 0 <= report.bytes_moved <= i128(budget) * 4 * 4096 + 8 * mib
+  expect @allocator.footprint()
+    == Footprint { ..before, frames: before.frames - report.frames_released }
+  report
+}
+
+// Steps through a pass, and calls `between` after each step but the last.
+fn Heap.run_pass(
+  edit self,
+  budget: Size,
+  between: fn(edit Heap, Totals),
+  tries: Size? = none,
+) -> ignorable Totals {
+  frames = @frames()
+  var totals = Totals {}
+  loop {
+    report = @step(budget, tries)
+    totals.steps += 1
+    totals.report.pairs_tried += report.pairs_tried
+    totals.report.frames_released += report.frames_released
+    totals.report.bytes_copied += report.bytes_copied
+    expect totals.steps <= (8 * (frames + 2000)).ceil_div(budget)
+    if report.is_finished { break }
+    between(edit self, totals)
+  }
+
+  expect totals.report.pairs_tried <= frames * (tries else 64)
+  @check_contents()
+  totals
+}
+
+fn Heap.run_quiet_pass(edit self, budget: Size, tries: Size? = none) -> ignorable Totals {
+  @run_pass(budget, (edit _heap, _) => {}, tries)
+}
+
+test "on a new allocator, a step reports zeros, and finishes unless its budget is 0" {
+  var heap = Heap.new()
+  zeros = StepReport {
+    pairs_tried: 0,
+    frames_released: 0,
+    bytes_copied: 0,
+    bytes_moved: 0,
+    is_finished: false,
+  }
+
+  expect heap.step(0) == zeros
+  expect heap.step(16_000) == StepReport { ..zeros, is_finished: true }
+  expect heap.step(1 << 56, 1 << 56) == StepReport { ..zeros, is_finished: true }
+}
+
+// If the first step had started a pass, that pass would leave out all the frames.
+test "a step with a budget of 0 doesn't start a pass, or disturb one" {
+  var heap = Heap.new(), plain = Heap.new()
+  _ = heap.step(0)
+  heap.add_thinned(3000, 256)
+  plain.add_thinned(3000, 256)
+  totals = heap.run_pass(5, (edit paused, _) => { expect not paused.step(0).is_finished })
+  expect totals == plain.run_quiet_pass(5) and totals.report.frames_released > 100
+}
+
+test "steps win back most of an evenly thinned heap" {
+  set_time_limit(120s)
+  var heap = Heap.new()
+  heap.add_thinned(1_562_500, 64)
+  budget = each(256, 1)
+  expect heap.run_quiet_pass(budget).steps <= 826 * 256 / budget
+  expect heap.frames() <= 4300
+}
+
+test "steps with no tries finish their pass too" {
+  set_time_limit(120s)
+  var heap = Heap.new()
+  heap.add_thinned(1_562_500, 64)
+  expect heap.run_quiet_pass(256, tries: 0).report == nothing_done
+}
+
+test "light traffic between the steps doesn't spoil a pass" {
+  set_time_limit(120s)
+  var heap = Heap.new(each(0..3))
+  heap.add_thinned(1_562_500, 64)
+  totals = heap.run_pass(256, (edit paused, _) => {
+    paused.free_any(10)
+    paused.add(10, 64)
+  })
+
+  expect totals.steps <= 826 and heap.frames() <= 5000
+}
+
+test "steps merge sparse frames among nearly full ones" {
+  set_time_limit(120s)
+  var heap = Heap.new(each(0..3))
+  heap.add_some(44_000 * 16, 256, index => index % 16 >= if index / 16 % 11 == 0 { 14 } else { 1 })
+  totals = heap.run_quiet_pass(16)
+  expect totals.steps <= 23_000 and totals.report.frames_released >= 3200
+}
+
+type ObjectSize = Int where 0 <= it <= 5000
+
+test "undisturbed steps do just what a whole pass does" (
+  seed: Int,
+  sizes: [ObjectSize; 3],
+  extra_budget: u8,
+  tries: u8?,
+) {
+  var heap = Heap.new(seed)
+  for size in sizes { heap.add_thinned(1000, size) }
+  var whole = copy heap.allocator
+  totals = heap.run_quiet_pass(1 + Int(extra_budget), tries.map(given => Size(given)))
+  expect totals.report == whole.mesh(tries else 64)
+  for address in heap.live {
+    expect heap.allocator.physical_address(address) == whole.physical_address(address)
+  }
+
+  for size in sizes { expect heap.allocator.allocate(size) == whole.allocate(size) }
+}
