@@ -242,3 +242,14 @@ test "a failure says what went wrong" {
   expect "{AccessError.not_allocated}" == "no live object starts at that address"
   expect "{AccessError.out_of_bounds}" == "the bytes aren't all inside the object"
 }
+
+test "a step reports the bytes that it moved to give memory back" {
+  var heap = Allocator.new()
+  addresses = List.filled_by(100, _ => heap.allocate(4096))
+  for address in addresses[..90] { heap.free(address) }
+
+  // Ten frames move into gaps, and are copied again as their segment is shrunk.
+  expect heap.mesh_step(1000)
+    == StepReport { ..idle_step, bytes_moved: 20 * 4096, is_finished: true }
+  expect heap.mesh_step(1000) == StepReport { ..idle_step, is_finished: true }
+}

@@ -97,3 +97,47 @@ test "with enough tries, no two frames that could merge are left" (pages: List<P
   left = carry_out(pages, plan_for(pages, pages.size, seed).merges)
   for index, page in left { expect left[..index].all(other => other & page != 0) }
 }
+
+// Returns a pass that has kept the first page's frame as a target, and hasn't matched the others.
+fn Heap.pass_with_target(edit self) -> Pass {
+  var pass = Pass.new(@memory, @open)
+  while pass.targets.size == 0 { _ = @run(edit pass, 1) }
+  pass
+}
+
+fn Heap.occupy(edit self, frame: Int, slot: Int) {
+  _ = @memory.occupy(@memory.home(FrameId(frame)), 32 * slot, is_last: false)
+}
+
+test "a target with a new object in a source's way is passed over, and still takes in another" {
+  var heap = Heap.new([0b0000_0111, 0b0001_1000, 0b1000_0000])
+  var pass = heap.pass_with_target()
+  heap.occupy(frame: 0, slot: 3)
+  heap.occupy(frame: 1, slot: 7)
+  expect heap.run(edit pass, 100).frames_released == 1
+  expect heap.memory.occupied(FrameId(0)).count() == 5
+}
+
+test "a source goes on to another target when the first has changed, if it has a try left" {
+  var heap = Heap.new([0b0000_0111, 0b0000_0011, 0b1000_0000], seed: 1)
+  var pass = heap.pass_with_target()
+  _ = heap.run(edit pass, 1)
+  heap.occupy(frame: 1, slot: 7)
+  tries = each(1, 2)
+  expect heap.run(edit pass, 100, tries) == MeshReport {
+    pairs_tried: tries,
+    frames_released: tries - 1,
+    bytes_copied: 512 * (tries - 1),
+  }
+}
+
+test "a frame that's listed twice isn't merged with what it used to be" {
+  var heap = Heap.new([0b0000_0001])
+  var pass = heap.pass_with_target()
+  pass.sources.add(1, FrameId(0))
+  heap.occupy(frame: 0, slot: 1)
+  _ = heap.memory.vacate_home(heap.memory.find(memory.Address(4096)) else panic("it's live"))
+  expect heap.run(edit pass, 1)
+    == MeshReport { pairs_tried: 1, frames_released: 0, bytes_copied: 0 }
+  expect pass.targets.size == 1
+}

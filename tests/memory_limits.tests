@@ -51,6 +51,13 @@ fn Heap.mesh(edit self) {
   expect @spare() < @in_use() / 16 + 8 * mib
 }
 
+// Returns true if the step finished its pass.
+fn Heap.step(edit self, budget: Size) -> ignorable Bool {
+  report = @allocator.mesh_step(budget, 4)
+  expect @spare() < @in_use() + 12 * mib
+  report.is_finished
+}
+
 table Kind | size: Size {
   small    | 2048
   large    | 32_768
@@ -97,6 +104,77 @@ test "a free grows no table" {
     left = memory_left()
     for index in reverse 0..500 { heap.free(2 * index) }
     while not heap.live.is_empty() { heap.free(0) }
+    expect memory_left() == left
+  })
+}
+
+test "steps and the frees between them keep to the limits on spare memory" (
+  rounds: [Round; 2],
+  extra_budget: u8,
+) {
+  budget = 1 + Int(extra_budget)
+  with_heap((edit heap) => {
+    for round in rounds {
+      for _ in 0..round.frames * 4096 / round.kind.size { heap.allocate(round.kind.size) }
+      for done in 0..heap.live.size * round.freed / 100 {
+        heap.free(3 * done % heap.live.size)
+        if done % 100 == 0 { heap.step(budget) }
+      }
+
+      // The second pass has no other calls between its steps.
+      for _ in 0..2 {
+        while not heap.step(budget) {}
+      }
+
+      expect heap.spare() < heap.in_use() / 16 + 8 * mib
+    }
+  })
+}
+
+// Leaves 48 MiB of frames that each have one object, and room for eight.
+fn Heap.fragment(edit self) {
+  for _ in 0..48 * mib / 512 { @allocate(512) }
+  for index in reverse 0..@live.size {
+    if index % 8 != 0 { @free(index) }
+  }
+}
+
+// These stop while the pass is listing frames, merging them and giving memory back.
+test "steps that release most of a heap keep to the limits, and so does a pass that drops them" {
+  set_time_limit(120s)
+  steps = each(50, 230, 270)
+  is_dropped = each(false, true)
+  with_heap((edit heap) => {
+    heap.fragment()
+    for _ in 0..steps { expect not heap.step(100) }
+    if is_dropped {
+      heap.mesh()
+    } else {
+      while not heap.step(100) {}
+    }
+
+    expect heap.in_use() < 12 * mib and heap.spare() < heap.in_use() / 16 + 8 * mib
+  })
+}
+
+test "an unfinished pass keeps little for itself, and gives it back however it ends" {
+  set_time_limit(120s)
+  is_dropped = each(false, true)
+  with_heap((edit heap) => {
+    heap.fragment()
+    frames = heap.allocator.footprint().frames
+    left = memory_left()
+
+    // With no tries, every frame becomes a target, which takes the most.
+    while not heap.allocator.mesh_step(100, 0).is_finished {
+      kept = left - memory_left()
+      expect kept < 45 * frames + 40_000
+      if is_dropped and kept > 30 * frames {
+        _ = heap.allocator.mesh(0)
+        break
+      }
+    }
+
     expect memory_left() == left
   })
 }

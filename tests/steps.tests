@@ -176,3 +176,89 @@ test "undisturbed steps do just what a whole pass does" (
 
   for size in sizes { expect heap.allocator.allocate(size) == whole.allocate(size) }
 }
+
+// Returns 200 frames that each have one object, in one of their two slots.
+fn half_full_heap() -> Heap {
+  var heap = Heap.new()
+  heap.add_some(400, 2048, index => index % 2 == 1)
+  heap
+}
+
+// Gives some work a copy of a heap after each step of its pass.
+fn after_each_step(work: fn(edit Heap)) {
+  var heap = half_full_heap()
+  heap.run_pass(1, (edit paused, _) => {
+    var disturbed = copy paused
+    work(edit disturbed)
+  })
+
+  work(edit heap)
+}
+
+test "frames that are filled in the middle of a pass aren't merged" {
+  set_time_limit(120s)
+  after_each_step((edit heap) => {
+    heap.add(2 * heap.frames() - 200, 2048)
+    expect heap.allocator.footprint().object_bytes == 4096 * heap.frames()
+    expect heap.run_quiet_pass(1).report == nothing_done
+  })
+}
+
+test "frames that are used for other sizes in the middle of a pass aren't merged" {
+  set_time_limit(120s)
+  after_each_step((edit heap) => {
+    heap.free_any(200)
+    expect heap.allocator.footprint()
+      == Footprint { objects: 0, object_bytes: 0, pages: 0, frames: 0 }
+    heap.add(50, 4096)
+    heap.add(9600, 64)
+    expect heap.frames() == 200
+    expect heap.run_quiet_pass(1).report == nothing_done
+  })
+}
+
+// memory_limits.tests checks what such a pass leaves spare.
+test "a whole pass drops an unfinished one, and the next step starts another" {
+  set_time_limit(120s)
+  after_each_step((edit heap) => {
+    partly_filled = 2 * heap.frames() - 200
+    expect heap.allocator.mesh().pairs_tried <= 64 * partly_filled
+    expect heap.frames() <= 110
+
+    // Only a new pass would look at these.
+    heap.add_thinned(640, 64)
+    expect heap.run_quiet_pass(1).report.frames_released > 0
+  })
+}
+
+test "a pass ends even if the heap grows faster than it's meshed" {
+  var heap = Heap.new()
+  heap.add_thinned(10_000, 1024)
+  expect heap.frames() < 1000
+  expect heap.run_pass(16, (edit paused, _) => paused.add_thinned(400, 1024)).steps <= 1500
+}
+
+test "a pass isn't made longer by memory that's freed during it" {
+  set_time_limit(120s)
+  var heap = Heap.new()
+  heap.run_pass(1, (edit paused, totals) => {
+    if totals.steps == 1 { paused.add_some(2, 70 * mib, index => index == 1) }
+  })
+}
+
+test "a pass isn't made longer by how large the heap once was" {
+  set_time_limit(120s)
+  var heap = Heap.new()
+  heap.add_some(40_000, 2048, index => index == 39_999)
+  expect heap.run_quiet_pass(1).steps < 2000
+}
+
+// Each release moves another frame to an earlier place in the list that the pass is going through.
+test "a pass misses no frame when others are released around it" {
+  var heap = half_full_heap()
+  heap.run_pass(1, tries: 200, between: (edit paused, totals) => {
+    if totals.steps <= 100 { paused.free_any(1) }
+  })
+
+  expect heap.allocator.mesh(200).frames_released == 0
+}
