@@ -37,6 +37,7 @@ type Step =
   | keep_about(one_in: Count)
   | overwrite
   | mesh(tries_per_frame: Count)
+  | mesh_step(budget: Count, tries_per_frame: Count)
 
 type Steps = List<Step> where it.size <= 24
 
@@ -52,6 +53,7 @@ fn Pair.apply(edit self, step: Step) {
     }
     :overwrite => for address in @plain.keys() { @overwrite_part(address) }
     :mesh(tries_per_frame) => @mesh(tries_per_frame)
+    :mesh_step(budget, tries_per_frame) => @mesh_step(budget, tries_per_frame)
   }
 
   @check_contents()
@@ -103,6 +105,24 @@ fn Pair.mesh(edit self, tries_per_frame: Size) {
   expect @heap.footprint()
     == meshing.Footprint { ..before, frames: before.frames - report.frames_released }
   @merges += report.frames_released
+}
+
+// Rule 8: so does a step, within its budget.
+fn Pair.mesh_step(edit self, budget: Size, tries_per_frame: Size) {
+  before = @heap.footprint()
+  meshing.StepReport { pairs_tried, frames_released, bytes_copied, bytes_moved, is_finished } =
+    @heap.mesh_step(budget, tries_per_frame)
+  expect @placement.mesh_step(budget, tries_per_frame)
+    == meshing.MeshReport { pairs_tried, frames_released, bytes_copied }
+  expect pairs_tried <= budget * tries_per_frame and frames_released <= budget
+  expect bytes_moved <= 4 * 4096 * budget + (8 << 20)
+  expect @heap.footprint()
+    == meshing.Footprint { ..before, frames: before.frames - frames_released }
+  @merges += frames_released
+  if is_finished {
+    expect not @placement.is_searching()
+    @placement.end_pass()
+  }
 }
 
 // Rule 1: every object is at its address, with its contents.
@@ -198,6 +218,22 @@ test "objects survive many merges, with allocations and frees between them" {
   pair.apply(:free_about(0))
 }
 
+// The heap fills and nearly empties again and again in the middle of each pass, so the frames that
+// the pass remembers change, go, and come back in their own size class or another.
+test "steps agree with the plain version in heavy traffic" (seed: Int, kinds: [Kind; 2]) {
+  var pair = Pair.new(seed)
+  for round in 0..150 {
+    for _ in 0..pair.rng.below(8) { pair.allocate(kinds[pair.rng.below(2)].size) }
+    for _ in 0..4 { pair.allocate(1024) }
+    if pair.rng.below(8) == 0 { pair.apply(:keep_about(u8(pair.rng.below(6)))) }
+    if round % 10 == 0 { pair.allocate_unwritten(1024) }
+    pair.mesh_step(pair.rng.below(10), pair.rng.below(6))
+  }
+
+  pair.apply(:overwrite)
+  pair.apply(:free_about(0))
+}
+
 test "objects of every size class survive merges" {
   var pair = Pair.new(2)
   for size in 16..=2048 by 16 {
@@ -262,4 +298,21 @@ test "frames that have been moved share no bytes with later ones" {
   }
 
   expect pair.merges > 0
+}
+
+test "frames that steps have moved share no bytes with those that are added between them" {
+  set_time_limit(120s)
+  var pair = Pair.new(6)
+  for _ in 0..2500 {
+    for size in [1024, 1024, 1024, 1024, 4096] { pair.allocate(size) }
+  }
+
+  pair.apply(:keep_about(8))
+  for _ in 0..100 {
+    pair.mesh_step(50, 8)
+    for size in [1024, 40_000] { pair.allocate(size) }
+  }
+
+  pair.apply(:overwrite)
+  expect pair.merges > 300
 }

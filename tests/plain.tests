@@ -10,6 +10,18 @@ const slot_sizes: List<Int> = [
 
 type Page { frame: Int, object_size: Int, offsets: List<Int> = [] }
 
+// A pass that's taken in steps. It's at the first of the slot sizes that are left.
+type Pass {
+  // Each size, and how many places at the front of its open list are still to be looked at.
+  sizes: List<(Int, Int)>,
+  // The frames that wait for their tries, each with how many objects it had.
+  sources: List<(Int, Int)> = [],
+  targets: List<List<Target>> = [],
+}
+
+// A frame that has been kept, and its objects when the pass last looked.
+data Target { frame: Int, offsets: Set<Int> }
+
 pub type Placement {
   rng: random.Rng,
   pages: Map<Int, Page> = Map(),
@@ -21,6 +33,7 @@ pub type Placement {
   // The first pages of the runs that are no longer used, by their length.
   spare_runs: Map<Int, List<Int>> = Map(),
   next_page: Int = 1,
+  unfinished: Pass? = none,
 }
 
 pub fn Placement.new(seed: Int) -> Placement { Placement { rng: random.new(seed) } }
@@ -66,38 +79,96 @@ pub fn Placement.physical_address(self, address: Int) -> Int {
 }
 
 pub fn Placement.mesh(edit self, tries_per_frame: Int) -> MeshReport {
+  @end_pass()
   var report = MeshReport { pairs_tried: 0, frames_released: 0, bytes_copied: 0 }
   for size in slot_sizes {
     // These are the frames that have been kept so far, by how many objects they have.
-    var targets = List.filled(4096 / size + 1, List<Int>())
+    var targets = List.filled(4096 / size + 1, List<Target>())
     sources = copy @open.get_or_insert(size, [])
     for source in sources.sorted_by(frame => -@occupied(frame).size) {
-      moved = @occupied(source)
-      target = @take_target(edit targets, moved, tries_per_frame, edit report) else {
-        targets[moved.size].push(source)
-        continue
-      }
-
-      report.frames_released += 1
-      report.bytes_copied += size * moved.size
-      @merge(source, target)
-      @close(size, source)
-      targets[@occupied(target).size].push(target)
-      if @occupied(target).size == 4096 / size { @close(size, target) }
+      target = @take_target(edit targets, @occupied(source), tries_per_frame, edit report)
+      if target is some(found) { @merge(size, source, found.frame, edit report) }
+      @keep_target(edit targets, target?.frame else source)
     }
   }
 
   report
 }
 
+// Each unit of a budget looks at a frame, tries one, forgets a target or ends a size. What's left
+// then goes to giving memory back, which isn't modeled, so the caller says when the pass has ended.
+pub fn Placement.mesh_step(edit self, budget: Int, tries_per_frame: Int) -> MeshReport {
+  var report = MeshReport { pairs_tried: 0, frames_released: 0, bytes_copied: 0 }
+  if budget == 0 { return report }
+  var pass = @unfinished.take() else {
+    Pass { sizes: slot_sizes.map(size => (size, @open.get(size)?.size else 0)) }
+  }
+
+  for _ in 0..budget {
+    (size, unseen) = pass.sizes.first() else break
+    pass.targets.grow_to(4096 / size + 1, [])
+    if unseen > 0 {
+      pass.sizes[0].1 -= 1
+      frame = @open.get_or_insert(size, []).get(unseen - 1) else continue
+      pass.sources.insert(0, (frame, @occupied(frame).size))
+    } else if pass.sources.find_min_by(((_, objects)) => -objects) is some(fullest) {
+      (source, _) = pass.sources.remove(fullest)
+      @try_source(edit pass.targets, size, source, tries_per_frame, edit report)
+    } else if pass.targets.find_last_where(group => not group.is_empty()) is some(objects) {
+      pass.targets[objects].pop()
+    } else {
+      pass.sizes.remove(0)
+      pass.targets.clear()
+    }
+  }
+
+  @unfinished = pass
+  report
+}
+
+pub fn Placement.is_searching(self) -> Bool {
+  @unfinished is some(pass) and not pass.sizes.is_empty()
+}
+
+pub fn Placement.end_pass(edit self) { @unfinished = none }
+
+// Merges a frame or keeps it, where it and the targets may have changed since they were seen.
+fn Placement.try_source(
+  edit self,
+  edit targets: List<List<Target>>,
+  size: Int,
+  source: Int,
+  tries: Int,
+  edit report: MeshReport,
+) {
+  open = copy @open.get_or_insert(size, [])
+  if not open.has(source) { return }
+  moved = @occupied(source)
+  limit = report.pairs_tried + tries
+  while @take_target(edit targets, moved, limit - report.pairs_tried, edit report) is some(target) {
+    if target.frame == source or not open.has(target.frame) { continue }
+    fits = not @occupied(target.frame).has_any(moved)
+    if fits { @merge(size, source, target.frame, edit report) }
+    @keep_target(edit targets, target.frame)
+    if fits { return }
+  }
+
+  @keep_target(edit targets, source)
+}
+
+fn Placement.keep_target(self, edit targets: List<List<Target>>, frame: Int) {
+  offsets = @occupied(frame)
+  targets[offsets.size].push(Target { frame, offsets })
+}
+
 // Tries the targets that have room for some objects, emptiest first, and removes one that they fit.
 fn Placement.take_target(
   edit self,
-  edit targets: List<List<Int>>,
+  edit targets: List<List<Target>>,
   moved: Set<Int>,
   tries: Int,
   edit report: MeshReport,
-) -> Int? {
+) -> Target? {
   slots = targets.size - 1
   var counts =
     List.filled_by(slots, count => count).filter(count => moved.size <= count <= slots - moved.size)
@@ -107,11 +178,10 @@ fn Placement.take_target(
   limit = report.pairs_tried + tries
   for count in counts {
     if targets[count].is_empty() or report.pairs_tried == limit { continue }
-    in_turn = @rotated(targets[count])
-    for target in in_turn.first_items(limit - report.pairs_tried) {
+    in_turn = @rotated(List.filled_by(targets[count].size, at => at))
+    for at in in_turn.first_items(limit - report.pairs_tried) {
       report.pairs_tried += 1
-      if @occupied(target).has_any(moved) { continue }
-      return targets[count].swap_remove(targets[count].find(target) else panic("it's a target"))
+      if not targets[count][at].offsets.has_any(moved) { return targets[count].swap_remove(at) }
     }
   }
 
@@ -123,13 +193,17 @@ fn Placement.rotated(edit self, items: [Int]) -> List<Int> {
   items[start..] + items[..start]
 }
 
-fn Placement.merge(edit self, source: Int, target: Int) {
+fn Placement.merge(edit self, size: Int, source: Int, target: Int, edit report: MeshReport) {
+  report.frames_released += 1
+  report.bytes_copied += size * @occupied(source).size
   for number in replace(edit @frames[source], []) {
     @page(number).frame = target
     @frames[target].insert(0, number)
   }
 
   @spare_frames.push(source)
+  @close(size, source)
+  if @occupied(target).size == 4096 / size { @close(size, target) }
 }
 
 fn Placement.page(self, number: Int) -> edit Page { @pages.get(number) else panic("it's mapped") }
