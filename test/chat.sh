@@ -17,6 +17,16 @@ echo "$report" | awk '
   $4 == "MiB" && $7 > most[$1] { bad = 1 }
   END { exit bad }'
 
+# Only a run with a budget takes steps. They keep the footprint within these sizes before each pass.
+test "$(echo "$report" | grep -c step)" = 0
+report=$(timeout 60 "$PROGRAM" --budget 256)
+echo "$report"
+echo "$report" | grep -q '^30,000 steps finished [0-9,]* passes, and the longest step took [0-9.]* ms'
+echo "$report" | awk '
+  BEGIN { split("4.5 8.5 9.0 9.0", most) }
+  $4 == "MiB" { rows++; if ($5 > most[$1]) bad = 1 }
+  END { exit bad || rows != 4 }'
+
 # With no tries, nothing is saved.
 report=$("$PROGRAM" --messages 100000 --tries 0)
 test "$(echo "$report" | grep -c ' 0% ')" = 4

@@ -8,6 +8,7 @@ const hours_per_week = 7 * 24
 const hour_count = week_count * hours_per_week
 pub const max_message_size = 20_000
 pub const noise_size = 1 << 16
+const messages_per_step = 100
 
 // How busy each day is. It's quiet at weekends, and the second week has some big news.
 const traffic_by_day: [Int; 7 * week_count] = [
@@ -28,6 +29,11 @@ Damaged is Shown {
 
 pub data Meshed { before: Footprint, after: Footprint, report: MeshReport, time: Duration }
 
+// What each meshing step is allowed.
+pub data StepLimits { budget: Size, tries_per_frame: Size }
+
+pub data StepTotals { count: Int = 0, passes_finished: Int = 0, longest: Duration = 0s }
+
 pub type Server {
   heap: Allocator,
   rng: random.Rng,
@@ -36,11 +42,14 @@ pub type Server {
   // run.
   expiring: List<List<Message>>,
   total_messages: Size,
+  step_limits: StepLimits?,
+  pub readonly steps: StepTotals = StepTotals {},
   pub readonly allocations: Int = 0,
   pub readonly frees: Int = 0,
 }
 
-pub fn Server.new(total_messages: Size, seed: Int) -> Server {
+// If it has limits for them, the server takes meshing steps between its messages.
+pub fn Server.new(total_messages: Size, seed: Int, step_limits: StepLimits? = none) -> Server {
   var rng = random.stream(seed, 1)
   noise = rng.bytes(noise_size + max_message_size)
   Server {
@@ -49,6 +58,7 @@ pub fn Server.new(total_messages: Size, seed: Int) -> Server {
     noise,
     expiring: List.filled(hour_count + 1, List<Message>()),
     total_messages,
+    step_limits,
   }
 }
 
@@ -59,8 +69,19 @@ pub fn Server.run_week(edit self, week: Int) {
   for hour in week * hours_per_week..(week + 1) * hours_per_week {
     expired = replace(edit @expiring[hour], [])
     for message in expired { @delete(message) }
-    for _ in @allocations..messages_before(hour + 1, @total_messages) { @post(hour) }
+    for _ in @allocations..messages_before(hour + 1, @total_messages) {
+      @post(hour)
+      if @step_limits is some(limits) and @allocations % messages_per_step == 0 { @step(limits) }
+    }
   }
+}
+
+fn Server.step(edit self, limits: StepLimits) {
+  start = Clock.monotonic()
+  report = @heap.mesh_step(limits.budget, limits.tries_per_frame)
+  @steps.longest = max(@steps.longest, Clock.monotonic() - start)
+  @steps.count += 1
+  if report.is_finished { @steps.passes_finished += 1 }
 }
 
 // Runs a meshing pass, and then checks every live message.

@@ -21,6 +21,18 @@ test "the whole workload ends each week within its limit" {
   }
 }
 
+test "with steps, the whole workload is already small before each weekly pass" {
+  set_time_limit(120s)
+  var server = Server.new(3_000_000, 1, StepLimits { budget: 256, tries_per_frame: 64 })
+  for week, most_mib in [4.5, 8.5, 9.0, 9.0] {
+    server.run_week(week)
+    meshed = server.mesh(64)
+    expect F64(meshed.before.physical_bytes()) / 1_048_576.0 <= most_mib
+  }
+
+  expect server.steps.count == 30_000 and 0 < server.steps.passes_finished < 30_000
+}
+
 test "a message that has changed is noticed, both after a pass and when it expires" {
   var server = Server.new(0, 1)
   server.post(0)
