@@ -12,8 +12,7 @@ import random
 import ./core/bitmap { Granule }
 import ./core/memory { Memory, Object, PageId }
 import ./core/open_frames { OpenFrames }
-import ./core/pairing
-import ./core/pass { Pass, lists_open_homes }
+import ./core/pass { Pass, lists_open_homes, pairs_searched }
 import ./core/size_class { SizeClass, class_count, max_small_size }
 
 pub const page_size = size_class.page_size
@@ -82,6 +81,7 @@ pub type Allocator {
 }
   claim @memory.is_valid()
   claim lists_open_homes(@open, @memory)
+  claim @memory.over_limit() <= 0
   // An object keeps its address and its contents until it's written to or freed.
   claim every pub method except [write, free] {
     every address: Address {
@@ -92,6 +92,8 @@ pub type Allocator {
   claim every pub method { @memory.empties_no_page(old @memory) }
   // Only a new object uses up page numbers.
   claim every pub method except [allocate] { @pages_left() == (old self).pages_left() }
+  // Nothing that's done between steps can add to what a pass has left to do.
+  claim every pub method except [mesh, mesh_step] { identical(@unfinished, old @unfinished) }
 
 const no_address = Address(0)
 
@@ -165,6 +167,7 @@ pub inline fn Allocator.free(edit self, address: Address) fails AccessError {
   claim not @is_live(address)
     and every other: Address { other == address or @keeps(old self, other) }
   claim @frames_held() == (old self).frames_held() or @memory.is_trimmed(@frames_held() + 1024)
+  claim @memory.has_paid_for_moves(old @memory)
 
   // A large object's page numbers can be reused, and so can that of a page that's left empty.
   claim if succeeds {
@@ -264,15 +267,47 @@ pub fn Allocator.mesh(edit self, tries_per_frame: Size = 64) -> MeshReport {
   claim 0 <= result.frames_released <= result.pairs_tried
   claim @frames_held() == (old self).frames_held() - result.frames_released
   claim @memory.is_trimmed(@frames_held() / 16)
+  claim not @is_in_pass()
 
   @unfinished = none
   var whole = Pass.new(@memory, @open)
-  whole.run(edit @memory, edit @open, edit @rng, whole.work_left(), tries_per_frame)
+  report = whole.run(edit @memory, edit @open, edit @rng, whole.work_left(), tries_per_frame)
+  proof memory.spare_is_counted(@memory)
+  report
 }
 
 // Does one step of a pass, and starts a pass if none is under way. Its time follows the budget, and
 // not the heap's size. Any other call may come between steps.
 pub fn Allocator.mesh_step(edit self, budget: Size, tries_per_frame: Size = 64) -> StepReport {
+  claim every address: Address { @keeps(old self, address) }
+  claim @frames_held() == (old self).frames_held() - result.frames_released
+  claim pairs_searched() == result.pairs_tried
+  claim result.bytes_moved == @memory.bytes_moved() - (old @memory).bytes_moved()
+  claim if budget == 0 {
+    identical(self, old self) and result == idle_step
+  } else {
+    result.is_finished == not @is_in_pass()
+  }
+
+  // It keeps to its budget.
+  claim result.pairs_tried <= budget * tries_per_frame
+  claim 0 <= result.frames_released <= budget
+  claim 0 <= result.bytes_moved <= 4 * budget * page_size + (8 << 20)
+
+  // It brings the pass nearer to its end by all of its budget, and no frame gets its tries twice.
+  claim budget == 0 or result.is_finished or 0 < @budget_left() <= (old self).budget_left() - budget
+  claim result.pairs_tried
+    <= tries_per_frame
+      * ((old self).turns_left() - if result.is_finished { 0 } else { @turns_left() })
+
+  // It leaves no more spare than a free may, and an undisturbed pass ends as a whole one does.
+  claim @memory.is_trimmed(@frames_held() + 1024)
+  claim if (old self).will_end_trimmed() {
+    @will_end_trimmed() and (not result.is_finished or @memory.is_trimmed(@frames_held() / 16))
+  }
+
+  proof memory.spare_is_counted(@memory)
+  proof open_frames_are_held(self)
   if budget == 0 { return idle_step }
 
   moved_before = @memory.bytes_moved()
@@ -438,6 +473,7 @@ fn Allocator.free_large_or_guest(edit self, object: Object) {
   claim @memory.has_removed(old @memory, object.address) and @blank == old @blank
   claim @memory.empties_no_page(old @memory)
   claim @frames_held() == (old self).frames_held() or @memory.is_trimmed(@frames_held() + 1024)
+  claim @memory.has_paid_for_moves(old @memory)
   claim @can_reuse((old self).size(object.address))
     or (object.entry.role == :guest and @memory.is_mapped(Int(object.address) / page_size))
 
@@ -454,6 +490,7 @@ fn Allocator.unmap_home(edit self, class: SizeClass, home: PageId) {
   proved require every granule: Granule { not @memory.has_object(Int(home), granule) }
   claim @is_rearranged(old self) and not @memory.is_mapped(Int(home))
   claim @memory.is_trimmed(@frames_held() + 1024) and @memory.can_reuse(1)
+  claim @memory.has_paid_for_moves(old @memory)
 
   match @memory.unmap_home(home) {
     some(successor) => @open.rename(class, home, successor)

@@ -67,8 +67,23 @@ spec fn pages_for(size: Int) -> Int { max(size, 1).ceil_div(page_size) }
 // Counts the frames that a pass looks at, which are those that are listed as having a vacant slot.
 pub spec fn Allocator.open_count(self) -> Int { @open.below(class_count).size }
 
-// Counts the pairs that a call's searches have compared. Each one claims that its count is exact.
-spec fn pairs_searched() -> Int { pairing.take_target.calls.sum(call => call.result?.1 else 0) }
+// Says whether steps have started a pass, and haven't finished it.
+pub spec fn Allocator.is_in_pass(self) -> Bool { @unfinished is not none }
+
+// Returns a budget that's enough to finish the pass that's under way, or else a new one.
+pub spec fn Allocator.budget_left(self) -> Int {
+  if @unfinished is some(current) { current.units_left() } else { 8 * (@frames_held() + 2000) }
+}
+
+// Returns the most frames that may still get their tries in that pass.
+pub spec fn Allocator.turns_left(self) -> Int {
+  if @unfinished is some(current) { current.turns_left() } else { @frames_held() }
+}
+
+// Says whether that pass will give back all that a whole pass has to, if no other call disturbs it.
+pub spec fn Allocator.will_end_trimmed(self) -> Bool {
+  if @unfinished is some(current) { current.will_trim(@memory) } else { true }
+}
 
 pub proof fn open_frames_are_held(heap: Allocator) {
   claim heap.open_count() <= heap.frames_held()

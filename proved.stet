@@ -1,6 +1,6 @@
 // Laws about several calls. This is only here for its proofs, and users can't import it.
 import ./core/size_class { max_small_size }
-import ./meshing { Allocator }
+import ./meshing { Address, Allocator }
 
 // Allocating and freeing one large size over and over uses no more page numbers than doing it once,
 // and is never refused after the first time.
@@ -20,3 +20,47 @@ pub fn turnover_is_steady(edit heap: Allocator, size: Size, rounds: Size) -> Pro
 
   proof_only(heap.pages_left() == left)
 }
+
+// A pass that starts with F frames finishes within 8 × (F + 2,000) ÷ N steps of budget N, rounded
+// up, and tries at most F times the tries. Between steps this allocates and frees any objects.
+pub fn steps_finish_their_pass(
+  edit heap: Allocator,
+  budget: Size,
+  tries: Size,
+  traffic: [List<Call>],
+) -> ProofOnly<Bool> {
+  require budget > 0
+  proved require not heap.is_in_pass()
+  claim result
+
+  spec frames = heap.frames_held()
+  spec var budget_spent = 0, pairs_tried = 0
+  for steps, calls in traffic {
+    invariant budget_spent == steps * budget
+    invariant heap.is_in_pass() or (budget_spent == 0 and heap.frames_held() == frames)
+    invariant 0 < heap.budget_left() <= 8 * (frames + 2000) - budget_spent
+    invariant pairs_tried <= tries * (frames - heap.turns_left())
+
+    report = heap.mesh_step(budget, tries)
+    spec pairs_tried += report.pairs_tried
+    if report.is_finished { return proof_only(pairs_tried <= tries * frames) }
+    spec budget_spent += budget
+
+    spec paused = heap
+    for call in calls {
+      invariant heap.is_in_pass()
+      invariant heap.budget_left() == paused.budget_left()
+      invariant heap.turns_left() == paused.turns_left()
+
+      match call {
+        :allocate(size) => _ = heap.allocate(size) catch _ {}
+        :free(address) => heap.free(address) catch _ {}
+      }
+    }
+  }
+
+  // The pass can only be unfinished if there were fewer steps than that.
+  proof_only(traffic.size * budget < 8 * (frames + 2000))
+}
+
+pub type Call = allocate(Size) | free(Address)

@@ -19,11 +19,6 @@ pub inline fn Group.at(self, position: Size) -> edit Item {
   @chunks[position / chunk_size][position % chunk_size]
 }
 
-// Returns the items from a position to the end of its chunk.
-pub inline fn Group.chunk_from(self, position: Size) -> [Item] {
-  @chunks[position / chunk_size][position % chunk_size..]
-}
-
 pub fn Groups.new() -> Groups<Item> {
   claim result.size == 0
 

@@ -196,6 +196,7 @@ pub fn Memory.map_slots(edit self, class: SizeClass) -> PageId? {
   claim @keeps_all(old self)
   claim @empties_only(old self, if result is some(page) { Int(page) } else { -1 })
   claim @pages_left() >= (old self).pages_left() - 1
+  claim @over_limit() <= (old self).over_limit()
   claim if (old self).can_reuse(1) {
     result is not none and @pages_left() == (old self).pages_left()
   }
@@ -238,7 +239,7 @@ pub inline fn Memory.vacate_home(edit self, object: Object) -> Bool {
   claim result == every granule: Granule { not @has_object(page_number(object.address), granule) }
   claim @has_removed(old self, object.address)
   claim @empties_only(old self, if result { page_number(object.address) } else { -1 })
-  claim @frames_held() == (old self).frames_held()
+  claim @frames_held() == (old self).frames_held() and @has_only_released(old self)
 
   @entries[object.page()].role = :open_home
   edit objects = @slots[Int(object.page())].objects
@@ -262,6 +263,7 @@ pub fn Memory.unmap_home(edit self, home: PageId) -> PageId? {
   claim @keeps_all(old self)
   claim @empties_no_page(old self) and not @is_mapped(Int(home)) and @can_reuse(1)
   claim @is_trimmed(@frames_held() + spare_allowance)
+  claim @over_limit() <= 0 and ((old self).over_limit() > 0 or @has_paid_for_moves(old self))
 
   usable = @slots[Int(home)].usable
   successor = @link(home).next
@@ -298,7 +300,7 @@ pub fn Memory.vacate_guest(edit self, object: Object) {
     == object.entry.class
   claim @has_removed(old self, object.address)
   claim @empties_no_page(old self)
-  claim @frames_held() == (old self).frames_held()
+  claim @frames_held() == (old self).frames_held() and @has_only_released(old self)
   claim @is_mapped(page_number(object.address)) or @can_reuse(1)
 
   page = object.page()
@@ -327,7 +329,7 @@ fn Memory.unmap_guest(edit self, page: PageId) {
   proved require every granule: Granule { not @has_object(Int(page), granule) }
   claim @is_valid() and @stays_open(old self) and @keeps_all(old self)
   claim @empties_no_page(old self) and not @is_mapped(Int(page)) and @can_reuse(1)
-  claim @frames_held() == (old self).frames_held()
+  claim @frames_held() == (old self).frames_held() and @has_only_released(old self)
 
   @unmap(page)
   @runs.release(u32(Int(page)), 1)
@@ -346,6 +348,7 @@ pub fn Memory.map_large(edit self, page_count: Size) -> Address? {
   }
 
   claim @empties_no_page(old self)
+  claim @over_limit() <= (old self).over_limit()
   claim @pages_left() > (old self).pages_left() - 2 * page_count
   claim if (old self).can_reuse(page_count) {
     result is not none and @pages_left() == (old self).pages_left()
@@ -360,6 +363,7 @@ pub fn Memory.map_large(edit self, page_count: Size) -> Address? {
   for number in Int(first)..Int(first) + page_count {
     invariant @frames_are_valid() and @roles_are_valid() and @keeps_bytes(before)
     invariant identical(@slots, before.slots) and identical(@runs, before.runs)
+    invariant @over_limit() <= before.over_limit()
     invariant every page: Int {
       if Int(first) <= page < number {
         @is_large(page) and @first_at(page) == Int(first)
@@ -383,6 +387,7 @@ pub fn Memory.unmap_large(edit self, object: Object) {
   claim @has_removed(old self, object.address)
   claim @empties_no_page(old self)
   claim @is_trimmed(@frames_held() + spare_allowance)
+  claim @over_limit() <= 0 and ((old self).over_limit() > 0 or @has_paid_for_moves(old self))
   claim @can_reuse((old self).size_at(object.address) / page_size)
 
   first = object.page()
@@ -390,7 +395,7 @@ pub fn Memory.unmap_large(edit self, object: Object) {
   spec before = self
   for number in Int(first)..Int(first) + page_count {
     invariant @frames_are_valid() and @roles_are_valid() and @slots_are_valid()
-    invariant identical(@runs, before.runs) and @keeps_bytes(before)
+    invariant identical(@runs, before.runs) and @keeps_bytes(before) and @has_only_released(before)
     invariant every page: Int {
       if Int(first) <= page < number {
         not @is_mapped(page)
@@ -417,7 +422,7 @@ pub fn Memory.merge(edit self, source: FrameId, target: FrameId) -> Int {
   require not @occupied(source).overlaps(@occupied(target))
   proved require @is_valid() and @can_merge(Int(source), Int(target))
   claim @is_valid() and @keeps_all(old self) and @empties_no_page(old self)
-  claim @has_merged(old self, Int(source), Int(target))
+  claim @has_merged(old self, Int(source), Int(target)) and @has_only_released(old self)
   claim @home_at(Int(target)) == (old self).home_at(Int(source))
     or (old self).open_class(@home_at(Int(target))) < 0
 
@@ -567,6 +572,10 @@ pub fn Memory.excess(self, allowed: Size) -> Size { @storage.excess(allowed) }
 pub fn Memory.shrink_to_fit(edit self) {
   proved require @is_valid()
   claim @is_valid() and @has_tables_of(old self) and @keeps_all(old self)
+  claim @stays_open(old self) and @empties_no_page(old self)
+  claim @frames_held() == (old self).frames_held()
+  claim @spare_count() == (old self).spare_count()
+  claim 0 <= @bytes_moved() - (old self).bytes_moved() <= 2 << 20
 
   @storage.shrink_to_fit()
   proof contents_are_kept(old self, self)
@@ -576,6 +585,10 @@ pub fn Memory.shrink_to_fit(edit self) {
 pub fn Memory.drop_block(edit self) {
   proved require @is_valid() and @spare_count() > 0
   claim @is_valid() and @has_tables_of(old self) and @keeps_all(old self)
+  claim @stays_open(old self) and @empties_no_page(old self)
+  claim @frames_held() == (old self).frames_held()
+  claim @spare_count() == (old self).spare_count() - 1
+  claim 0 <= @bytes_moved() - (old self).bytes_moved() <= page_size
 
   if @storage.drop_block() is some(move) { @point_pages(move.owner, move.block) }
   proof contents_are_kept(old self, self)
@@ -861,6 +874,7 @@ fn Memory.map(
   proved require @frames_are_valid() and not @is_mapped(Int(page))
   claim @frames_are_valid() and @keeps_bytes(old self)
   claim identical(@slots, old @slots) and identical(@runs, old @runs)
+  claim @over_limit() <= (old self).over_limit()
   claim @is_mapped(Int(page)) and @first_at(Int(page)) == first and @count_at(Int(page)) == 1
   claim @entry_at(Int(page)) == Entry { block: @entry_at(Int(page)).block, slot_size, class, role }
   claim every other: Int {
@@ -891,6 +905,7 @@ fn Memory.map(
 fn Memory.unmap(edit self, page: PageId) {
   proved require @frames_are_valid()
   claim @frames_are_valid() and @keeps_bytes(old self) and identical(@runs, old @runs)
+  claim @has_only_released(old self)
   claim @entries == (old @entries).with_item_at(Int(page), unmapped_entry)
   claim @slots == (old @slots).with_item_at(Int(page), Slots {})
   claim not @is_mapped(Int(page))
@@ -934,6 +949,7 @@ fn Memory.release(edit self, frame: FrameId, block: Block) {
   claim identical(self, Memory { ..old self, spare_frames: @spare_frames, storage: @storage })
   claim @spare_frames == old @spare_frames + [frame] and @storage.keeps_bytes(old @storage)
   claim identical(@storage.blocks, (old @storage.blocks).without(Int(frame)))
+  claim @has_only_released(old self)
 
   @spare_frames.push(frame)
   @storage.release(block)
@@ -944,8 +960,24 @@ fn Memory.release(edit self, frame: FrameId, block: Block) {
 pub fn Memory.limit_spare(edit self) {
   proved require @is_valid()
   claim @is_valid() and @has_tables_of(old self) and @keeps_all(old self)
-  claim @empties_no_page(old self)
-  claim @is_trimmed(@frames_held() + spare_allowance)
+  claim @stays_open(old self) and @empties_no_page(old self)
+  claim @frames_held() == (old self).frames_held()
+  claim @is_trimmed(@frames_held() + spare_allowance) and @over_limit() <= 0
+  claim 0
+    <= @bytes_moved() - (old self).bytes_moved()
+    <= max((old self).over_limit(), 0) * page_size
 
-  while @spare_count() > @frame_count() + spare_allowance { @drop_block() }
+  while @spare_count() > @frame_count() + spare_allowance {
+    invariant @is_valid() and @has_tables_of(old self) and @keeps_all(old self)
+    invariant @frames_held() == (old self).frames_held()
+    invariant @over_limit() >= min((old self).over_limit(), 0)
+    invariant 0
+      <= @bytes_moved() - (old self).bytes_moved()
+      <= ((old self).over_limit() - @over_limit()) * page_size
+    decreases @spare_count()
+
+    @drop_block()
+  }
+
+  proof spare_is_counted(self)
 }

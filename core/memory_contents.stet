@@ -44,7 +44,7 @@ pub spec fn Memory.differs_only_in(
   end: Int,
 ) -> Bool {
   identical(self, Memory { ..before, storage: @storage })
-    and identical(@storage.blocks, before.storage.blocks)
+    and @storage.has_blocks_of(before.storage)
     and every other: Address {
       every at in 0..before.size_at(other) {
         if before.is_live(other) and not (other == address and start <= at < end) {
@@ -286,7 +286,7 @@ spec fn has_copied_slots(
   class: SizeClass,
   slots: Bitmap,
 ) -> Bool {
-  identical(storage.blocks, before.blocks)
+  storage.has_blocks_of(before)
     and (every frame: Int {
       every offset in 0..page_size {
         frame == target or storage.byte(frame, offset) == before.byte(frame, offset)

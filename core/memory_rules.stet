@@ -114,6 +114,27 @@ pub spec fn Memory.is_trimmed(self, allowed: Int) -> Bool {
   @storage.total_size() < (@frames_held() + allowed) * page_size + (2 << 20)
 }
 
+// Counts the spare blocks beyond those that a free or a step may leave.
+pub spec fn Memory.over_limit(self) -> Int { @spare_count() - @frames_held() - spare_allowance }
+
+// Says whether at most two frames' bytes have been moved for each frame that has been released.
+pub spec fn Memory.has_paid_for_moves(self, before: Memory) -> Bool {
+  @bytes_moved() - before.bytes_moved() <= 2 * page_size * (before.frames_held() - @frames_held())
+}
+
+// Says whether the blocks have stayed where they were, though some may have become spare.
+pub spec fn Memory.has_only_released(self, before: Memory) -> Bool {
+  @bytes_moved() == before.bytes_moved()
+    and @spare_count() - before.spare_count() == before.frames_held() - @frames_held()
+    and @frames_held() <= before.frames_held()
+}
+
+pub proof fn spare_is_counted(memory: Memory) {
+  claim memory.storage.total_size() == (memory.frames_held() + memory.spare_count()) * page_size
+
+  storage.blocks_are_counted(memory.storage)
+}
+
 pub spec fn Memory.is_valid(self) -> Bool {
   @frames_are_valid() and @roles_are_valid() and @slots_are_valid() and @runs_are_valid()
 }

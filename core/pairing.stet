@@ -63,13 +63,9 @@ fn find_in_group(
 
   start = rng.below(group.size)
   tries = min(max_tries, group.size)
-  var tried = 0
-  while tried < tries {
-    first = wrap(start + tried, group.size)
-    for offset, target in group.chunk_from(first).first_items(tries - tried) {
-      tried += 1
-      if not target.occupied.overlaps(source) { return (first + offset, tried) }
-    }
+  for tried in 0..tries {
+    position = wrap(start + tried, group.size)
+    if not group.at(position).occupied.overlaps(source) { return (position, tried + 1) }
   }
 
   (none, tries)

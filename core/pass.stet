@@ -9,13 +9,15 @@
 // Anything may have happened to a frame since the pass last saw it. So what the pass remembers is
 // only a hint, and it looks at both frames again before a merge. No other call has to keep it up to
 // date.
+part pass_rules
+
 import random
 import ./bitmap { Bitmap }
 import ./groups { Groups }
 import ./memory { FrameId, Memory }
 import ./open_frames { OpenFrames }
 import ./pairing { Candidate }
-import ./size_class { SizeClass, class_count }
+import ./size_class { SizeClass, class_count, page_size }
 
 // A unit starts to fetch the tables for the frame that comes this many units later.
 const prefetch_distance = 8
@@ -33,19 +35,17 @@ pub type Pass {
   // The most blocks that it may still drop. That's limited from the start too.
   drops_left: Size,
 }
-
-// Says whether each class's list has only the open homes of that class.
-pub spec fn lists_open_homes(open: OpenFrames, memory: Memory) -> Bool {
-  every class: SizeClass {
-    every home in open.of_class(class) { memory.open_class(Int(home)) == class }
-  }
-}
+  claim @classes_done <= class_count
 
 pub fn Pass.new(memory: Memory, open: OpenFrames) -> Pass {
-  Pass {
-    unlisted: List.filled_by(class_count, class => open.of_class(u8(class)).size),
-    drops_left: memory.frame_count() + memory.spare_count(),
-  }
+  proved require memory.is_valid()
+  claim result.turns_left() == open.below(class_count).size and result.will_trim(memory)
+  claim result.units_left()
+    == 3 * result.turns_left() + class_count + memory.frames_held() + memory.spare_count()
+
+  unlisted = List<Size>.filled_by(class_count, class => open.of_class(u8(class)).size)
+  proof sizes_add_up(open, unlisted, class_count)
+  Pass { unlisted, drops_left: memory.frame_count() + memory.spare_count() }
 }
 
 pub fn Pass.is_finished(self) -> Bool { @classes_done == class_count and @drops_left == 0 }
@@ -59,8 +59,27 @@ pub simd fn Pass.run(
   budget: Size,
   tries: Size,
 ) -> MeshReport {
+  proved require memory.is_valid() and lists_open_homes(open, memory)
+  claim memory.is_valid() and lists_open_homes(open, memory)
+  claim is_rearranged(memory, old memory, result.frames_released)
+  claim pairs_searched() == result.pairs_tried
+  claim is_within(result, (old self).turns_left() - @turns_left(), budget, tries)
+  claim 0 <= memory.bytes_moved() - (old memory).bytes_moved() <= budget * page_size + (2 << 20)
+  claim @is_finished() or 0 < @units_left() <= (old self).units_left() - budget
+  claim if (old self).will_trim(old memory) { @will_trim(memory) }
+
   var report = MeshReport { pairs_tried: 0, frames_released: 0, bytes_copied: 0 }
-  for _ in 0..budget {
+  for done in 0..budget {
+    invariant memory.is_valid() and lists_open_homes(open, memory)
+    invariant is_rearranged(memory, old memory, report.frames_released)
+    invariant pairs_searched() == report.pairs_tried
+    invariant is_within(report, (old self).turns_left() - @turns_left(), done, tries)
+    invariant 0
+      <= memory.bytes_moved() - (old memory).bytes_moved()
+      <= done * page_size + if @is_finished() { 2 << 20 } else { 0 }
+    invariant @units_left() <= (old self).units_left() - done
+    invariant if (old self).will_trim(old memory) { @will_trim(memory) }
+
     if @is_finished() { break }
     if @classes_done == class_count {
       @give_back(edit memory)
@@ -81,8 +100,10 @@ pub simd fn Pass.run(
   report
 }
 
-// Returns the most units of work that may be left. A frame is listed, matched and forgotten.
+// Returns a budget that's enough to finish the pass.
 pub fn Pass.work_left(self) -> Size {
+  claim result == @units_left()
+
   frames = 3 * @unlisted.sum() + 2 * @sources.size + @targets.size
   frames + (class_count - @classes_done) + @drops_left
 }
@@ -92,6 +113,9 @@ fn Pass.class(self) -> SizeClass { u8(@classes_done) }
 // A frame only ever moves toward the front of its open list, so going backward misses none that has
 // stayed open. It may list one twice.
 fn Pass.list_frame(edit self, memory: Memory, open: OpenFrames) {
+  claim @units_left() < (old self).units_left()
+  claim 0 <= (old self).turns_left() - @turns_left() <= 1
+
   @unlisted[@classes_done] -= 1
   homes = open.of_class(@class())
   position = @unlisted[@classes_done]
@@ -109,11 +133,23 @@ fn Pass.match_source(
   max_tries: Size,
   edit rng: random.Rng,
 ) -> (FrameId?, Int) {
+  claim 0 <= result.1 <= max_tries and pairs_searched() == result.1
+  claim @targets.size <= old @targets.size + 1
+  claim if result.0 is some(target) {
+    result.1 >= 1
+      and memory.can_merge(Int(source), Int(target))
+      and memory.frame_class(Int(target)) == @classes_done
+  }
+
   if @sources.upcoming(prefetch_distance) is some(later) { memory.prefetch_frame(later) }
   moved = memory.occupied_if_open(source, @class()) else return (none, 0)
   slots = size_class.slot_starts(@class()).count()
   var tried = 0
   loop {
+    invariant 0 <= tried <= max_tries and pairs_searched() == tried
+    invariant @targets.size <= old @targets.size
+    decreases max_tries - tried
+
     (found, tries) = pairing.take_target(edit @targets, moved, slots, max_tries - tried, edit rng)
     tried += tries
     target = found else break
@@ -137,6 +173,10 @@ fn Pass.keep_target(edit self, frame: FrameId, occupied: Bitmap) {
 }
 
 fn Pass.finish_class(edit self, memory: Memory) {
+  proved require memory.is_valid() and @classes_done < class_count
+  claim @units_left() < (old self).units_left()
+  claim if (old self).will_trim(memory) { @will_trim(memory) }
+
   @classes_done += 1
   if @classes_done < class_count { return }
 
@@ -145,6 +185,8 @@ fn Pass.finish_class(edit self, memory: Memory) {
 }
 
 fn Pass.give_back(edit self, edit memory: Memory) {
+  proved require memory.is_valid()
+
   @drops_left -= 1
 
   // New frames may have taken the spare blocks since they were counted.

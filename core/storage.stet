@@ -57,7 +57,7 @@ pub fn Storage.spare_count(self) -> Size { @spare.size }
 pub fn Storage.acquire(edit self, owner: Owner) -> Block {
   proved require not @blocks.has(owner)
   claim identical(@blocks, (old @blocks).with_entry(owner, result))
-  claim @keeps_bytes(old self)
+  claim @keeps_bytes(old self) and @spare_count() <= (old self).spare_count()
 
   if @spare.pop() is some(block) {
     @owners[Int(block)] = owner
@@ -79,7 +79,7 @@ pub fn Storage.release(edit self, block: Block) {
     if (old @blocks).get(owner) == block { identical(@blocks, (old @blocks).without(owner)) }
   }
 
-  claim @keeps_bytes(old self)
+  claim @keeps_bytes(old self) and @spare_count() == (old self).spare_count() + 1
 
   @blocks = proof_only(@blocks.without(@owners[Int(block)]))
   @owners[Int(block)] = u32(@spare.size)

@@ -52,6 +52,13 @@ pub spec fn Storage.byte(self, owner: Int, offset: Int) -> u8 {
 
 pub spec fn is_in_block(start: Int, size: Int) -> Bool { 0 <= start <= start + size <= page_size }
 
+// Says whether no block has been taken, released, moved or dropped.
+pub spec fn Storage.has_blocks_of(self, before: Storage) -> Bool {
+  identical(@blocks, before.blocks)
+    and @spare_count() == before.spare_count()
+    and @bytes_moved == before.bytes_moved
+}
+
 // Says whether every owner has the same block as before, and the same bytes outside one range.
 pub spec fn Storage.differs_only_in(
   self,
@@ -60,7 +67,7 @@ pub spec fn Storage.differs_only_in(
   start: Int,
   size: Int,
 ) -> Bool {
-  identical(@blocks, before.blocks) and every owner: Int {
+  @has_blocks_of(before) and every owner: Int {
     every offset in 0..page_size {
       (@blocks.get(owner) == block and start <= offset < start + size)
         or @byte(owner, offset) == before.byte(owner, offset)
@@ -86,6 +93,12 @@ pub spec fn Storage.total_size(self) -> Int { @segments.sum(segment => segment.s
 pub proof fn blocks_are_apart(storage: Storage, owner: Int, other: Int) {
   require owner != other, storage.blocks.has(owner)
   claim storage.blocks.get(owner) != storage.blocks.get(other)
+}
+
+pub proof fn blocks_are_counted(storage: Storage) {
+  claim storage.total_size() == (storage.blocks.size() + storage.spare_count()) * page_size
+
+  total_size_of(storage.segments, storage.owners.size)
 }
 
 proof fn total_size_of(segments: Segments, count: Int) {
