@@ -28,6 +28,7 @@ fn main() {
 | `read(address, size, at = 0)` | Returns a copy of some bytes. `read_into(address, edit out, at = 0)` fills your buffer. |
 | `size_of(address)` | Returns the object's size, which is what you asked for, rounded up. |
 | `mesh(tries_per_frame = 64)` | Runs a pass, and reports the pairs tried, frames released and bytes copied. |
+| `mesh_step(budget, tries_per_frame = 64)` | Does one short step of a pass. It also reports the bytes moved to give memory back, and whether it finished the pass. |
 | `footprint()` | Counts the objects, their bytes, the mapped pages and the frames. |
 | `physical_address(address, at = 0)` | Says where a byte is in physical memory now. |
 
@@ -46,18 +47,46 @@ fn main() {
   malloc, a freed address may be given to a later object, so don't keep one.
 - **Frames come from the program's own memory,** in segments of up to 4 MiB. There's no limit on
   them, so asking for more than the machine has ends the program, as a huge List would.
-- **A released frame's memory is reused, and goes back to the program in batches.** That happens
-  after a pass, if it would save more than a sixteenth of what's in use, and in a `free`, once it
-  would save 4 MiB more than all that's in use. Such a call takes longer, since it moves frames'
-  bytes together, but it changes no address, virtual or physical. Up to 8 MiB more may stay spare,
-  counting room that's reserved and not yet used.
+- **A released frame's memory is reused, and goes back to the program a segment at a time.** A pass
+  gives it back if that would save more than a sixteenth of what's in use. A `free` or a step gives
+  back whatever is over 4 MiB more than all that's in use. That moves frames' bytes together, but
+  changes no address, virtual or physical. A `free` moves at most two frames' bytes for each frame
+  that it releases. Up to 8 MiB more may stay spare, counting room that's reserved and not used.
+- **An allocation may pause while the tables grow.** A `free` or a step never grows them.
 - **The footprint leaves out** that spare memory, and the tables, which don't shrink. They take
-  about 110 bytes for each page number that has ever been used, and may reserve as much again. A
+  about 120 bytes for each page number that has ever been used, and may reserve as much again. A
   large object uses a run of numbers whose length is a power of two, and a freed run is only reused
   at the same length. So the tables grow with the sum of each length's peak, which can be many times
   the peak of the footprint's `pages`.
 
 demo/main.stet is a short program to start from.
+
+## Meshing in steps
+A server that can't wait for a whole pass takes a step between requests.
+
+```stet
+for request in requests {
+  answer(request, edit heap)  // This may make any call.
+  _ = heap.mesh_step(256)
+}
+```
+
+A step starts a pass if none is under way, and otherwise carries that one on. `mesh` drops an
+unfinished pass, and the next step starts a new one.
+
+- **A step of budget N** tries at most N times the tries, releases at most N frames, and moves at
+  most 4 × N frames' bytes plus 8 MiB to give memory back. A budget of 0 does nothing.
+- **A pass that starts with F frames** finishes within 8 × (F + 2,000) ÷ N steps, rounded up, and
+  tries at most F times the tries, whatever you allocate and free meanwhile. Frames that appear or
+  thin out after its start, and memory freed since, may wait for the next pass.
+- **With no other calls between its steps,** it makes just the merges that a whole pass would.
+- **An unfinished pass keeps** about 45 bytes for each partly filled frame of the size class that
+  it's at, 17 KiB more, and under 1.5 MiB of reserved room. That all goes back when it ends.
+
+| Best of three runs, on a 1 GB heap | Longest pause | Compared with |
+|-|-|-|
+| Steps of budget 256, on 5,000,000 objects of 200 bytes thinned to a tenth | 0.6 ms | 176 ms for a whole pass. Both leave 28,568 frames |
+| Freeing 1,000,000 objects of 1,000 bytes, oldest first | 0.3 ms | 89 ms when a free gave memory back all at once |
 
 ## The chat workload
 src/chat runs four weeks of a made-up chat server, in which one message in a hundred is pinned and
@@ -75,6 +104,10 @@ week  messages   in use    before    after  saved  pairs tried    pass
 3,000,000 allocations and 2,973,744 frees in 0.79 s.
 Every message was intact after each pass, and when it was freed.
 ```
+
+With `--budget 256` it also takes a step after every 100 messages, and prints the number of steps,
+the passes that they finished and the longest step's time. The footprint before the weekly passes is
+then 3.8, 7.3, 7.7 and 7.5 MiB.
 
 ## Speed
 bench/ is the load that the package is tuned for: 12 million messages over four weeks, with up to a
@@ -110,17 +143,24 @@ The claims are at the top of each call in meshing.stet, and meshing_rules.stet d
   and over uses no more than doing it once. For a small size that's only tested, since it also needs
   a vacant slot to be reused.
 - Each merge is of two frames of one size class whose objects don't overlap, also when one frame
-  takes in several.
+  takes in several. A pass checks that of each pair that its search proposes, and skips any other.
 - `mesh` compares at most `tries_per_frame` pairs for each frame that's listed as having a vacant
   slot, and no more are listed than the footprint has. It reports exactly how many it compared.
   The footprint falls by exactly the frames that are reported as released.
 - After a pass, the bytes kept from released frames are under a sixteenth of what's in use, plus
-  2 MiB. After a `free` that releases a frame, they're under all that's in use, plus 6 MiB.
+  2 MiB. For a pass in steps, that's if no other call came between them. After a step, or a `free`
+  that releases a frame, they're under all that's in use, plus 6 MiB.
+- A step keeps to its three limits, reports exactly its pairs, frames and moved bytes, and changes
+  nothing with a budget of 0. A pass keeps to its limits on steps and pairs, with any allocations
+  and frees between its steps (proved.stet).
+- A `free` moves at most two frames' bytes for each frame that it releases.
 
 **Where the proofs stop**
 - They cover the calls that return or fail. That a call never panics or loops forever is only
   tested.
 - They'd all hold if a pass never merged anything, so that it wins space back is only tested.
+- They don't cover time, which is only measured. That undisturbed steps make a whole pass's merges,
+  and the memory that an unfinished pass keeps, are only tested.
 - They count the bytes in the segments, and not the room, under 4 MiB, that the last one has
   reserved. What the runtime charges the program is only tested.
 - They only limit an object's size to the pages that it needs, so how far a small one is rounded up
@@ -131,7 +171,6 @@ The claims are at the top of each call in meshing.stet, and meshing_rules.stet d
 **Checked on every call,** with a panic if the package has a bug. The proofs rely on these.
 - The slot that was picked for a new object is vacant in its frame.
 - A frame that's taken off its class's list, or gets a new home there, was on that list.
-- A trim has a gap for each block that it moves.
 
 The conditions for a merge and for a frame's release are proved, and are still checked as well.
 
@@ -142,6 +181,7 @@ The conditions for a merge and for a frame's release are proved, and are still c
   objects, bytes and pages. It also shows that the listed frames are just the partly filled ones.
 - tests/winning_back.tests checks how much a pass releases, from an evenly thinned heap and from
   sparse frames among fuller ones, in generated size classes and mixes.
+- tests/steps.tests checks what steps win back, with and without other calls between them.
 - tests/giving_back.tests runs under a memory limit, and shows that the program can use the memory
   that a pass or a `free` has given back.
 - tests/memory_limits.tests checks the limits on spare memory and on the tables against the
