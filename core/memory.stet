@@ -159,9 +159,12 @@ pub inline fn Memory.prefetch_frame(self, frame: FrameId) {
   if @homes[frame] is some(home) { @prefetch_home(home) }
 }
 
-pub inline fn Memory.prefetch_vacant(self, home: PageId) {
+pub inline fn Memory.prefetch_vacant(self, home: PageId) { @prefetch_slots(home, @vacant(home)) }
+
+// Starts to fetch the bytes in some of a home's slots.
+pub inline fn Memory.prefetch_slots(self, home: PageId, slots: Bitmap) {
   entry = @entries[home]
-  @vacant(home).each(granule => {
+  slots.each(granule => {
     prefetch(@storage.bytes(entry.block, granule * granule_size, entry.slot_size))
   })
 }

@@ -153,10 +153,14 @@ fn Pass.match_source(
     (found, tries) = pairing.take_target(edit @targets, moved, slots, max_tries - tried, edit rng)
     tried += tries
     target = found else break
+
+    // A merge nearly always follows, so its bytes are fetched while the target is looked up.
+    memory.prefetch_slots(memory.home(source), moved)
     memory.prefetch_frame(target.frame)
     occupied = memory.occupied_if_open(target.frame, @class()) else continue
     if target.frame == source { continue }
     if not occupied.overlaps(moved) {
+      memory.prefetch_slots(memory.home(target.frame), moved)
       @keep_target(target.frame, occupied.union(moved))
       return (target.frame, tried)
     }
