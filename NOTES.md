@@ -1,7 +1,10 @@
 # Notes
 
 ## Open questions
-None.
+1. Is a rare pause of 1 to 3 ms for each GB of heap acceptable in a step or a free? Their own work
+   follows rules 8 and 10, but Stet's runtime returns freed memory to the system in batches, and a
+   package can't control when. README.md has the times. Never giving memory back would avoid it, but
+   would break the limits on spare memory, so I kept those.
 
 ## Rules that must always hold
 1. My object keeps its address and its contents until I free it, through any number of merges.

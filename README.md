@@ -83,10 +83,19 @@ unfinished pass, and the next step starts a new one.
 - **An unfinished pass keeps** about 45 bytes for each partly filled frame of the size class that
   it's at, 17 KiB more, and under 1.5 MiB of reserved room. That all goes back when it ends.
 
+bench/pauses measures the longest pauses, and `--megabytes` sets the size of its heaps.
+
+    stet build bench/pauses/main.stet -o tmp/pauses && tmp/pauses
+
 | Best of three runs, on a 1 GB heap | Longest pause | Compared with |
 |-|-|-|
-| Steps of budget 256, on 5,000,000 objects of 200 bytes thinned to a tenth | 0.6 ms | 176 ms for a whole pass. Both leave 28,568 frames |
-| Freeing 1,000,000 objects of 1,000 bytes, oldest first | 0.3 ms | 89 ms when a free gave memory back all at once |
+| Steps of budget 256, on 5,000,000 objects of 200 bytes thinned to a tenth | 2.4 ms | 185 ms for a whole pass. Both leave 28,189 frames |
+| Freeing 1,000,000 objects of 1,000 bytes, oldest first | 0.3 ms | 173 ms when a free gave memory back all at once |
+
+**Stet's runtime adds a rare pause that does grow with the heap.** It may keep the segments that are
+given back, and later return many to the system at once, inside whichever step or `free` gives back
+the next. That's most of the 2.4 ms, since the other steps take under 1 ms. On an 8 GB heap it took
+10 to 20 ms, where a whole pass takes 1.9 s. A smaller budget doesn't shorten it.
 
 ## The chat workload
 src/chat runs four weeks of a made-up chat server, in which one message in a hundred is pinned and
@@ -190,3 +199,4 @@ The conditions for a merge and for a frame's release are proved, and are still c
   six pages for the whole allocator.
 - The chat workload and the benchmark check every message, and test/bench.sh compares the
   benchmark's report with a saved one.
+- test/pauses.sh meshes a 1 GB heap in steps, and checks its objects and the frames that are left.
