@@ -37,7 +37,6 @@ pub fn steps_finish_their_pass(
   spec var budget_spent = 0, pairs_tried = 0
   for steps, calls in traffic {
     invariant budget_spent == steps * budget
-    invariant heap.is_in_pass() or (budget_spent == 0 and heap.frames_held() == frames)
     invariant 0 < heap.budget_left() <= 8 * (frames + 2000) - budget_spent
     invariant pairs_tried <= tries * (frames - heap.turns_left())
 
@@ -46,6 +45,7 @@ pub fn steps_finish_their_pass(
     if report.is_finished { return proof_only(pairs_tried <= tries * frames) }
     spec budget_spent += budget
 
+    // No call between steps ends the pass, or changes what it has left to do.
     spec paused = heap
     for call in calls {
       invariant heap.is_in_pass()

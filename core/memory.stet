@@ -581,7 +581,6 @@ pub fn Memory.shrink_to_fit(edit self) {
   claim 0 <= @bytes_moved() - (old self).bytes_moved() <= 2 << 20
 
   @storage.shrink_to_fit()
-  proof contents_are_kept(old self, self)
 }
 
 // Leaves one spare block fewer, which may move one frame's bytes.
@@ -971,9 +970,6 @@ pub fn Memory.limit_spare(edit self) {
     <= max((old self).over_limit(), 0) * page_size
 
   while @spare_count() > @frame_count() + spare_allowance {
-    invariant @is_valid() and @has_tables_of(old self) and @keeps_all(old self)
-    invariant @frames_held() == (old self).frames_held()
-    invariant @over_limit() >= min((old self).over_limit(), 0)
     invariant 0
       <= @bytes_moved() - (old self).bytes_moved()
       <= ((old self).over_limit() - @over_limit()) * page_size

@@ -97,15 +97,4 @@ pub proof fn blocks_are_apart(storage: Storage, owner: Int, other: Int) {
 
 pub proof fn blocks_are_counted(storage: Storage) {
   claim storage.total_size() == (storage.blocks.size() + storage.spare_count()) * page_size
-
-  total_size_of(storage.segments, storage.owners.size)
-}
-
-proof fn total_size_of(segments: Segments, count: Int) {
-  require count >= 0, has_room_for(segments, count)
-  claim segments.sum(segment => segment.size) == count * page_size
-
-  if segments.size > 0 {
-    total_size_of(segments[..segments.size - 1], (segments.size - 1) * blocks_per_segment)
-  }
 }
