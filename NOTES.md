@@ -1,10 +1,12 @@
 # Notes
 
 ## Open questions
-1. Is a rare pause of 1 to 3 ms for each GB of heap acceptable in a step or a free? Their own work
-   follows rules 8 and 10, but Stet's runtime returns freed memory to the system in batches, and a
-   package can't control when. README.md has the times. Never giving memory back would avoid it, but
-   would break the limits on spare memory, so I kept those.
+1. Is it right that a meshed page may have no room for a reply, though it has fewer objects than
+   slots? The ticket draws the slot "from those where the page has no object". But other pages of its
+   frame have objects in some of those, and using one would break rule 2. So the slot is drawn from
+   those that are vacant in the whole frame, and if there's none, the object goes where a plain
+   allocation would. Moving the page to a frame of its own would make room, but that undoes a merge,
+   and breaks rule 11 unless every frame of the size class is full, so I never do it.
 
 ## Rules that must always hold
 1. My object keeps its address and its contents until I free it, through any number of merges.
@@ -20,11 +22,16 @@
    pass to its end.
 9. Rules 1 to 3 hold whatever I do between the steps of a pass.
 10. A free's work follows the frames that it releases, and not the size of the heap.
+11. Naming a neighbor never takes a new frame when a plain allocation wouldn't, and finding the slot
+    takes no search through the heap.
+12. The same seed and calls give the same addresses, whether or not they name neighbors.
 
 ## Other rules
 - The address space has 2^32 pages, and the largest object is 8 TiB.
 - An address is never 0, and is a multiple of 16. An object of 0 bytes gets a 16-byte slot.
 - A small object takes a new frame only if every frame of its size class is full, meshed ones too.
+- A neighbor that isn't live is refused as "not allocated" whatever the size, even one that's too
+  large for the address space.
 - A page is unmapped as soon as its last object is freed, even if it shares its frame with others.
 - A freed address may be reused, as malloc's are, even by the very next object, which a second
   `free` of the old address would then end. The owner has settled that this stays.
