@@ -2,8 +2,8 @@
 // record of where the objects are. The caller chooses the slots.
 //
 // One of a frame's pages is its home, and any others are guests. New objects get addresses in the
-// home, so that the guests empty over time. The home also keeps what's known about the frame's
-// slots, so the usual call looks at one page and nothing else.
+// home unless the caller asks for a guest, so that the guests empty over time. The home also keeps
+// what's known about the frame's slots, so the usual call looks at one page and nothing else.
 part memory_rules, memory_contents
 
 import ./bitmap { Bitmap, Granule }
@@ -231,6 +231,18 @@ pub inline fn Memory.occupy(edit self, home: PageId, granule: Granule, is_last: 
   if is_last { @entries[home].role = :full_home }
   proof contents_are_kept(old self, self)
   Address(Int(home) * page_size + granule * granule_size)
+}
+
+// Does what `occupy` does, but gives the object an address in a guest. Its home gives up the slot.
+pub fn Memory.occupy_guest(edit self, page: PageId, granule: Granule, is_last: Bool) -> Address {
+  proved require @is_valid() and @entry_at(Int(page)).role == :guest
+
+  home = @home(@frame_of(page))
+  if not @vacant(home).has(granule) { panic("a new object's slot is vacant") }
+  @slots[Int(home)].usable.remove(granule)
+  @slots[Int(page)].objects.add(granule)
+  if is_last { @entries[home].role = :full_home }
+  Address(Int(page) * page_size + granule * granule_size)
 }
 
 // Removes a small object from a home. Returns true if it was the page's last, and the caller then

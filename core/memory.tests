@@ -87,6 +87,27 @@ test "a merge keeps each address and its contents, and releases the spare frame"
   expect memory.find(moved + 32) is none and memory.find(stayed - 32) is none
 }
 
+test "a guest's new object takes its slot from the whole frame, until it's removed" {
+  var memory = Memory.new()
+  source = memory.new_frame(1024)
+  target = memory.new_frame(1024)
+  in_home = memory.put(source, 0, 1)
+  guest = memory.object(memory.put(target, 64, 2)).page()
+  _ = memory.merge(source, target)
+  home = memory.home(target)
+
+  added = memory.occupy_guest(guest, 128, is_last: false)
+  expect added == Address(Int(guest) * 4096 + 2048)
+  expect memory.find(added) is not none and memory.find(in_home + 2048) is none
+  expect memory.vacant(home).only() == 192 and memory.role(home) == :open_home
+
+  _ = memory.occupy_guest(guest, 192, is_last: true)
+  expect memory.vacant(home).is_empty() and memory.role(home) == :full_home
+
+  memory.vacate(memory.object(added))
+  expect memory.vacant(home).only() == 128 and memory.role(home) == :open_home
+}
+
 test "a shared frame is kept until its last page goes, in whatever order they do" {
   var memory = Memory.new()
   frames = List.filled_by(4, _ => memory.new_frame(16))
