@@ -75,9 +75,9 @@ pub type Allocator {
   object_bytes: Size = 0,
   // The newest object, if nothing has been written to it. Its slot still has an earlier object's
   // bytes, so it's read as zeros. A write usually comes next, and leaves little to be cleared. It
-  // may have been freed since, but only `allocate` could reuse its address, and that resets this.
+  // may have been freed since, but only a new object could reuse its address, and it resets this.
   blank: Address = no_address,
-  filled_since_free: Int = 0,  // This counts the frames that have become full since the last free.
+  filled_since_free: Int = 0,  // This counts the frames that `allocate` filled since the last free.
 }
   claim @memory.is_valid()
   claim lists_open_homes(@open, @memory)
@@ -91,7 +91,9 @@ pub type Allocator {
   // No page is kept once it holds nothing, and so no frame is.
   claim every pub method { @memory.empties_no_page(old @memory) }
   // Only a new object uses up page numbers.
-  claim every pub method except [allocate] { @pages_left() == (old self).pages_left() }
+  claim every pub method except [allocate, allocate_beside] {
+    @pages_left() == (old self).pages_left()
+  }
   // Nothing that's done between steps can add to what a pass has left to do.
   claim every pub method except [mesh, mesh_step] { identical(@unfinished, old @unfinished) }
 
@@ -151,6 +153,22 @@ pub simd fn Allocator.allocate(edit self, size: Size) -> Address fails AllocateE
   }
 
   proof memory.zero_is_not_live(@memory)
+  @objects += 1
+  @blank = address
+  address
+}
+
+// Does what `allocate` does, but puts the object in a live neighbor's page if it's of the same size
+// class and there's room. A meshed page has room only where no page of its frame has an object.
+pub simd fn Allocator.allocate_beside(edit self, size: Size, neighbor: Address) -> Address
+    fails AccessError | AllocateError {
+  object = @find(neighbor)
+  if not object.has_class_for(size) { return @allocate(size) }
+  home = @memory.home(@memory.frame_of(object.page()))
+  if @memory.vacant(home).is_empty() { return @allocate(size) }
+
+  if @blank != no_address { @clear_blank() }
+  address = @allocate_in(object.page(), home, object.entry.class)
   @objects += 1
   @blank = address
   address
@@ -429,6 +447,22 @@ inline fn Allocator.allocate_small(edit self, class: SizeClass) -> Address {
   @filled_since_free += 1
   if @filled_since_free > warm_frame_count { @prefetch_next_frames(class) }
   @memory.occupy(home, vacant.only(), is_last: true)
+}
+
+// Uses a random one of a frame's vacant slots, for an object in any one of its pages.
+inline fn Allocator.allocate_in(
+  edit self,
+  page: PageId,
+  home: PageId,
+  class: SizeClass,
+) -> Address {
+  vacant = @memory.vacant(home)
+  is_last = vacant.count() == 1
+  granule = if is_last { vacant.only() } else { vacant.nth(@rng.below(vacant.count())) }
+  @object_bytes += size_class.slot_size(class)
+  if is_last { @open.remove(class, home) }
+  if page == home { return @memory.occupy(home, granule, is_last) }
+  @memory.occupy_guest(page, granule, is_last)
 }
 
 // Starts to fetch the slots that a size class will use next, and the bitmaps that will say which

@@ -145,6 +145,17 @@ test "once the page numbers run out, only what needs a new page is refused" {
   expect heap.allocate(4 * 4096) == large
 }
 
+test "once the page numbers run out, naming a neighbor is refused only where `allocate` is" {
+  var heap = Allocator { ..Allocator.new(), memory: Memory.new(page_limit: 2) }
+  neighbor = heap.allocate(2048)
+  expect heap.allocate_beside(each(0, 2049), neighbor) fails :out_of_addresses
+  expect u64(heap.allocate_beside(2048, neighbor)) / 4096 == 1
+
+  before = heap.footprint()
+  expect heap.allocate_beside(2048, neighbor) fails :out_of_addresses
+  expect heap.footprint() == before
+}
+
 fn first_address(seed: Int) -> Address {
   var heap = Allocator.new(seed)
   heap.allocate(256)

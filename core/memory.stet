@@ -8,7 +8,7 @@ part memory_rules, memory_contents
 
 import ./bitmap { Bitmap, Granule }
 import ./runs { PageLimit, Runs, max_pages }
-import ./size_class { SizeClass, granule_size, page_size }
+import ./size_class { SizeClass, granule_size, max_small_size, page_size }
 import ./storage { Block, Storage }
 
 // A virtual address, which is a page's number times the page size, plus an offset. It's never 0.
@@ -83,6 +83,11 @@ pub inline fn Object.page(self) -> PageId { PageId(page_number(@address)) }
 // Says whether a range is all inside the object, and all in its first page.
 pub inline fn Object.slot_has(self, at: Int, size: Int) -> Bool {
   at >= 0 and size >= 0 and size <= Int(@entry.slot_size) - at
+}
+
+// Says whether the object is small, and one of this size would be in its size class.
+pub inline fn Object.has_class_for(self, size: Size) -> Bool {
+  @entry.role != :large and size <= max_small_size and size_class.of(size) == @entry.class
 }
 
 // Only tests pass a limit, since a page table for the whole address space wouldn't fit in memory.
