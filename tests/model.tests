@@ -33,6 +33,7 @@ type Count = u8 where it <= 40
 type Step =
   | allocate(Kind, Count)
   | allocate_unwritten(Kind)
+  | reply(Kind, Count)
   | free_about(one_in: Count)
   | keep_about(one_in: Count)
   | overwrite
@@ -45,6 +46,7 @@ fn Pair.apply(edit self, step: Step) {
   match step {
     :allocate(kind, count) => for _ in 0..count { @allocate(kind.size) }
     :allocate_unwritten(kind) => @allocate_unwritten(kind.size)
+    :reply(kind, count) => for _ in 0..count { @reply(kind.size) }
     :free_about(one_in) => for address in @plain.keys() {
       if @rng.below(one_in + 1) == 0 { @free(address) }
     }
@@ -63,21 +65,40 @@ fn Pair.apply(edit self, step: Step) {
 
 fn Pair.allocate_unwritten(edit self, size: Size) -> ignorable Address {
   address = @heap.allocate(size)
+  expect Int(address) == @placement.allocate(size)
+  @record_new(address, size)
+  address
+}
+
+fn Pair.record_new(edit self, address: Address, size: Size) {
   usable = @heap.size_of(address)
-  expect Int(address) == @placement.allocate(size) and usable == @placement.size_of(Int(address))
+  expect usable == @placement.size_of(Int(address))
   expect not @plain.has(address) and usable >= size
   expect address != 0 and u64(address) % 16 == 0
   expect @heap.read(address, usable) == List.filled(usable, u8(0))
   @plain[address] = List.filled(usable, u8(0))
-  address
 }
 
 fn Pair.allocate(edit self, size: Size) -> ignorable Address {
   address = @allocate_unwritten(size)
+  @fill(address)
+  address
+}
+
+// Allocates beside any live object, and sometimes leaves the new one unwritten.
+fn Pair.reply(edit self, size: Size) {
+  live = @plain.keys()
+  neighbor = @rng.choice(live) else return
+  address = @heap.allocate_beside(size, neighbor)
+  expect Int(address) == @placement.allocate_beside(size, Int(neighbor))
+  @record_new(address, size)
+  if @rng.below(4) != 0 { @fill(address) }
+}
+
+fn Pair.fill(edit self, address: Address) {
   contents = @rng.bytes(@heap.size_of(address))
   @heap.write(address, contents)
   @plain[address] = contents
-  address
 }
 
 fn Pair.free(edit self, address: Address) {
@@ -174,6 +195,7 @@ fn Pair.check_bad_addresses(edit self) {
     if @plain.has(address) { continue }
     expect @heap.write(address, "x") fails :not_allocated
     expect @heap.free(address) fails :not_allocated
+    expect @heap.allocate_beside(1024, address) fails :not_allocated
   }
 }
 
@@ -231,6 +253,28 @@ test "steps agree with the plain version in heavy traffic" (seed: Int, kinds: [K
   }
 
   pair.apply(:overwrite)
+  pair.apply(:free_about(0))
+}
+
+// Replies fill pages that share a frame, and frames that a pass has listed or kept as targets.
+test "replies agree with the plain version, in meshed pages and between steps" (
+  seed: Int,
+  kind: Kind,
+) {
+  var pair = Pair.new(seed)
+  for _ in 0..4 {
+    for _ in 0..60 { pair.allocate(kind.size) }
+    pair.apply(:keep_about(5))
+    for _ in 0..20 {
+      pair.mesh_step(pair.rng.below(20), 8)
+      if pair.rng.below(2) == 0 { pair.reply(kind.size) }
+    }
+
+    for step in [Step.mesh(8), :reply(kind, 20), :free_about(3), :reply(kind, 10)] {
+      pair.apply(step)
+    }
+  }
+
   pair.apply(:free_about(0))
 }
 

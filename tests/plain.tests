@@ -25,7 +25,7 @@ data Target { frame: Int, offsets: Set<Int> }
 pub type Placement {
   rng: random.Rng,
   pages: Map<Int, Page> = Map(),
-  // The pages that map to each frame. New objects go in the first.
+  // The pages that map to each frame. Plain allocations go in the first.
   frames: List<List<Int>> = [],
   // The frames that have a vacant slot, by slot size.
   open: Map<Int, List<Int>> = Map(),
@@ -48,12 +48,25 @@ pub fn Placement.allocate(edit self, size: Int) -> Int {
   }
 
   frame = @open.get_or_insert(slot_size, []).last() else panic("a frame is open")
+  @add_object(@frames[frame][0])
+}
+
+pub fn Placement.allocate_beside(edit self, size: Int, neighbor: Int) -> Int {
+  number = neighbor / 4096
+  Page { frame, object_size, .. } = @page(number)
+  is_same_class = slot_sizes.first_where(slot => slot >= size) == object_size
+  has_room = @occupied(frame).size < 4096 / object_size
+  if is_same_class and has_room { @add_object(number) } else { @allocate(size) }
+}
+
+// Gives a page a new object, in a random slot where its frame has none.
+fn Placement.add_object(edit self, number: Int) -> Int {
+  Page { frame, object_size: slot_size, .. } = @page(number)
   occupied = @occupied(frame)
   vacant =
     List.filled_by(4096 / slot_size, slot => slot * slot_size).filter(at => not occupied.has(at))
   if vacant.size == 1 { @close(slot_size, frame) }
   offset = if vacant is [only] { only } else { vacant[@rng.below(vacant.size)] }
-  number = @frames[frame][0]
   @page(number).offsets.push(offset)
   4096 * number + offset
 }
