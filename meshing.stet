@@ -162,6 +162,28 @@ pub simd fn Allocator.allocate(edit self, size: Size) -> Address fails AllocateE
 // class and there's room. A meshed page has room only where no page of its frame has an object.
 pub simd fn Allocator.allocate_beside(edit self, size: Size, neighbor: Address) -> Address
     fails AccessError | AllocateError {
+  claim if succeeds {
+    result != no_address
+      and Int(result) % 16 == 0
+      and not (old self).is_live(result)
+      and @is_live(result)
+      and @size(result) >= size
+      and every at in 0..@size(result) { @byte(result, at) == 0 }
+  }
+
+  claim every other: Address { (succeeds and other == result) or @keeps(old self, other) }
+  claim (fails :not_allocated) == not (old self).is_live(neighbor)
+  claim (old self).is_live(neighbor) or identical(self, old self)
+
+  // Where there's room it takes no frame and no page number. proved.stet covers the other calls.
+  claim if (old self).has_room_beside(size, neighbor) {
+    succeeds
+      and Int(result) / page_size == Int(neighbor) / page_size
+      and @size(result) == (old self).size(neighbor)
+      and @frames_held() == (old self).frames_held()
+      and @pages_left() == (old self).pages_left()
+  }
+
   object = @find(neighbor)
   if not object.has_class_for(size) { return @allocate(size) }
   home = @memory.home(@memory.frame_of(object.page()))
@@ -456,6 +478,12 @@ inline fn Allocator.allocate_in(
   home: PageId,
   class: SizeClass,
 ) -> Address {
+  proved require @memory.home_at(@memory.frame_at(Int(page))) == Int(home)
+  proved require @memory.frame_class(@memory.frame_at(Int(page))) == class
+  claim @has_added(old self, result, size_class.slot_size(class))
+  claim Int(result) / page_size == Int(page)
+  claim @frames_held() == (old self).frames_held() and @pages_left() == (old self).pages_left()
+
   vacant = @memory.vacant(home)
   is_last = vacant.count() == 1
   granule = if is_last { vacant.only() } else { vacant.nth(@rng.below(vacant.count())) }

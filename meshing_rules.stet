@@ -64,6 +64,23 @@ pub spec fn Allocator.can_reuse(self, size: Int) -> Bool { @memory.can_reuse(pag
 
 spec fn pages_for(size: Int) -> Int { max(size, 1).ceil_div(page_size) }
 
+// Says whether a neighbor is live, has the size that this one is rounded up to, and is in a frame
+// that has a vacant slot.
+pub spec fn Allocator.has_room_beside(self, size: Size, neighbor: Address) -> Bool {
+  @is_live(neighbor)
+    and size <= max_small_size
+    and @size(neighbor) == size_class.slot_size(size_class.of(size))
+    and any granule: Granule { @memory.is_vacant(Int(neighbor) / page_size, granule) }
+}
+
+// The tests that `allocate_beside` makes pass only where there's room.
+internal proof fn room_is_found(heap: Allocator, size: Size, neighbor: Address) {
+  require heap.is_live(neighbor), not heap.has_room_beside(size, neighbor)
+  claim if heap.memory.find(neighbor) is some(object) and object.has_class_for(size) {
+    heap.memory.vacant(heap.memory.home(heap.memory.frame_of(object.page()))).is_empty()
+  }
+}
+
 // Counts the frames that a pass looks at, which are those that are listed as having a vacant slot.
 pub spec fn Allocator.open_count(self) -> Int { @open.below(class_count).size }
 

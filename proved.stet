@@ -21,6 +21,28 @@ pub fn turnover_is_steady(edit heap: Allocator, size: Size, rounds: Size) -> Pro
   proof_only(heap.pages_left() == left)
 }
 
+// With no room beside a live neighbor, the call is just a plain allocation.
+pub fn no_room_is_plain(heap: Allocator, size: Size, neighbor: Address) -> ProofOnly<Bool> {
+  proved require heap.is_live(neighbor) and not heap.has_room_beside(size, neighbor)
+  claim result
+
+  proof meshing.room_is_found(heap, size, neighbor)
+  var plain = copy heap, beside = copy heap
+  expected: Address? = plain.allocate(size) catch _ { none }
+  address: Address? = beside.allocate_beside(size, neighbor) catch _ { none }
+  proof_only(address == expected and identical(beside, plain))
+}
+
+// Naming a neighbor never takes a new frame when a plain allocation wouldn't.
+pub fn neighbor_costs_no_frame(heap: Allocator, size: Size, neighbor: Address) -> ProofOnly<Bool> {
+  claim result
+
+  var plain = copy heap, beside = copy heap
+  _ = plain.allocate(size) catch _ {}
+  _ = beside.allocate_beside(size, neighbor) catch _ {}
+  proof_only(beside.frames_held() <= max(heap.frames_held(), plain.frames_held()))
+}
+
 // A pass that starts with F frames finishes within 8 × (F + 2,000) ÷ N steps of budget N, rounded
 // up, and tries at most F times the tries. Between steps this allocates and frees any objects.
 pub fn steps_finish_their_pass(
@@ -54,6 +76,7 @@ pub fn steps_finish_their_pass(
 
       match call {
         :allocate(size) => _ = heap.allocate(size) catch _ {}
+        :allocate_beside(size, neighbor) => _ = heap.allocate_beside(size, neighbor) catch _ {}
         :free(address) => heap.free(address) catch _ {}
       }
     }
@@ -63,4 +86,4 @@ pub fn steps_finish_their_pass(
   proof_only(traffic.size * budget < 8 * (frames + 2000))
 }
 
-pub type Call = allocate(Size) | free(Address)
+pub type Call = allocate(Size) | allocate_beside(Size, Address) | free(Address)

@@ -240,13 +240,20 @@ pub inline fn Memory.occupy(edit self, home: PageId, granule: Granule, is_last: 
 
 // Does what `occupy` does, but gives the object an address in a guest. Its home gives up the slot.
 pub fn Memory.occupy_guest(edit self, page: PageId, granule: Granule, is_last: Bool) -> Address {
+  spec frame = (old self).frame_at(Int(page))
+
   proved require @is_valid() and @entry_at(Int(page)).role == :guest
+  claim @is_valid() and @others_stay_open(old self, if is_last { @home_at(frame) } else { -1 })
+  claim @has_added(old self, result) and page_number(result) == Int(page)
+  claim @size_at(result) == size_class.slot_size((old self).entry_at(Int(page)).class)
+  claim @empties_no_page(old self)
 
   home = @home(@frame_of(page))
   if not @vacant(home).has(granule) { panic("a new object's slot is vacant") }
   @slots[Int(home)].usable.remove(granule)
   @slots[Int(page)].objects.add(granule)
   if is_last { @entries[home].role = :full_home }
+  proof contents_are_kept(old self, self)
   Address(Int(page) * page_size + granule * granule_size)
 }
 

@@ -81,6 +81,12 @@ pub spec fn Memory.is_taken(self, frame: Int, granule: Granule) -> Bool {
     and (@has_object(home, granule) or not @is_usable(home, granule))
 }
 
+// Says whether a page has a slot here that a new object may take.
+pub spec fn Memory.is_vacant(self, page: Int, granule: Granule) -> Bool {
+  size_class.slot_starts(@entry_at(page).class).has(granule)
+    and not @is_taken(@frame_at(page), granule)
+}
+
 // Says whether a page of small objects is mapped, and yet has none.
 pub spec fn Memory.is_empty_page(self, page: Int) -> Bool {
   @is_mapped(page)
