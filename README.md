@@ -23,6 +23,7 @@ fn main() {
 |-|-|
 | `Allocator.new(seed = 0)` | Makes an empty allocator. The same seed and calls give the same addresses. |
 | `allocate(size)` | Returns the `Address` of a new object of zeros. |
+| `allocate_beside(size, neighbor)` | Does the same, in the page of the live object at `neighbor` if it can. |
 | `free(address)` | Ends an object's life. |
 | `write(address, bytes, at = 0)` | Copies bytes in, starting `at` bytes into the object. |
 | `read(address, size, at = 0)` | Returns a copy of some bytes. `read_into(address, edit out, at = 0)` fills your buffer. |
@@ -60,6 +61,27 @@ fn main() {
   the peak of the footprint's `pages`.
 
 demo/main.stet is a short program to start from.
+
+## Allocating beside a neighbor
+Objects that are freed together leave empty pages, and not holes, if they were in the same pages.
+
+```stet
+message = heap.allocate(200)
+reply = heap.allocate_beside(210, message)
+```
+
+- **The new object goes in the neighbor's page** if its size is in the neighbor's size class and the
+  page has a vacant slot. The slot is drawn at random from the vacant ones. An address's page is the
+  address divided by 4,096, rounded down.
+- **Otherwise the call is a plain `allocate`,** as it is when the size or the neighbor is large. So
+  it never takes a new frame when `allocate` wouldn't.
+- **A meshed page has fewer vacant slots,** since it can't use those where another page of its frame
+  has an object. A pass leaves many frames full, and then their pages have no room, however few
+  objects each has. So name neighbors before their pages are meshed, where you can.
+- **It's an ordinary object,** all zeros, with its size rounded up and no lasting tie to the neighbor.
+- **If no live object starts at `neighbor`,** the call fails with `:not_allocated`, and changes
+  nothing.
+- **It doesn't search.** The page table leads straight to the frame's vacant slots.
 
 ## Meshing in steps
 A server that can't wait for a whole pass takes a step between requests.
@@ -144,9 +166,14 @@ The claims are at the top of each call in meshing.stet, and meshing_rules.stet d
   object or a part of one. The footprint's `frames` counts those frames.
 - A call is refused just when its address or range is bad, with the error that fits, and then
   changes nothing.
-- `allocate` uses up at most about twice the page numbers that it needs, and no other call uses any.
-  It's refused only when fewer than that have never been used, and then changes no object and
-  nothing in the footprint.
+- `allocate` uses up at most about twice the page numbers that it needs. It's refused only when
+  fewer than that have never been used, and then changes no object and nothing in the footprint. No
+  other call uses any, except `allocate_beside` when it's a plain allocation.
+- `allocate_beside` puts the object in a live neighbor's page, and takes no frame, if its size rounds
+  up to the small neighbor's and the frame's record shows a vacant slot. Otherwise it returns what
+  `allocate` would, and leaves the allocator just as that would. So it never takes a new frame when
+  `allocate` wouldn't (proved.stet). That the record misses no vacant slot, and that the slot is
+  drawn evenly, are only tested.
 - Freeing a large object, or a page's last small one, makes its page numbers spare, and `allocate`
   uses up none while a spare run has the right length. So allocating and freeing one large size over
   and over uses no more than doing it once. For a small size that's only tested, since it also needs
@@ -188,6 +215,8 @@ The conditions for a merge and for a frame's release are proved, and are still c
   and through repeated merges. That covers what the claims leave open: which slot, page and frame an
   object gets, which frames are merged, the exact numbers in a pass's report, and the footprint's
   objects, bytes and pages. It also shows that the listed frames are just the partly filled ones.
+- tests/neighbors.tests checks where an object goes when it names a neighbor, in meshed pages too,
+  and that deleting threads then empties their pages.
 - tests/winning_back.tests checks how much a pass releases, from an evenly thinned heap and from
   sparse frames among fuller ones, in generated size classes and mixes.
 - tests/steps.tests checks what steps win back, with and without other calls between them.
