@@ -153,6 +153,8 @@ after the busy day's messages have expired and been meshed.
 
 ## How sure it is
 The claims are at the top of each call in meshing.stet, and meshing_rules.stet defines their terms.
+Those about several calls are in proved.stet. A program that adds the package proves some of them
+again, so its first `stet prove` takes about half a minute, on four cores.
 
 **Proved,** for any calls in any order
 - An object keeps its address, size and contents until you write to it or free it, through any
@@ -164,57 +166,58 @@ The claims are at the top of each call in meshing.stet, and meshing_rules.stet d
   what's there.
 - A frame is held exactly while some page maps to it, and a page is mapped only while it holds an
   object or a part of one. The footprint's `frames` counts those frames.
-- A call is refused just when its address or range is bad, with the error that fits, and then
-  changes nothing.
-- `allocate` uses up at most about twice the page numbers that it needs. It's refused only when
-  fewer than that have never been used, and then changes no object and nothing in the footprint. No
-  other call uses any, except `allocate_beside` when it's a plain allocation.
-- `allocate_beside` puts the object in a live neighbor's page, and takes no frame, if its size rounds
-  up to the small neighbor's and the frame's record shows a vacant slot. Otherwise it returns what
-  `allocate` would, and leaves the allocator just as that would. So it never takes a new frame when
-  `allocate` wouldn't (proved.stet). That the record misses no vacant slot, and that the slot is
-  drawn evenly, are only tested.
-- Freeing a large object, or a page's last small one, makes its page numbers spare, and `allocate`
-  uses up none while a spare run has the right length. So allocating and freeing one large size over
-  and over uses no more than doing it once. For a small size that's only tested, since it also needs
-  a vacant slot to be reused.
-- Each merge is of two frames of one size class whose objects don't overlap, also when one frame
-  takes in several. A pass checks that of each pair that its search proposes, and skips any other.
-- `mesh` compares at most `tries_per_frame` pairs for each frame that's listed as having a vacant
-  slot, and no more are listed than the footprint has. It reports exactly how many it compared.
-  The footprint falls by exactly the frames that are reported as released.
-- After a pass, the bytes kept from released frames are under a sixteenth of what's in use, plus
-  2 MiB. For a pass in steps, that's if no other call came between them. After a step, or a `free`
-  that releases a frame, they're under all that's in use, plus 6 MiB.
-- A step keeps to its three limits, reports exactly its pairs, frames and moved bytes, and changes
-  nothing with a budget of 0. A pass keeps to its limits on steps and pairs, with any allocations
-  and frees between its steps (proved.stet).
+- A call that takes an address is refused if that address or its range is bad, with the error that
+  fits, and then changes nothing. The only other refusal is of an allocation, when the address space
+  is nearly used up. That changes no object and nothing in the footprint.
+- Only an allocation uses up address space, and it takes at most about twice the pages that it needs.
+  It's refused only if less than that is left.
+- Freeing a large object, or a page's last small one, lets its page numbers be reused. So allocating
+  and freeing one large size over and over uses no more address space than doing it once.
+- `allocate_beside` puts the object in a live neighbor's page, and takes no frame, if both are of one
+  size class and the allocator knows of a vacant slot there. If the neighbor is live but that isn't
+  so, it does just what `allocate` would. It never takes a new frame when `allocate` wouldn't.
+- Two frames are merged only if they're of one size class and their objects don't overlap, also when
+  one frame takes in several.
+- A pass or a step reports exactly how many pairs it tried, and the footprint falls by exactly the
+  frames that it reports as released.
+- A pass tries at most `tries_per_frame` pairs for each frame that there was at its start.
+- A step keeps to the limits in "Meshing in steps" on pairs, frames and moved bytes, and changes
+  nothing with a budget of 0. Steps finish their pass within the number given there, whatever you
+  allocate and free between them.
 - A `free` moves at most two frames' bytes for each frame that it releases.
+- After a pass, the memory kept from released frames is under a sixteenth of what's in use, plus
+  2 MiB. For a pass in steps, that's if no other call came between them. After any step, or a `free`
+  that releases a frame, it's under all that's in use, plus 6 MiB.
 
 **Where the proofs stop**
 - They cover the calls that return or fail. That a call never panics or loops forever is only
   tested.
 - They'd all hold if a pass never merged anything, so that it wins space back is only tested.
+- They'd also hold if the allocator overlooked a vacant slot, or listed a full frame as having one.
+  So these are only tested: that a reply reaches its neighbor's page whenever there's room, that
+  allocating and freeing one small size over and over uses no more address space than doing it once,
+  and that only partly filled frames add to a pass's tries.
+- They don't say which vacant slot an object gets, so that it's drawn evenly is only tested.
+- The limits on moved bytes are proved of the allocator's own count, which is what a step reports.
+  That the count misses no bytes is only tested.
 - They don't cover time, which is only measured. That undisturbed steps make a whole pass's merges,
   and the memory that an unfinished pass keeps, are only tested.
-- They count the bytes in the segments, and not the room, under 4 MiB, that the last one has
-  reserved. What the runtime charges the program is only tested.
+- The limits on kept memory leave out the room, under 4 MiB, that the last segment has reserved. What
+  the runtime charges the program is only tested.
 - They only limit an object's size to the pages that it needs, so how far a small one is rounded up
   is only tested.
-- A program that adds the package proves some of its claims again. Its first `stet prove` takes
-  about half a minute for that, on four cores.
 
 **Checked on every call,** with a panic if the package has a bug. The proofs rely on these.
 - The slot that was picked for a new object is vacant in its frame.
-- A frame that's taken off its class's list, or gets a new home there, was on that list.
+- A frame that the allocator looks up in its list of partly filled frames is on that list.
 
 The conditions for a merge and for a frame's release are proved, and are still checked as well.
 
 **Only tested**
 - tests/model.tests compares the allocator with a plain version after each of many generated steps,
   and through repeated merges. That covers what the claims leave open: which slot, page and frame an
-  object gets, which frames are merged, the exact numbers in a pass's report, and the footprint's
-  objects, bytes and pages. It also shows that the listed frames are just the partly filled ones.
+  object gets, which pairs are tried and merged, the bytes that a pass copies, and the footprint's
+  objects, bytes and pages. It also shows that the list of partly filled frames is exact.
 - tests/neighbors.tests checks where an object goes when it names a neighbor, in meshed pages too,
   and that deleting threads then empties their pages.
 - tests/winning_back.tests checks how much a pass releases, from an evenly thinned heap and from
