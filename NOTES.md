@@ -27,6 +27,9 @@
 11. Naming a neighbor never takes a new frame when a plain allocation wouldn't, and finding the slot
     takes no search through the heap.
 12. The same seed and calls give the same addresses, whether or not they name neighbors.
+13. The tables take at most 256 bytes for each page number up to the highest ever used, plus 64 KiB,
+    whichever sizes were used and whatever is still live. Reserved room counts. A free or a step
+    never grows them, except in a copy of an allocator.
 
 ## Other rules
 - The address space has 2^32 pages, and the largest object is 8 TiB.

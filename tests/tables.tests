@@ -1,6 +1,7 @@
 // Checks the tables against what the runtime charges the program, which includes the room that they
 // have reserved. This sees only what a user of the package does.
 import meshing { Address, Allocator }
+import random
 import runtime
 import tasks
 
@@ -35,6 +36,13 @@ fn Heap.allocate(edit self, size: Size) -> Address {
   address
 }
 
+// A copy has none of the room that the original reserved.
+fn Heap.swap_for_copy(edit self) {
+  duplicate = copy @allocator
+  original = replace(edit @allocator, duplicate)
+  expect original.footprint() == @allocator.footprint()
+}
+
 // Fills some frames with small objects, and frees all but the last few, oldest first.
 fn Heap.fill_and_free(edit self, size: Size, frames: Size, kept: Size) {
   addresses = List.filled_by(frames * (4096 / size), _ => @allocate(size))
@@ -57,5 +65,55 @@ test "the tables keep to their limit while every size class still has an object"
     expect heap.charge() <= 4_269_568
     footprint = heap.allocator.footprint()
     expect footprint.objects == 23 and footprint.frames == 23 and heap.highest_page == 16_422
+  })
+}
+
+// Fills some more frames with objects of one size, and then leaves a random few of all the objects.
+fn Heap.churn(
+  edit self,
+  edit live: List<Address>,
+  size: Size,
+  frames: Size,
+  kept: Size,
+  edit rng: random.Rng,
+) {
+  count = if size <= 2048 { frames * (4096 / size) } else { frames.ceil_div(size.ceil_div(4096)) }
+  for _ in 0..count { live.push(@allocate(size)) }
+  while live.size > kept { @allocator.free(live.swap_remove(rng.below(live.size))) }
+}
+
+// Half of these only just need their run, and so leave the most page numbers unused.
+fn large_size(edit rng: random.Rng) -> Size {
+  half_run = 2048 << rng.below(14)
+  half_run + if rng.below(2) == 0 { 1 } else { rng.between(1, half_run) }
+}
+
+// Returns a few large sizes, many small ones, or both, in any order.
+fn draw_sizes(edit rng: random.Rng) -> List<Size> {
+  (small, large) = [(0, 3), (23, 0), (23, 0), (rng.below(23), 2)][rng.below(4)]
+  var sizes = rng.sample(small_sizes, small) + List.filled_by(large, _ => large_size(edit rng))
+  rng.shuffle(edit sizes)
+  sizes
+}
+
+// Rule 13. The heap is emptied to be measured, which leaves its tables as they were.
+test "whichever sizes are used and kept, the tables keep to their limit" (seed: Int) {
+  set_time_limit(120s)
+  with_heap((edit heap) => {
+    var rng = random.new(seed), live = List<Address>()
+    frames = rng.between(1, 1400)
+    kept = [0, 1, 30, 2000][rng.below(4)]
+    for size in draw_sizes(edit rng) {
+      heap.churn(edit live, size, frames, kept, edit rng)
+      match rng.below(20) {
+        0 | 1 => _ = heap.allocator.mesh()
+        2 | 3 => _ = heap.allocator.mesh_step(100)
+        4 => heap.swap_for_copy()
+        else => {}
+      }
+    }
+
+    for address in take live { heap.allocator.free(address) }
+    expect heap.charge() <= 256 * heap.highest_page + (64 << 10)
   })
 }
