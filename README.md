@@ -53,12 +53,14 @@ fn main() {
   back whatever is over 4 MiB more than all that's in use. That moves frames' bytes together, but
   changes no address, virtual or physical. A `free` moves at most two frames' bytes for each frame
   that it releases. Up to 8 MiB more may stay spare, counting room that's reserved and not used.
-- **An allocation may pause while the tables grow.** A `free` or a step never grows them.
-- **The footprint leaves out** that spare memory, and the tables, which don't shrink. They take
-  about 120 bytes for each page number that has ever been used, and may reserve as much again. A
-  large object uses a run of numbers whose length is a power of two, and a freed run is only reused
-  at the same length. So the tables grow with the sum of each length's peak, which can be many times
-  the peak of the footprint's `pages`.
+- **An allocation may pause while the tables grow.** A `free` or a step never grows them, except in
+  a copy of an allocator, which starts without the room that the original had reserved.
+- **The footprint leaves out** that spare memory, and the tables, which hardly ever shrink. They
+  take at most 256 bytes for each page number up to the highest ever used, plus 64 KiB. That counts
+  reserved room, and holds whichever sizes were used and whatever is still live. A large object uses
+  a run of numbers whose length is a power of two, and a freed run is only reused at the same
+  length. So the tables grow with the sum of each length's peak, which can be many times the peak of
+  the footprint's `pages`.
 
 demo/main.stet is a short program to start from.
 
@@ -225,8 +227,8 @@ The conditions for a merge and for a frame's release are proved, and are still c
 - tests/steps.tests checks what steps win back, with and without other calls between them.
 - tests/giving_back.tests runs under a memory limit, and shows that the program can use the memory
   that a pass or a `free` has given back.
-- tests/memory_limits.tests checks the limits on spare memory and on the tables against the
-  runtime's own count, on generated heaps.
+- tests/memory_limits.tests and tests/tables.tests check the limits on spare memory and on the
+  tables against the runtime's own count, on generated heaps.
 - Running out of page numbers is tested at the real limit in core/runs.tests, and with a limit of
   six pages for the whole allocator.
 - The chat workload and the benchmark check every message, and test/bench.sh compares the

@@ -7,6 +7,7 @@
 part memory_rules, memory_contents
 
 import ./bitmap { Bitmap, Granule }
+import ./room
 import ./runs { PageLimit, Runs, max_pages }
 import ./size_class { SizeClass, granule_size, max_small_size, page_size }
 import ./storage { Block, Storage }
@@ -60,7 +61,7 @@ type Link {
 const unmapped_entry = Entry { block: Block(0), slot_size: 0, class: 0, role: :unmapped }
 
 pub type Memory {
-  // These three have an item for each page. Page 0 is never mapped.
+  // These three have an item for each page up to the highest ever mapped. Page 0 is never mapped.
   entries: List<Entry> = [unmapped_entry],
   slots: List<Slots> = [Slots {}],
   links: List<Link?> = [none],
@@ -865,7 +866,7 @@ fn Memory.reserve_run(edit self, count: Size) -> PageId? {
 
   claim if result is some(first) {
     @runs.reserved(Int(first)) == count
-      and Int(first) + count <= @runs.end
+      and Int(first) + count <= @entries.size
       and Int(first) >= 1
       and every page in Int(first)..Int(first) + count { not @is_mapped(page) }
   }
@@ -881,9 +882,10 @@ fn Memory.reserve_run(edit self, count: Size) -> PageId? {
 
   first = try @runs.reserve(count)
   proof runs.runs_are_apart(@runs)
-  @entries.grow_to(@runs.end, unmapped_entry)
-  @slots.grow_to(@runs.end, Slots {})
-  @links.grow_to(@runs.end, none)
+  end = Int(first) + count
+  room.grow_to(edit @entries, end, unmapped_entry)
+  room.grow_to(edit @slots, end, Slots {})
+  room.grow_to(edit @links, end, none)
   proof contents_are_kept(old self, self)
   PageId(first)
 }
@@ -917,8 +919,8 @@ fn Memory.map(
   }
 
   frame = @spare_frames.pop() else {
-    @homes.push(none)
-    @spare_frames.reserve(@homes.size)  // A release then never has to grow the list.
+    room.grow_to(edit @homes, @homes.size + 1, none)
+    room.reserve(edit @spare_frames, @homes.size)  // A release then never has to grow the list.
     FrameId(@homes.size - 1)
   }
 

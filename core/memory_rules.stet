@@ -146,9 +146,9 @@ pub spec fn Memory.is_valid(self) -> Bool {
 }
 
 spec fn Memory.frames_are_valid(self) -> Bool {
-  @entries.size == @runs.end
-    and @slots.size == @runs.end
-    and @links.size == @runs.end
+  1 <= @entries.size <= @runs.end
+    and @slots.size == @entries.size
+    and @links.size == @entries.size
     and lists_are_valid(@links, @homes)
     and @blocks_are_valid()
     and frames_are_counted(@homes, @spare_frames, @storage.blocks)

@@ -1,10 +1,14 @@
 // The frames of each size class that have a vacant slot, each known by its home page. The tables
 // grow only for a new page, and all else takes constant time, so that a free can't stall here.
 import ./memory { PageId }
+import ./room
 import ./size_class { SizeClass, class_count }
 
-// `homes` has room for all the class's frames, which `frame_count` counts, full ones too.
-type OpenList { homes: List<PageId> = [], frame_count: Size = 0 }
+type OpenList {
+  homes: List<PageId> = [],
+  frame_count: Size = 0,  // This counts all the class's frames, full ones too.
+  reserved: Int = 0,      // `homes` has room for this many, which is at least that count.
+}
 
 pub type OpenFrames {
   by_class: [OpenList; class_count],
@@ -40,11 +44,25 @@ pub fn OpenFrames.add_new(edit self, class: SizeClass, home: PageId) {
   claim @of_class(class) == (old self).of_class(class) + [home]
     and @differs_only_in(old self, class)
 
-  edit list = @by_class[class]
-  list.frame_count += 1
-  list.homes.reserve(list.frame_count - list.homes.size)
-  @positions.grow_to(Int(home) + 1, 0)
+  @by_class[class].frame_count += 1
+  if @by_class[class].frame_count > @by_class[class].reserved { @fit_lists() }
+  room.grow_to(edit @positions, Int(home) + 1, 0)
   @add(class, home)
+}
+
+// Gives each list room for its class's frames, and takes back room that's far more than that.
+// Otherwise every class would keep the room for its own peak, though they use the same pages in
+// turn. A free can't do this, since it copies the list.
+fn OpenFrames.fit_lists(edit self) {
+  claim every class: SizeClass { @of_class(class) == (old self).of_class(class) }
+
+  for edit list in @by_class {
+    needed = room.rows_for(list.frame_count)
+    if needed <= list.reserved <= 2 * needed { continue }
+    if needed < list.reserved { list.homes.shrink_to_fit() }
+    room.reserve(edit list.homes, list.frame_count)
+    list.reserved = needed
+  }
 }
 
 // Adds a frame that was full.

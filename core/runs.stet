@@ -1,4 +1,5 @@
 // Hands out the virtual page numbers, in runs of consecutive ones. Page 0 is never given.
+import ./room
 
 // A page's number has to fit in a u32, so the address space has 16 TiB.
 const order_count = 32
@@ -13,6 +14,8 @@ pub type Runs {
   pub readonly end: PageLimit = 1,
   // The first page of each run that's no longer in use, by the run's order.
   spare: List<List<u32>> = List.filled(order_count, List<u32>()),
+  // How many runs there are of each order, whether or not they're in use.
+  totals: [Size; order_count] = [0; order_count],
   // Every run's order, and the count that was asked for if it's in use, by its first page.
   orders: ProofOnly<SpecMap<Int, Order>> = proof_only(SpecMap<Int, Order>()),
   counts: ProofOnly<SpecMap<Int, Size>> = proof_only(SpecMap<Int, Size>()),
@@ -111,7 +114,8 @@ pub fn Runs.reserve(edit self, count: Size) -> u32? {
   @end = end
 
   // This is room for every run of this length, so that `release` never has to grow the list.
-  @spare[order].reserve(end >> order)
+  @totals[order] += 1
+  room.reserve(edit @spare[order], @totals[order])
   @orders = proof_only(@orders.with_entry(first, order))
   @counts = proof_only(@counts.with_entry(first, count))
   u32(first)

@@ -5,6 +5,7 @@
 // a cache miss. The price is that blocks have to be moved together before memory can be given back.
 part storage_rules
 
+import ./room
 import ./size_class { page_size }
 
 // The last segment's unused room counts against the program's memory limit, and so has to fit in
@@ -67,8 +68,8 @@ pub fn Storage.acquire(edit self, owner: Owner) -> Block {
 
   block = Block(@owners.size)
   grow(edit @segments, @owners.size)
-  @owners.push(owner)
-  @spare.reserve(@owners.size)  // A release then never has to grow the list.
+  room.grow_to(edit @owners, @owners.size + 1, owner)
+  room.reserve(edit @spare, @owners.size)  // A release then never has to grow the list.
   @blocks = proof_only(@blocks.with_entry(owner, block))
   block
 }
