@@ -30,6 +30,9 @@
 13. The tables take at most 256 bytes for each page number up to the highest ever used, plus 64 KiB,
     whichever sizes were used and whatever is still live. Reserved room counts. A free or a step
     never grows them, except in a copy of an allocator.
+14. I can ask what the tables hold, in constant time. The answer is within a factor of two of what
+    the program is charged for them, give or take 64 KiB, and leaves out spare memory and an
+    unfinished pass.
 
 ## Other rules
 - The address space has 2^32 pages, and the largest object is 8 TiB.

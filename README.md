@@ -31,6 +31,7 @@ fn main() {
 | `mesh(tries_per_frame = 64)` | Runs a pass, and reports the pairs tried, frames released and bytes copied. |
 | `mesh_step(budget, tries_per_frame = 64)` | Does one short step of a pass. It also reports the bytes moved to give memory back, and whether it finished the pass. |
 | `footprint()` | Counts the objects, their bytes, the mapped pages and the frames. |
+| `table_bytes()` | Says about how many bytes the allocator's tables hold, which the footprint leaves out. |
 | `physical_address(address, at = 0)` | Says where a byte is in physical memory now. |
 
 - **You choose when to mesh,** such as when the program is idle, or when the footprint's
@@ -61,6 +62,9 @@ fn main() {
   a run of numbers whose length is a power of two, and a freed run is only reused at the same
   length. So the tables grow with the sum of each length's peak, which can be many times the peak of
   the footprint's `pages`.
+- **`table_bytes()` says what the tables cost,** in constant time. It's within a factor of two of
+  what the program is charged for them, give or take 64 KiB. It leaves out spare memory and an
+  unfinished pass.
 
 demo/main.stet is a short program to start from.
 
@@ -228,7 +232,7 @@ The conditions for a merge and for a frame's release are proved, and are still c
 - tests/giving_back.tests runs under a memory limit, and shows that the program can use the memory
   that a pass or a `free` has given back.
 - tests/memory_limits.tests and tests/tables.tests check the limits on spare memory and on the
-  tables against the runtime's own count, on generated heaps.
+  tables, and `table_bytes()`, against the runtime's own count, on generated heaps.
 - Running out of page numbers is tested at the real limit in core/runs.tests, and with a limit of
   six pages for the whole allocator.
 - The chat workload and the benchmark check every message, and test/bench.sh compares the

@@ -8,6 +8,7 @@ pub module
 
 part meshing_rules
 
+import cost
 import random
 import ./core/bitmap { Granule }
 import ./core/memory { Memory, Object, PageId }
@@ -370,6 +371,16 @@ pub fn Allocator.footprint(self) -> Footprint {
     pages: @memory.mapped_pages,
     frames: @memory.frame_count(),
   }
+}
+
+// Returns about how many bytes the tables hold, counting the room that they've reserved. It's
+// within a factor of two of what the program is charged for them, give or take 64 KiB. It leaves
+// out spare memory and an unfinished pass.
+pub fn Allocator.table_bytes(self) -> Int {
+  // It takes constant time, since it only adds up a figure for each size class and length of run.
+  claim cost.steps() <= 100
+
+  @memory.table_bytes() + @open.table_bytes()
 }
 
 inline fn Allocator.find(self, address: Address) -> Object {

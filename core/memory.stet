@@ -24,6 +24,13 @@ const spare_allowance = 1024
 
 const cache_line_size = 64
 
+// The bytes that a page takes in `entries`, `slots` and `links`.
+const page_row_size = 8 + 64 + 24
+
+// The bytes that a frame takes in `homes`, in `spare_frames` and in the storage's two tables. Those
+// keep room for the most frames that there have been, which is as many as `homes` has.
+const frame_row_size = 8 + 4 + 4 + 4
+
 pub type Role =
   | open_home  // Its frame has a vacant slot.
   | full_home
@@ -112,6 +119,12 @@ pub fn Memory.spare_count(self) -> Size { @storage.spare_count() }
 
 // Counts all the bytes that have ever been moved to give memory back.
 pub fn Memory.bytes_moved(self) -> Int { @storage.bytes_moved }
+
+pub fn Memory.table_bytes(self) -> Int {
+  room.rows_for(@entries.size) * page_row_size
+    + room.rows_for(@homes.size) * frame_row_size
+    + @runs.table_bytes()
+}
 
 pub fn Memory.frame_of(self, page: PageId) -> FrameId { @link(page).frame }
 

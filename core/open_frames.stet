@@ -4,6 +4,8 @@ import ./memory { PageId }
 import ./room
 import ./size_class { SizeClass, class_count }
 
+const row_size = 4  // The bytes of an item of `homes` or `positions`.
+
 type OpenList {
   homes: List<PageId> = [],
   frame_count: Size = 0,  // This counts all the class's frames, full ones too.
@@ -37,6 +39,10 @@ pub fn OpenFrames.new() -> OpenFrames {
 }
 
 pub inline fn OpenFrames.of_class(self, class: SizeClass) -> [PageId] { @by_class[class].homes }
+
+pub fn OpenFrames.table_bytes(self) -> Int {
+  (@by_class.sum(list => list.reserved) + room.rows_for(@positions.size)) * row_size
+}
 
 // Adds a frame that has just been mapped.
 pub fn OpenFrames.add_new(edit self, class: SizeClass, home: PageId) {

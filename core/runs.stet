@@ -5,6 +5,8 @@ import ./room
 const order_count = 32
 pub const max_pages = 1 << order_count
 
+const row_size = 4  // The bytes of an item of a list in `spare`.
+
 type Order = Int where 0 <= it < order_count
 pub type PageLimit = Int where 1 <= it <= max_pages
 
@@ -132,6 +134,8 @@ pub fn Runs.release(edit self, first: u32, count: Size) {
   @spare[run_order(count)].push(first)
   @counts = proof_only(@counts.without(first))
 }
+
+pub fn Runs.table_bytes(self) -> Int { @totals.sum(total => room.rows_for(total) * row_size) }
 
 // A run's length is rounded up to 2 to this power, so that it can be reused without a search. The
 // extra pages aren't mapped, and so take no frames.

@@ -30,6 +30,10 @@ fn Heap.charge(edit self) -> Int {
   @left_at_start - memory_left() - @allocator.footprint().physical_bytes()
 }
 
+fn is_close(figure: Int, charge: Int) -> Bool {
+  figure <= 2 * charge + (64 << 10) and charge <= 2 * figure + (64 << 10)
+}
+
 fn Heap.allocate(edit self, size: Size) -> Address {
   address = @allocator.allocate(size)
   @highest_page = max(@highest_page, (Int(address) + size - 1) / 4096)
@@ -53,7 +57,8 @@ test "the tables keep to their limit after every size class has had the whole he
   set_time_limit(120s)
   with_heap((edit heap) => {
     for size in small_sizes { heap.fill_and_free(size, frames: 16_400, kept: 0) }
-    expect heap.charge() <= 4_263_936
+    charge = heap.charge()
+    expect charge <= 4_263_936 and is_close(heap.allocator.table_bytes(), charge)
     expect heap.allocator.footprint().frames == 0 and heap.highest_page == 16_400
   })
 }
@@ -96,8 +101,10 @@ fn draw_sizes(edit rng: random.Rng) -> List<Size> {
   sizes
 }
 
-// Rule 13. The heap is emptied to be measured, which leaves its tables as they were.
-test "whichever sizes are used and kept, the tables keep to their limit" (seed: Int) {
+// Rules 13 and 14. The heap is emptied to be measured, which leaves its tables as they were.
+test "whichever sizes are used and kept, the tables keep to their limit and their figure" (
+  seed: Int,
+) {
   set_time_limit(120s)
   with_heap((edit heap) => {
     var rng = random.new(seed), live = List<Address>()
@@ -113,7 +120,26 @@ test "whichever sizes are used and kept, the tables keep to their limit" (seed: 
       }
     }
 
+    figure = heap.allocator.table_bytes()
     for address in take live { heap.allocator.free(address) }
-    expect heap.charge() <= 256 * heap.highest_page + (64 << 10)
+    charge = heap.charge()
+    expect charge <= 256 * heap.highest_page + (64 << 10)
+    expect is_close(figure, charge) and heap.allocator.table_bytes() == figure
+  })
+}
+
+// The tables have just grown and no frame is open, so a copy lacks as much room as it can. The
+// original's figure is held more closely than the rule asks, so that a row can't change size
+// unseen.
+test "the figure is close in a copy, and all but exact in the original" {
+  size = each(2048, 4096)
+  with_heap((edit heap) => {
+    for _ in 0..16_385 * 4096 / size { _ = heap.allocate(size) }
+    figure = heap.allocator.table_bytes()
+
+    // The last segment of frames has reserved room for 1,023 more.
+    expect (heap.charge() - 1023 * 4096 - figure).abs() <= 64 << 10
+    heap.swap_for_copy()
+    expect is_close(heap.allocator.table_bytes(), heap.charge())
   })
 }
