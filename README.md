@@ -34,9 +34,9 @@ fn main() {
 | `table_bytes()` | Says about how many bytes the allocator's tables hold, which the footprint leaves out. |
 | `physical_address(address, at = 0)` | Says where a byte is in physical memory now. |
 
-- **You choose when to mesh,** such as when the program is idle, or when the footprint's
-  `physical_bytes()` is twice its `object_bytes`. A pass tries at most `tries_per_frame` pairs for
-  each partly filled frame.
+- **You choose when to mesh,** such as when the footprint's `physical_bytes()` is at least twice its
+  `object_bytes`. Meshing more often can make a program larger, as "When meshing pays" shows. A pass
+  tries at most `tries_per_frame` pairs for each partly filled frame.
 - **Fuller frames don't keep a pass from merging sparse ones.** A frame tries the emptiest frames
   first, and then fuller ones that have room for it, however full. Where a default pass would release
   1,000 frames or more from some sparse frames alone, it releases at least nine tenths as many with
@@ -68,6 +68,31 @@ fn main() {
 
 demo/main.stet is a short program to start from.
 
+## When meshing pays
+A merge releases a frame, but **the merged page keeps its cost in the tables,** which is 100 to 160
+bytes, and its number can't be reused until its last object is freed. Its holes are gone too, so
+later objects need new pages. A merge is never undone.
+
+- **It pays** if the holes would otherwise have stayed empty, as when a heap has shrunk from its
+  peak, and if the merged pages' objects are freed in time. The benchmark under "Speed" is like that.
+- **It costs memory** if new objects would soon have filled the holes, and the old ones stay for
+  good. Then each pass leaves more pages mapped, while the footprint's frames look a little better.
+
+So mesh only while the frames hold at least twice the objects' bytes, and judge the result by
+`footprint().physical_bytes() + table_bytes()`.
+
+bench/pinned is a load of the second kind. In each of 1,000 rounds it allocates 100,000 objects of
+64 bytes, and frees all but a random one in a hundred, which stay for good. This is how it ends.
+
+    stet build bench/pinned/main.stet -o tmp/pinned && tmp/pinned
+
+| When it meshes | Pages | Frames | Tables | The program is charged |
+|-|-|-|-|-|
+| Never | 17,167 | 67 MiB | 3 MiB | 71 MiB |
+| A pass after each round | 656,011 | 62 MiB | 79 MiB | 134 MiB |
+| A step of budget 256 every 100 calls | 398,916 | 64 MiB | 53 MiB | 117 MiB |
+| Those steps, only while the frames hold twice the objects' bytes | 53,077 | 67 MiB | 7 MiB | 75 MiB |
+
 ## Allocating beside a neighbor
 Objects that are freed together leave empty pages, and not holes, if they were in the same pages.
 
@@ -90,12 +115,14 @@ reply = heap.allocate_beside(210, message)
 - **It doesn't search.** The page table leads straight to the frame's vacant slots.
 
 ## Meshing in steps
-A server that can't wait for a whole pass takes a step between requests.
+A server that can't wait for a whole pass takes a step between requests, while the frames hold at
+least twice the objects' bytes.
 
 ```stet
 for request in requests {
   answer(request, edit heap)  // This may make any call.
-  _ = heap.mesh_step(256)
+  footprint = heap.footprint()
+  if footprint.physical_bytes() >= 2 * footprint.object_bytes { _ = heap.mesh_step(256) }
 }
 ```
 
@@ -237,4 +264,5 @@ The conditions for a merge and for a frame's release are proved, and are still c
   six pages for the whole allocator.
 - The chat workload and the benchmark check every message, and test/bench.sh compares the
   benchmark's report with a saved one.
+- test/pinned.sh runs the load in "When meshing pays", and checks its frames, tables and charge.
 - test/pauses.sh meshes a 1 GB heap in steps, and checks its objects and the frames that are left.
