@@ -33,6 +33,9 @@
 14. I can ask what the tables hold, in constant time. The answer is within a factor of two of what
     the program is charged for them, give or take 64 KiB, and leaves out spare memory and an
     unfinished pass.
+15. A call that doesn't name a large object never does work in proportion to its size, apart from
+    the tables' growth and the giving back of memory that README.md describes. The object's own
+    allocation may.
 
 ## Other rules
 - The address space has 2^32 pages, and the largest object is 8 TiB.
