@@ -56,6 +56,8 @@ fn main() {
   that it releases. Up to 8 MiB more may stay spare, counting room that's reserved and not used.
 - **An allocation may pause while the tables grow.** A `free` or a step never grows them, except in
   a copy of an allocator, which starts without the room that the original had reserved.
+- **A large object is cleared as it's allocated,** which takes time in proportion to its size. No
+  call that doesn't name it does such work, apart from growing the tables and giving memory back.
 - **The footprint leaves out** that spare memory, and the tables, which hardly ever shrink. They
   take at most 256 bytes for each page number up to the highest ever used, plus 64 KiB. That counts
   reserved room, and holds whichever sizes were used and whatever is still live. A large object uses
@@ -256,6 +258,7 @@ The conditions for a merge and for a frame's release are proved, and are still c
 - tests/winning_back.tests checks how much a pass releases, from an evenly thinned heap and from
   sparse frames among fuller ones, in generated size classes and mixes.
 - tests/steps.tests checks what steps win back, with and without other calls between them.
+- tests/large_objects.tests checks that a large object adds no work to calls that don't name it.
 - tests/giving_back.tests runs under a memory limit, and shows that the program can use the memory
   that a pass or a `free` has given back.
 - tests/memory_limits.tests and tests/tables.tests check the limits on spare memory and on the

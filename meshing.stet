@@ -74,15 +74,18 @@ pub type Allocator {
   unfinished: Pass? = none,  // This is the pass that the next step carries on.
   objects: Size = 0,
   object_bytes: Size = 0,
-  // The newest object, if nothing has been written to it. Its slot still has an earlier object's
-  // bytes, so it's read as zeros. A write usually comes next, and leaves little to be cleared. It
-  // may have been freed since, but only a new object could reuse its address, and it resets this.
+  // The newest object, if it's small and nothing has been written to it. Its slot still has an
+  // earlier object's bytes, so it's read as zeros. A write usually comes next, and leaves little to
+  // be cleared. It may have been freed since, but only a new object could reuse its address, and it
+  // resets this.
   blank: Address = no_address,
   filled_since_free: Int = 0,  // This counts the frames that `allocate` filled since the last free.
 }
   claim @memory.is_valid()
   claim lists_open_homes(@open, @memory)
   claim @memory.over_limit() <= 0
+  // No large object's clearing is left for a later call.
+  claim not @memory.is_live(@blank) or @memory.size_at(@blank) <= max_small_size
   // An object keeps its address and its contents until it's written to or freed.
   claim every pub method except [write, free] {
     every address: Address {
@@ -147,12 +150,8 @@ pub simd fn Allocator.allocate(edit self, size: Size) -> Address fails AllocateE
 
   // This has no loop, but `simd` lets it use the newer instructions for shifting and counting bits.
   if @blank != no_address { @clear_blank() }
-  address = if size <= max_small_size {
-    @allocate_small(size_class.of(size))
-  } else {
-    @allocate_large(size.ceil_div(page_size))
-  }
-
+  if size > max_small_size { return @allocate_large(size.ceil_div(page_size)) }
+  address = @allocate_small(size_class.of(size))
   proof memory.zero_is_not_live(@memory)
   @objects += 1
   @blank = address
@@ -250,7 +249,7 @@ pub inline fn Allocator.write(edit self, address: Address, bytes: [u8], at: Int 
   object = @find(address)
   if not object.slot_has(at, bytes.size) { return @write_any(address, bytes, at) }
   if address != @blank { return @memory.write_slot(object, at, bytes) }
-  if at != 0 or object.entry.role == :large { return @write_any(address, bytes, at) }
+  if at != 0 { return @write_any(address, bytes, at) }
   @memory.replace_slot(object, bytes)
   @blank = no_address
 }
@@ -454,7 +453,6 @@ fn Allocator.clear_blank(edit self) {
 
   proof memory.zero_is_not_live(@memory)
   object = @memory.find(replace(edit @blank, no_address)) else return
-  if object.entry.role == :large { return @memory.clear(object, 0, @memory.size_of(object)) }
   @memory.clear_slot(object)
 }
 
@@ -526,9 +524,14 @@ fn Allocator.add_frame(edit self, class: SizeClass) -> PageId {
   home
 }
 
+// Clears the object at once, since a later call for another object shouldn't have to wait for that.
 fn Allocator.allocate_large(edit self, page_count: Size) -> Address {
-  proved require page_count >= 1
-  claim if succeeds { @has_added(old self, result, page_count * page_size) }
+  proved require page_count >= 1 and @blank == no_address
+  claim if succeeds {
+    @has_added(old self, result, page_count * page_size)
+      and every at in 0..page_count * page_size { @byte(result, at) == 0 }
+  }
+
   claim @pages_left() > (old self).pages_left() - 2 * page_count
   claim if (old @memory).can_reuse(page_count) {
     succeeds and @pages_left() == (old self).pages_left()
@@ -537,6 +540,8 @@ fn Allocator.allocate_large(edit self, page_count: Size) -> Address {
   claim if fails { @pages_left() < 2 * page_count and identical(self, old self) }
 
   address = @memory.map_large(page_count) else fail AllocateError.out_of_addresses
+  @memory.clear(@memory.find(address) else panic("a new object is live"), 0, page_count * page_size)
+  @objects += 1
   @object_bytes += page_count * page_size
   address
 }

@@ -93,7 +93,7 @@ fn work_beside(large_size: Size, calls: [Call]) -> List<Int> {
 }
 
 // Rule 15. Even one step for each of the larger object's pages would be over the allowance. Both
-// objects end at the same place in a segment of frames, so the segments grow and shrink alike.
+// objects end at the same place in a segment of frames, so the segments grow alike.
 test "a call that doesn't name a large object does the same work whatever its size" (calls: Calls) {
   beside_smaller = work_beside(4 * mib, calls)
   for index, work in work_beside(20 * mib, calls) { expect work <= beside_smaller[index] + 1000 }
