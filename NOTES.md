@@ -18,7 +18,8 @@
 4. A meshing pass tries no more pairs than I allowed, and never makes the footprint larger.
 5. A call with a bad address or range is refused and changes nothing, so it can't reach a neighbor.
 6. Fuller frames don't keep a pass from merging my sparse ones, and a nearly full frame can still
-   take in a sparse one that fits it. README.md gives the numbers.
+   take in a sparse one that fits it. README.md gives the numbers. Its "at least nine tenths" is for
+   the average over seeds, and one pass has been seen to fall to 88%.
 7. Allocating and freeing one size over and over uses no more page numbers than doing it once.
 8. A step does no more than my budget allows, however large the heap is, and steps always bring a
    pass to its end.

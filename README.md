@@ -40,8 +40,9 @@ fn main() {
 - **Fuller frames don't keep a pass from merging sparse ones.** A frame tries the emptiest frames
   first, and then fuller ones that have room for it, however full. Where a default pass would release
   1,000 frames or more from some sparse frames alone, it releases at least nine tenths as many with
-  any number of fuller ones beside them. That's for objects in the random slots that they were given,
-  so each count varies by chance, by a few percent if the frames seldom fit each other.
+  any number of fuller ones beside them, on average over seeds. Objects are in random slots, so one
+  pass may fall short by chance. The worst that has been seen is 88%, or 1,032 frames against 1,177,
+  with frames that seldom fit each other.
 - **Pages have 4,096 bytes.** Objects of up to 2,048 bytes go in 23 size classes. A larger one gets
   whole pages, and isn't meshed.
 - **Use an address as `allocate` returned it,** and reach inside the object with `at`. Any other
@@ -256,7 +257,7 @@ The conditions for a merge and for a frame's release are proved, and are still c
 - tests/neighbors.tests checks where an object goes when it names a neighbor, in meshed pages too,
   and that deleting threads then empties their pages.
 - tests/winning_back.tests checks how much a pass releases, from an evenly thinned heap and from
-  sparse frames among fuller ones, in generated size classes and mixes.
+  sparse frames among fuller ones, in generated size classes and mixes, and over 100 seeds.
 - tests/steps.tests checks what steps win back, with and without other calls between them.
 - tests/large_objects.tests checks that a large object adds no work to calls that don't name it.
 - tests/giving_back.tests runs under a memory limit, and shows that the program can use the memory

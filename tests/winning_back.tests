@@ -91,6 +91,25 @@ test "beside any fuller frames, a pass releases nine tenths of what the sparse o
   expect 10 * beside.mesh().frames_released >= 9 * released
 }
 
+// Returns what a pass releases from 16,300 half-empty frames, with some fuller ones after them.
+fn released_beside(fuller: Size, seed: Int) -> Int {
+  var allocator = Allocator.new(seed)
+  for index, address in List.filled_by((16_300 + fuller) * 12, _ => allocator.allocate(336)) {
+    if index % 12 < if index / 12 < 16_300 { 6 } else { 1 } { allocator.free(address) }
+  }
+
+  allocator.mesh().frames_released
+}
+
+// These frames seldom fit each other, so one pass's count varies the most.
+test "the nine tenths hold for the average over seeds, though one pass may fall short" {
+  set_time_limit(300s)
+  alone = List.filled_by(100, seed => released_beside(0, seed))
+  beside = List.filled_by(100, seed => released_beside(1000, seed))
+  expect alone.sum() == 108_236 and beside.sum() == 109_471
+  expect alone[24] == 1177 and beside[24] == 1032
+}
+
 // The sparse frames alone could release only 3,000.
 test "nearly full frames take in the sparse ones that fit them" {
   var heap = Heap.mixed(each(0..3), 1024, frames(4000, objects: 1), frames(4000, objects: 3))
