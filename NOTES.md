@@ -1,14 +1,7 @@
 # Notes
 
 ## Open questions
-1. Is it right that a meshed page may have no room for a reply, though it has fewer objects than
-   slots? The ticket draws the slot "from those where the page has no object". But other pages of its
-   frame have objects in some of those, and using one would break rule 2. So the slot is drawn from
-   those that are vacant in the whole frame, and if there's none, the object goes where a plain
-   allocation would. That's common after a pass: with 1,000 pages of one 256-byte message each, all
-   of 15,000 replies reach their message's page without a pass, and 78 after one. Moving the page to
-   a frame of its own would make room, but that undoes a merge, and breaks rule 11 unless every frame
-   of the size class is full, so I never do it.
+None.
 
 ## Rules that must always hold
 1. My object keeps its address and its contents until I free it, through any number of merges.

@@ -49,7 +49,8 @@ fn main() {
   address fails with `:not_allocated`, and a range outside the object with `:out_of_bounds`. As with
   malloc, a freed address may be given to a later object, so don't keep one.
 - **Frames come from the program's own memory,** in segments of up to 4 MiB. There's no limit on
-  them, so asking for more than the machine has ends the program, as a huge List would.
+  them, so asking for more than the machine has ends the program, as a huge List would, and doesn't
+  fail with an `AllocateError`. **Check a size that comes from outside** before you allocate it.
 - **A released frame's memory is reused, and goes back to the program a segment at a time.** A pass
   gives it back if that would save more than a sixteenth of what's in use. A `free` or a step gives
   back whatever is over 4 MiB more than all that's in use. That moves frames' bytes together, but
@@ -98,6 +99,7 @@ bench/pinned is a load of the second kind. In each of 1,000 rounds it allocates 
 
 ## Allocating beside a neighbor
 Objects that are freed together leave empty pages, and not holes, if they were in the same pages.
+Naming a neighbor asks for that, but only gets it while the neighbor's page has room.
 
 ```stet
 message = heap.allocate(200)
@@ -111,11 +113,22 @@ reply = heap.allocate_beside(210, message)
   it never takes a new frame when `allocate` wouldn't.
 - **A meshed page has fewer vacant slots,** since it can't use those where another page of its frame
   has an object. A pass leaves many frames full, and then their pages have no room, however few
-  objects each has. So name neighbors before their pages are meshed, where you can.
+  objects each has. A merge is never undone to make room, even if the call takes a new frame.
 - **It's an ordinary object,** all zeros, with its size rounded up and no lasting tie to the neighbor.
 - **If no live object starts at `neighbor`,** the call fails with `:not_allocated`, and changes
   nothing.
 - **It doesn't search.** The page table leads straight to the frame's vacant slots.
+
+**It helps** when the neighbor's page has holes that nothing else takes first. That's so in a heap
+that has thinned out, if most new objects of the size class name a neighbor, and you don't mesh
+until they've been placed. With 1,000 messages of 64 bytes in a page each, all of 63,000 replies
+reach their message's page, and deleting every second thread then releases half of the frames.
+
+**It does next to nothing** in these two cases, which are common in a server.
+- **You mesh as you go.** With a step of budget 256 after each of those replies, only 311 of the
+  63,000 reach their message's page.
+- **The heap is busy.** Other new objects fill the page before the reply comes, even with no
+  meshing. With 20,000 live threads, 0.2 to 1.4% of the replies were seen to reach it.
 
 ## Meshing in steps
 A server that can't wait for a whole pass takes a step between requests, while the frames hold at

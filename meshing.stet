@@ -124,7 +124,8 @@ pub fn Allocator.new(seed: Int = 0) -> Allocator {
   Allocator { memory: Memory.new(), open: OpenFrames.new(), rng: random.new(seed) }
 }
 
-// Returns the address of a new object of at least `size` bytes, which are all zero.
+// Returns the address of a new object of at least `size` bytes, which are all zero. Asking for more
+// than the machine has ends the program, so check a size that comes from outside.
 pub simd fn Allocator.allocate(edit self, size: Size) -> Address fails AllocateError {
   claim if succeeds {
     result != no_address

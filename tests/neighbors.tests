@@ -88,14 +88,21 @@ test "a reply's slot is drawn evenly from its page's vacant ones" {
   expect hits.all(count => count >= 260)
 }
 
-test "deleting threads empties their pages, where plain allocations leave holes" {
-  is_beside = each(true, false)
-  var heap = Allocator.new(), threads = List<List<Address>>()
+// Returns 1,000 threads of one 64-byte message, each of which has a page to itself.
+fn start_threads(edit heap: Allocator) -> List<List<Address>> {
+  var threads = List<List<Address>>()
   for page in allocate_many(edit heap, 64_000, 64).chunks(64) {
     threads.push([page[0]])
     for address in page[1..] { heap.free(address) }
   }
 
+  threads
+}
+
+test "deleting threads empties their pages, where plain allocations leave holes" {
+  is_beside = each(true, false)
+  var heap = Allocator.new()
+  var threads = start_threads(edit heap)
   for _ in 0..63 {
     for edit thread in threads {
       thread.push(if is_beside { heap.allocate_beside(64, thread[0]) } else { heap.allocate(64) })
@@ -109,6 +116,20 @@ test "deleting threads empties their pages, where plain allocations leave holes"
 
   expect heap.footprint().objects == 32_000
   expect heap.footprint().frames == if is_beside { 500 } else { 1000 }
+}
+
+// README.md gives this figure, as a warning.
+test "with a step after each reply, few replies reach their message's page" {
+  var heap = Allocator.new(), reached = 0
+  threads = start_threads(edit heap)
+  for _ in 0..63 {
+    for thread in threads {
+      if page_of(heap.allocate_beside(64, thread[0])) == page_of(thread[0]) { reached += 1 }
+      _ = heap.mesh_step(256)
+    }
+  }
+
+  expect reached == 311
 }
 
 test "a reply and the unwritten object before it are both zeros, and neither needs the other" {
@@ -159,6 +180,14 @@ test "a meshed page takes replies until its frame is full, and overwrites nothin
   for address in kept {
     expect heap.read(address, 1024) == List.filled(1024, u8(page_of(address)))
   }
+}
+
+test "a merge isn't undone to make room for a reply, even if it takes a new frame anyway" {
+  var heap = Allocator.new()
+  _ = allocate_many(edit heap, 4, 2048)
+  for address in [Address(6144), Address(8192)] { heap.free(address) }
+  expect heap.mesh().frames_released == 1
+  expect heap.allocate_beside(2048, Address(4096)) == 14_336 and heap.footprint().frames == 2
 }
 
 test "in a meshed page, a reply's slot is drawn evenly from those that are vacant in the frame" {
