@@ -78,7 +78,7 @@ bytes, and its number can't be reused until its last object is freed. Its holes 
 later objects need new pages. A merge is never undone.
 
 - **It pays** if the holes would otherwise have stayed empty, as when a heap has shrunk from its
-  peak, and if the merged pages' objects are freed in time. The benchmark under "Speed" is like that.
+  peak, and if the merged pages' objects are freed in time. The load under "Speed" is like that.
 - **It costs memory** if new objects would soon have filled the holes, and the old ones stay for
   good. Then each pass leaves more pages mapped, while the footprint's frames look a little better.
 
@@ -237,6 +237,8 @@ again, so its first `stet prove` takes about half a minute, on four cores.
 - After a pass, the memory kept from released frames is under a sixteenth of what's in use, plus
   2 MiB. For a pass in steps, that's if no other call came between them. After any step, or a `free`
   that releases a frame, it's under all that's in use, plus 6 MiB.
+- No large object is left for a later call to clear.
+- `table_bytes()` takes a bounded number of steps, however large the heap is.
 
 **Where the proofs stop**
 - They cover the calls that return or fail. That a call never panics or loops forever is only
@@ -249,8 +251,10 @@ again, so its first `stet prove` takes about half a minute, on four cores.
 - They don't say which vacant slot an object gets, so that it's drawn evenly is only tested.
 - The limits on moved bytes are proved of the allocator's own count, which is what a step reports.
   That the count misses no bytes is only tested.
-- They don't cover time, which is only measured. That undisturbed steps make a whole pass's merges,
-  and the memory that an unfinished pass keeps, are only tested.
+- They don't cover any other call's time, which is only measured. That a large object adds no other
+  work to calls that don't name it, that undisturbed steps make a whole pass's merges, and the
+  memory that an unfinished pass keeps, are only tested.
+- The limit on the tables, and how close `table_bytes()` is to their cost, are only tested.
 - The limits on kept memory leave out the room, under 4 MiB, that the last segment has reserved. What
   the runtime charges the program is only tested.
 - They only limit an object's size to the pages that it needs, so how far a small one is rounded up
