@@ -108,6 +108,19 @@ test "a free grows no table" {
   })
 }
 
+test "a free grows no table after another size class has taken back its class's room" {
+  with_heap((edit heap) => {
+    for _ in 0..2000 { heap.allocate(2048) }
+    while heap.live.size > 400 { heap.free(heap.live.size - 1) }
+    for _ in 0..100 { heap.allocate(1024) }
+
+    // Each of these puts a full frame on its class's list.
+    left = memory_left()
+    for index in reverse 0..200 { heap.free(2 * index) }
+    expect memory_left() == left
+  })
+}
+
 test "steps and the frees between them keep to the limits on spare memory" (
   rounds: [Round; 2],
   extra_budget: u8,
