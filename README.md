@@ -238,7 +238,6 @@ again, so its first `stet prove` takes about half a minute, on four cores.
   2 MiB. For a pass in steps, that's if no other call came between them. After any step, or a `free`
   that releases a frame, it's under all that's in use, plus 6 MiB.
 - No large object is left for a later call to clear.
-- `table_bytes()` takes a bounded number of steps, however large the heap is.
 
 **Where the proofs stop**
 - They cover the calls that return or fail. That a call never panics or loops forever is only
@@ -251,10 +250,10 @@ again, so its first `stet prove` takes about half a minute, on four cores.
 - They don't say which vacant slot an object gets, so that it's drawn evenly is only tested.
 - The limits on moved bytes are proved of the allocator's own count, which is what a step reports.
   That the count misses no bytes is only tested.
-- They don't cover any other call's time, which is only measured. That a large object adds no other
-  work to calls that don't name it, that undisturbed steps make a whole pass's merges, and the
-  memory that an unfinished pass keeps, are only tested.
-- The limit on the tables, and how close `table_bytes()` is to their cost, are only tested.
+- They don't cover time, which is only measured. That a large object adds no other work to calls
+  that don't name it, that undisturbed steps make a whole pass's merges, and the memory that an
+  unfinished pass keeps, are only tested.
+- The limit on the tables, and all that's said of `table_bytes()`, are only tested.
 - The limits on kept memory leave out the room, under 4 MiB, that the last segment has reserved. What
   the runtime charges the program is only tested.
 - They only limit an object's size to the pages that it needs, so how far a small one is rounded up

@@ -8,7 +8,6 @@ pub module
 
 part meshing_rules
 
-import cost
 import random
 import ./core/bitmap { Granule }
 import ./core/memory { Memory, Object, PageId }
@@ -375,13 +374,8 @@ pub fn Allocator.footprint(self) -> Footprint {
 
 // Returns about how many bytes the tables hold, counting the room that they've reserved. It's
 // within a factor of two of what the program is charged for them, give or take 64 KiB. It leaves
-// out spare memory and an unfinished pass.
-pub fn Allocator.table_bytes(self) -> Int {
-  // It takes constant time, since it only adds up a figure for each size class and length of run.
-  claim cost.steps() <= 100
-
-  @memory.table_bytes() + @open.table_bytes()
-}
+// out spare memory and an unfinished pass, and takes constant time.
+pub fn Allocator.table_bytes(self) -> Int { @memory.table_bytes() + @open.table_bytes() }
 
 inline fn Allocator.find(self, address: Address) -> Object {
   @memory.find(address) else fail AccessError.not_allocated

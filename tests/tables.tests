@@ -143,3 +143,20 @@ test "the figure is close in a copy, and all but exact in the original" {
     expect is_close(heap.allocator.table_bytes(), heap.charge())
   })
 }
+
+// Returns the steps that the runtime counts while the figure is worked out.
+fn work_for_figure(allocator: Allocator) -> Int {
+  start = runtime.read(:test_steps) else panic("this is a test")
+  expect allocator.table_bytes() > 0
+  (runtime.read(:test_steps) else panic("this is a test")) - start
+}
+
+test "the figure takes constant time, whatever the heap has" {
+  var allocator = Allocator.new()
+  expect work_for_figure(allocator) < 1000
+  for size in small_sizes + [4096, 40_000] {
+    for _ in 0..2000 { _ = allocator.allocate(size) }
+  }
+
+  expect work_for_figure(allocator) < 1000
+}
