@@ -47,7 +47,8 @@ fn main() {
   whole pages, and isn't meshed.
 - **Use an address as `allocate` returned it,** and reach inside the object with `at`. Any other
   address fails with `:not_allocated`, and a range outside the object with `:out_of_bounds`. As with
-  malloc, a freed address may be given to a later object, so don't keep one.
+  malloc, a freed address may be given to the very next object, which a second `free` would then
+  end, so don't keep one.
 - **Frames come from the program's own memory,** in segments of up to 4 MiB. There's no limit on
   them, so asking for more than the machine has ends the program, as a huge List would, and doesn't
   fail with an `AllocateError`. **Check a size that comes from outside** before you allocate it.

@@ -92,7 +92,7 @@ fn work_beside(large_size: Size, calls: [Call]) -> List<Int> {
   })
 }
 
-// Rule 15. Even one step for each of the larger object's pages would be over the allowance. Both
+// Rule 13. Even one step for each of the larger object's pages would be over the allowance. Both
 // objects end at the same place in a segment of frames, so the segments grow alike.
 test "a call that doesn't name a large object does the same work whatever its size" (calls: Calls) {
   beside_smaller = work_beside(4 * mib, calls)

@@ -128,7 +128,7 @@ fn Pair.mesh(edit self, tries_per_frame: Size) {
   @merges += report.frames_released
 }
 
-// Rule 8: so does a step, within its budget.
+// Rule 4: so does a step, within its budget.
 fn Pair.mesh_step(edit self, budget: Size, tries_per_frame: Size) {
   before = @heap.footprint()
   meshing.StepReport { pairs_tried, frames_released, bytes_copied, bytes_moved, is_finished } =

@@ -174,7 +174,7 @@ test "a meshed page takes replies until its frame is full, and overwrites nothin
 
   expect heap.footprint() == Footprint { objects: 4, object_bytes: 4096, pages: 2, frames: 1 }
 
-  // Rule 11: it takes a new frame only if no other is open.
+  // Rule 9: it takes a new frame only if no other is open.
   if each(false, true) { _ = heap.allocate(1024) }
   expect page_of(expect_plain(edit heap, 1024, neighbor)) == 3 and heap.footprint().frames == 2
   for address in kept {

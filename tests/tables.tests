@@ -101,7 +101,7 @@ fn draw_sizes(edit rng: random.Rng) -> List<Size> {
   sizes
 }
 
-// Rules 13 and 14. The heap is emptied to be measured, which leaves its tables as they were.
+// Rules 11 and 12. The heap is emptied to be measured, which leaves its tables as they were.
 test "whichever sizes are used and kept, the tables keep to their limit and their figure" (
   seed: Int,
 ) {
