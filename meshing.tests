@@ -97,6 +97,66 @@ test "a large object spans pages whose frames needn't be side by side" {
   expect heap.footprint() == Footprint { objects: 3, object_bytes: 3 * 4096, pages: 3, frames: 3 }
 }
 
+test "a large object's page numbers go to a larger one that fits its run" {
+  var heap = Allocator.new()
+  first = heap.allocate(12_288)
+  expect first == 4096
+  for past in [16_384, 20_480] { expect heap.size_of(Address(past)) fails :not_allocated }
+
+  heap.free(first)
+  second = heap.allocate(16_384)
+  expect second == 4096
+  heap.write(second, "end", at: 16_381)
+  expect heap.read(second, 16_384) == concat([List.filled(16_381, u8(0)), "end"])
+  expect heap.footprint() == Footprint { objects: 1, object_bytes: 16_384, pages: 4, frames: 4 }
+  expect heap.allocate(4096) == 20_480
+}
+
+test "a large object keeps its bytes at the address of a small one that was never written to" {
+  var heap = Allocator.new()
+  for _ in 0..2 { heap.write(heap.allocate(2048), List.filled(2048, u8(255))) }
+  heap.free(Address(4096))
+  unwritten = heap.allocate(2048)
+  expect unwritten == 4096
+  heap.free(Address(6144))
+  heap.free(unwritten)
+
+  large = heap.allocate(4096)
+  expect large == 4096
+  heap.write(large, "hello", at: 10)
+  _ = heap.allocate(16)
+  var expected = List.filled(4096, u8(0))
+  expected[10..15].copy_from("hello")
+  expect heap.read(large, 4096) == expected
+}
+
+test "an empty range may start at an object's end, and no later" {
+  var heap = Allocator.new()
+  (asked, size) = each((100, 112), (5000, 8192))
+  address = heap.allocate(asked)
+  expect heap.size_of(address) == size
+  expect heap.read(address, 0, at: size).is_empty()
+  expect heap.write(address, "", at: size) succeeds
+  expect heap.write(address, "", at: size + 1) fails :out_of_bounds
+  expect heap.read(address, size) == List.filled(size, u8(0))
+}
+
+test "a copy of an allocator shares nothing with the original" {
+  var heap = Allocator.new()
+  for _ in 0..4 { heap.write(heap.allocate(2048), "old") }
+  for address in [6144, 8192] { heap.free(Address(address)) }
+
+  var duplicate = copy heap
+  expect duplicate.mesh().frames_released == 1
+  duplicate.write(Address(4096), "new")
+  duplicate.free(Address(10_240))
+  expect duplicate.footprint() == Footprint { objects: 1, object_bytes: 2048, pages: 1, frames: 1 }
+  expect duplicate.read(Address(4096), 3).utf8() == "new"
+
+  expect heap.footprint() == Footprint { objects: 2, object_bytes: 4096, pages: 2, frames: 2 }
+  for address in [4096, 10_240] { expect heap.read(Address(address), 3).utf8() == "old" }
+}
+
 test "a steady turnover of objects needs no more addresses" {
   var heap = Allocator.new(), pages = Set<u64>()
   for size in [16, 2048, 4096, 9000, 16_384] {

@@ -31,4 +31,11 @@ echo "$report" | awk '
 report=$("$PROGRAM" --messages 100000 --tries 0)
 test "$(echo "$report" | grep -c ' 0% ')" = 4
 
+# Steps with a budget of 0 leave the table as it was, apart from its last column, which has the times.
+weeks() { awk '$NF == "ms" { $(NF - 1) = ""; print }'; }
+report=$("$PROGRAM" --messages 100000 --budget 0)
+echo "$report" | grep -q '^1,000 steps finished 0 passes'
+test "$(echo "$report" | weeks)" = "$("$PROGRAM" --messages 100000 | weeks)"
+test "$(echo "$report" | weeks | awk '{ printf "%s ", $2 }')" = "477 851 914 834 "
+
 "$PROGRAM" --messages 0 | grep -q '^0 allocations and 0 frees'

@@ -58,6 +58,20 @@ test "a large neighbor's page takes nothing, whatever the size" {
   expect heap.allocate_beside(1 << 56, large) fails :out_of_addresses
 }
 
+test "the footprint counts each object once, whichever way it was created" {
+  var heap = Allocator.new()
+  first = heap.allocate(0)
+  large = heap.allocate_beside(2049, first)
+  beside_first = heap.allocate_beside(0, first)
+  beside_large = heap.allocate_beside(17, large)
+  expect [first, large, beside_first, beside_large].map(page_of) == [1, 2, 1, 3]
+  expect heap.allocate_beside(1 << 50, first) fails :out_of_addresses
+  expect heap.footprint() == Footprint { objects: 4, object_bytes: 4160, pages: 3, frames: 3 }
+
+  for address in [first, large] { heap.free(address) }
+  expect heap.footprint() == Footprint { objects: 2, object_bytes: 48, pages: 2, frames: 2 }
+}
+
 test "a neighbor that isn't live is refused, and later objects go where they would have" {
   var heap = Allocator.new()
   live = heap.allocate(256)

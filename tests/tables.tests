@@ -1,6 +1,6 @@
 // Checks the tables against what the runtime charges the program, which includes the room that they
 // have reserved. This sees only what a user of the package does.
-import meshing { Address, Allocator }
+import meshing { Address, Allocator, Footprint }
 import random
 import runtime
 import tasks
@@ -142,6 +142,18 @@ test "the figure is close in a copy, and all but exact in the original" {
     heap.swap_for_copy()
     expect is_close(heap.allocator.table_bytes(), heap.charge())
   })
+}
+
+test "the figure stays at its peak when the frames' memory has been given back" {
+  var allocator = Allocator.new()
+  expect allocator.table_bytes() == 3968
+  addresses = List.filled_by(2000, _ => allocator.allocate(2048))
+  expect allocator.table_bytes() == 134_464
+
+  for address in addresses { allocator.free(address) }
+  _ = allocator.mesh()
+  expect allocator.footprint() == Footprint { objects: 0, object_bytes: 0, pages: 0, frames: 0 }
+  expect allocator.table_bytes() == 134_464
 }
 
 // Returns the steps that the runtime counts while the figure is worked out.
