@@ -4,7 +4,7 @@
 // One of a frame's pages is its home, and any others are guests. New objects get addresses in the
 // home unless the caller asks for a guest, so that the guests empty over time. The home also keeps
 // what's known about the frame's slots, so the usual call looks at one page and nothing else.
-part memory_rules, memory_contents
+part memory_pages, memory_large, memory_rules, memory_contents
 
 import ./bitmap { Bitmap, Granule }
 import ./room
@@ -125,14 +125,6 @@ pub fn Memory.table_bytes(self) -> Int {
     + room.rows_for(@homes.size) * frame_row_size
     + @runs.table_bytes()
 }
-
-pub fn Memory.frame_of(self, page: PageId) -> FrameId { @link(page).frame }
-
-pub fn Memory.home(self, frame: FrameId) -> PageId {
-  @homes[frame] else panic("a frame in use has a page")
-}
-
-pub fn Memory.role(self, page: PageId) -> Role { @entries[page].role }
 
 // Returns the slots of a home's frame that no page is using.
 pub inline fn Memory.vacant(self, home: PageId) -> Bitmap {
@@ -377,84 +369,6 @@ fn Memory.unmap_guest(edit self, page: PageId) {
   proof contents_are_kept(old self, self)
 }
 
-// Creates an object in consecutive pages, each with a frame to itself, whose bytes may be anything.
-// Returns none if the page numbers are used up.
-pub fn Memory.map_large(edit self, page_count: Size) -> Address? {
-  proved require @is_valid() and page_count >= 1
-  claim @is_valid() and @stays_open(old self)
-  claim if result is some(address) {
-    @has_added(old self, address) and @size_at(address) == page_count * page_size
-  } else {
-    @keeps_all(old self)
-  }
-
-  claim @empties_no_page(old self)
-  claim @over_limit() <= (old self).over_limit()
-  claim @pages_left() > (old self).pages_left() - 2 * page_count
-  claim if (old self).can_reuse(page_count) {
-    result is not none and @pages_left() == (old self).pages_left()
-  }
-
-  claim if result is none {
-    (old self).pages_left() < 2 * page_count and identical(self, old self)
-  }
-
-  first = try @reserve_run(page_count)
-  spec before = self
-  for number in Int(first)..Int(first) + page_count {
-    invariant @frames_are_valid() and @roles_are_valid() and @keeps_bytes(before)
-    invariant identical(@slots, before.slots) and identical(@runs, before.runs)
-    invariant @over_limit() <= before.over_limit()
-    invariant every page: Int {
-      if Int(first) <= page < number {
-        @is_large(page) and @first_at(page) == Int(first)
-      } else {
-        @keeps_page(before, page) and @entry_at(page) == before.entry_at(page)
-      }
-    }
-
-    @map(PageId(number), page_size, 0, :large, proof_only(Int(first)))
-  }
-
-  @link(first).page_count = u32(page_count)
-  @slots[Int(first)].objects.add(0)
-  proof contents_are_kept(old self, self)
-  Address(Int(first) * page_size)
-}
-
-pub fn Memory.unmap_large(edit self, object: Object) {
-  proved require @is_valid() and @is_current(object) and object.entry.role == :large
-  claim @is_valid() and @stays_open(old self)
-  claim @has_removed(old self, object.address)
-  claim @empties_no_page(old self)
-  claim @is_trimmed(@frames_held() + spare_allowance)
-  claim @over_limit() <= 0 and ((old self).over_limit() > 0 or @has_paid_for_moves(old self))
-  claim @can_reuse((old self).size_at(object.address) / page_size)
-
-  first = object.page()
-  page_count = @link(first).page_count
-  spec before = self
-  for number in Int(first)..Int(first) + page_count {
-    invariant @frames_are_valid() and @roles_are_valid() and @slots_are_valid()
-    invariant identical(@runs, before.runs) and @keeps_bytes(before) and @has_only_released(before)
-    invariant every page: Int {
-      if Int(first) <= page < number {
-        not @is_mapped(page)
-      } else {
-        @keeps_page(before, page)
-          and @entry_at(page) == before.entry_at(page)
-          and @slots.get(page) == before.slots.get(page)
-      }
-    }
-
-    @unmap(PageId(number))
-  }
-
-  @runs.release(u32(Int(first)), page_count)
-  proof contents_are_kept(old self, self)
-  @limit_spare()
-}
-
 // Copies one frame's objects into another at the same offsets, points its pages there, and releases
 // it. The last of those pages becomes the target's home. Returns the number of bytes copied.
 pub fn Memory.merge(edit self, source: FrameId, target: FrameId) -> Int {
@@ -659,16 +573,6 @@ fn Memory.point_pages(edit self, frame: Size, block: Block) {
   }
 }
 
-// Returns the physical address of the byte that's `at` bytes into an object.
-pub fn Memory.translate(self, object: Object, at: Size) -> Int {
-  require at < @size_of(object)
-  proved require @is_valid() and @is_current(object)
-  claim result == @physical(object.address, at)
-
-  address = object.address + Address(at)
-  Int(@frame_of(PageId(page_number(address)))) * page_size + page_offset(address)
-}
-
 // Returns a range of an object's bytes, which has to pass `slot_has`. It asks for all the bytes at
 // once, where a copy would ask for a few at a time.
 pub inline fn Memory.fetch(self, object: Object, at: Int, size: Int) -> [u8] {
@@ -855,146 +759,6 @@ fn page_number(address: Address) -> Int { Int(u64(address) / page_size) }
 fn page_offset(address: Address) -> Int { Int(u64(address) % page_size) }
 
 fn granule_of(address: Address) -> Granule { page_offset(address) / granule_size }
-
-fn Memory.link(self, page: PageId) -> edit Link {
-  @links[Int(page)] else panic("the page is mapped")
-}
-
-fn Memory.home_entry(self, frame: FrameId) -> Entry { @entries[@home(frame)] }
-
-// Returns the first of some consecutive pages that aren't in use.
-fn Memory.reserve_run(edit self, count: Size) -> PageId? {
-  proved require @is_valid() and count >= 1
-  claim @is_valid() and identical(@storage, old @storage) and identical(@homes, old @homes)
-  claim every page: Int {
-    @keeps_page(old self, page)
-      and @entry_at(page) == (old self).entry_at(page)
-      and every granule: Granule {
-        @has_object(page, granule) == (old self).has_object(page, granule)
-          and @is_usable(page, granule) == (old self).is_usable(page, granule)
-      }
-  }
-
-  claim @keeps_all(old self)
-
-  claim if result is some(first) {
-    @runs.reserved(Int(first)) == count
-      and Int(first) + count <= @entries.size
-      and Int(first) >= 1
-      and every page in Int(first)..Int(first) + count { not @is_mapped(page) }
-  }
-
-  claim @pages_left() > (old self).pages_left() - 2 * count
-  claim if (old self).can_reuse(count) {
-    result is not none and @pages_left() == (old self).pages_left()
-  }
-
-  claim if result is none {
-    (old self).pages_left() < 2 * count and identical(self, old self)
-  }
-
-  first = try @runs.reserve(count)
-  proof runs.runs_are_apart(@runs)
-  end = Int(first) + count
-  room.grow_to(edit @entries, end, unmapped_entry)
-  room.grow_to(edit @slots, end, Slots {})
-  room.grow_to(edit @links, end, none)
-  proof contents_are_kept(old self, self)
-  PageId(first)
-}
-
-// Maps a reserved page to a new frame, whose bytes may be anything.
-fn Memory.map(
-  edit self,
-  page: PageId,
-  slot_size: u16,
-  class: SizeClass,
-  role: Role,
-  first: ProofOnly<Int>,
-) {
-  proved require @frames_are_valid() and not @is_mapped(Int(page))
-  claim @frames_are_valid() and @keeps_bytes(old self)
-  claim identical(@slots, old @slots) and identical(@runs, old @runs)
-  claim @over_limit() <= (old self).over_limit()
-  claim @is_mapped(Int(page)) and @first_at(Int(page)) == first and @count_at(Int(page)) == 1
-  claim @entry_at(Int(page)) == Entry { block: @entry_at(Int(page)).block, slot_size, class, role }
-  claim every other: Int {
-    if other != Int(page) {
-      @keeps_page(old self, other)
-        and @entry_at(other) == (old self).entry_at(other)
-        and @frame_at(other) != @frame_at(Int(page))
-    }
-  }
-
-  claim every frame: Int {
-    @home_at(frame)
-      == if frame == @frame_at(Int(page)) { Int(page) } else { (old self).home_at(frame) }
-  }
-
-  frame = @spare_frames.pop() else {
-    room.grow_to(edit @homes, @homes.size + 1, none)
-    room.reserve(edit @spare_frames, @homes.size)  // A release then never has to grow the list.
-    FrameId(@homes.size - 1)
-  }
-
-  @homes[frame] = page
-  @entries[page] = Entry { block: @storage.acquire(u32(Int(frame))), slot_size, class, role }
-  @links[Int(page)] = Link { frame, first }
-  @mapped_pages += 1
-}
-
-fn Memory.unmap(edit self, page: PageId) {
-  proved require @frames_are_valid()
-  claim @frames_are_valid() and @keeps_bytes(old self) and identical(@runs, old @runs)
-  claim @has_only_released(old self)
-  claim @entries == (old @entries).with_item_at(Int(page), unmapped_entry)
-  claim @slots == (old @slots).with_item_at(Int(page), Slots {})
-  claim not @is_mapped(Int(page))
-    and every other: Int { other == Int(page) or @keeps_page(old self, other) }
-  claim every frame: Int {
-    was = (old self).home_at(frame)
-    @home_at(frame) == if was == Int(page) { next_in(old @links, Int(page)) } else { was }
-  }
-
-  claim @frames_held() == (old self).frames_held()
-    or (old self).home_at((old self).frame_at(Int(page))) == Int(page)
-
-  link = @links[Int(page)].take() else panic("the page is mapped")
-  entry = replace(edit @entries[page], unmapped_entry)
-  @slots[Int(page)] = Slots {}
-  @mapped_pages -= 1
-
-  var previous = @home(link.frame)
-  if previous == page {
-    @homes[link.frame] = link.next
-    if link.next is none { @release(link.frame, entry.block) }
-    return
-  }
-
-  // Each of a frame's pages has an object, so this list has at most 256 of them.
-  while @link(previous).next != page {
-    invariant @frame_at(Int(previous)) == Int(link.frame)
-
-    previous = @link(previous).next else panic("a page is in its frame's list")
-  }
-
-  @link(previous).next = link.next
-}
-
-fn Memory.release(edit self, frame: FrameId, block: Block) {
-  require @homes[frame] is none
-
-  // A frame is released only when nothing maps to it.
-  proved require every page: Int { @frame_at(page) != Int(frame) }
-  proved require @storage.blocks.get(Int(frame)) == block
-  claim identical(self, Memory { ..old self, spare_frames: @spare_frames, storage: @storage })
-  claim @spare_frames == old @spare_frames + [frame] and @storage.keeps_bytes(old @storage)
-  claim identical(@storage.blocks, (old @storage.blocks).without(Int(frame)))
-  claim @has_only_released(old self)
-
-  @spare_frames.push(frame)
-  @storage.release(block)
-}
 
 // Drops just the blocks that are over the limit. A release adds a spare block and lowers the limit
 // by one, so it pays for two moves at most.
