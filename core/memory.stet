@@ -4,7 +4,13 @@
 // One of a frame's pages is its home, and any others are guests. New objects get addresses in the
 // home unless the caller asks for a guest, so that the guests empty over time. The home also keeps
 // what's known about the frame's slots, so the usual call looks at one page and nothing else.
-part memory_pages, memory_large, memory_slots, memory_rules, memory_contents
+part memory_pages
+part memory_large
+part memory_slots
+part memory_merging
+part memory_spare
+part memory_rules
+part memory_contents
 
 import ./bitmap { Bitmap, Granule }
 import ./room
@@ -17,10 +23,6 @@ pub type Address = distinct u64
 
 pub type FrameId = index of Memory.homes
 pub type PageId = index of Memory.entries
-
-// Freeing may leave this many more spare blocks than frames, so that a small heap that fills and
-// empties isn't trimmed each time.
-const spare_allowance = 1024
 
 const cache_line_size = 64
 
@@ -114,12 +116,6 @@ pub fn Memory.frame_count(self) -> Size {
   @homes.size - @spare_frames.size
 }
 
-// Counts the blocks that are kept from released frames.
-pub fn Memory.spare_count(self) -> Size { @storage.spare_count() }
-
-// Counts all the bytes that have ever been moved to give memory back.
-pub fn Memory.bytes_moved(self) -> Int { @storage.bytes_moved }
-
 pub fn Memory.table_bytes(self) -> Int {
   room.rows_for(@entries.size) * page_row_size
     + room.rows_for(@homes.size) * frame_row_size
@@ -168,210 +164,6 @@ pub fn Memory.size_of(self, object: Object) -> Size {
 
   if object.entry.role != :large { return object.entry.slot_size }
   Int(@link(object.page()).page_count) * page_size
-}
-
-// Copies one frame's objects into another at the same offsets, points its pages there, and releases
-// it. The last of those pages becomes the target's home. Returns the number of bytes copied.
-pub fn Memory.merge(edit self, source: FrameId, target: FrameId) -> Int {
-  // These are tested on every merge, so a mistake in the search can't overwrite an object.
-  require source != target, @home_entry(source).slot_size == @home_entry(target).slot_size
-  require not @occupied(source).overlaps(@occupied(target))
-  proved require @is_valid() and @can_merge(Int(source), Int(target))
-  claim @is_valid() and @keeps_all(old self) and @empties_no_page(old self)
-  claim @has_merged(old self, Int(source), Int(target)) and @has_only_released(old self)
-  claim @home_at(Int(target)) == (old self).home_at(Int(source))
-    or (old self).open_class(@home_at(Int(target))) < 0
-
-  from = @home_entry(source)
-  to = @home_entry(target)
-  moved = @occupied(source)
-  vacant = @vacant(@home(target)).without(moved)
-  prove every granule: Granule { moved.has(granule) == @is_taken(Int(source), granule) }
-  prove every granule: Granule { not (moved.has(granule) and @is_taken(Int(target), granule)) }
-  @copy_slots(source, target, moved)
-  spec copied = @storage
-
-  @make_guest(@home(source))
-  @make_guest(@home(target))
-  @move_pages(source, target, to.block)
-  @make_home(@home(target), vacant)
-  @release(source, from.block)
-  prove @frames_are_valid()
-  prove @is_merge_of(old self, Int(source), Int(target))
-  proof merge_is_valid(old self, self, Int(source), Int(target))
-  proof merge_keeps_all(old self, copied, self, Int(source), Int(target), moved)
-  moved.count() * from.slot_size
-}
-
-fn Memory.make_guest(edit self, page: PageId) {
-  claim @has_new_role(old self, Int(page)) and @entry_at(Int(page)).role == :guest
-  claim every granule: Granule { not @is_usable(Int(page), granule) }
-
-  @entries[page].role = :guest
-  @slots[Int(page)].usable = Bitmap.empty()
-}
-
-fn Memory.make_home(edit self, page: PageId, vacant: Bitmap) {
-  claim @has_new_role(old self, Int(page)) and @is_home(Int(page))
-  claim every granule: Granule {
-    @is_usable(Int(page), granule) == (vacant.has(granule) or @has_object(Int(page), granule))
-  }
-
-  @entries[page].role = if vacant.is_empty() { :full_home } else { :open_home }
-  @slots[Int(page)].usable = vacant.union(@slots[Int(page)].objects)
-}
-
-fn Memory.copy_slots(edit self, source: FrameId, target: FrameId, slots: Bitmap) {
-  proved require @is_valid() and source != target
-  proved require @frame_class(Int(source)) >= 0 and @frame_class(Int(target)) >= 0
-  proved require every granule: Granule {
-    if slots.has(granule) { @is_taken(Int(source), granule) }
-  }
-
-  claim identical(self, Memory { ..old self, storage: @storage })
-  claim has_copied_slots(
-    @storage,
-    old @storage,
-    Int(source),
-    Int(target),
-    @entry_at(@home_at(Int(source))).class,
-    slots,
-  )
-
-  from = @home_entry(source)
-  to = @home_entry(target)
-  proof size_class.slots_are_apart(from.class)
-  proof storage.blocks_are_apart(@storage, Int(source), Int(target))
-  prove from == @entry_at(@home_at(Int(source)))
-    and from.slot_size == size_class.slot_size(from.class)
-  prove @storage.blocks.get(Int(source)) == from.block
-    and @storage.blocks.get(Int(target)) == to.block
-  prove every frame: Int {
-    frame == Int(target) or @storage.blocks.get(frame) != to.block
-  } by {
-    storage.blocks_are_apart(@storage, Int(target), frame)
-  }
-
-  var uncopied = copy slots
-  while uncopied.pop() is some(granule) {
-    invariant identical(self, Memory { ..old self, storage: @storage })
-    invariant has_copied_slots(
-      @storage,
-      old @storage,
-      Int(source),
-      Int(target),
-      from.class,
-      slots.without(uncopied),
-    )
-    invariant every granule: Granule {
-      if uncopied.has(granule) { slots.has(granule) }
-    }
-
-    decreases uncopied.weight()
-
-    @storage.copy_range(from.block, to.block, granule * granule_size, from.slot_size)
-  }
-}
-
-// Moves each of one frame's pages to the front of another's list, and points it at that one's
-// block.
-fn Memory.move_pages(edit self, source: FrameId, target: FrameId, block: Block) {
-  proved require lists_are_valid(@links, @homes) and @entries.size == @links.size
-  proved require source != target and @home_at(Int(source)) >= 0 and @home_at(Int(target)) >= 0
-  claim @has_moved_pages(old self, Int(source), Int(target), block)
-  claim @home_at(Int(source)) < 0 and (old self).frame_at(@home_at(Int(target))) == Int(source)
-
-  while @homes[source] is some(page) {
-    invariant @has_moved_pages(old self, Int(source), Int(target), block)
-    invariant @home_at(Int(source)) >= 0
-      or (old self).frame_at(@home_at(Int(target))) == Int(source)
-
-    spec before = self
-    spec rank = rank_in(@links, @home_at(Int(target))) + 1
-    edit link = @links[Int(page)] else panic("a frame lists only mapped pages")
-    @homes[source] = link.next
-    link.frame = target
-    link.next = replace(edit @homes[target], page)
-    link.rank = proof_only(Rank { value: rank })
-    @entries[page].block = block
-    prove every other: Int {
-      if other == Int(page) {
-        @frame_at(other) == Int(target)
-          and rank_in(@links, other) == rank
-          and next_in(@links, other) == before.home_at(Int(target))
-      } else {
-        @frame_at(other) == before.frame_at(other)
-          and rank_in(@links, other) == rank_in(before.links, other)
-          and next_in(@links, other) == next_in(before.links, other)
-      }
-    }
-
-    prove every frame: Int {
-      @home_at(frame)
-        == if frame == Int(source) {
-          next_in(before.links, Int(page))
-        } else if frame == Int(target) {
-          Int(page)
-        } else {
-          before.home_at(frame)
-        }
-    }
-
-    prove lists_are_valid(@links, @homes)
-  }
-}
-
-// Returns how many spare blocks are worth dropping, or 0 if that's no more than `allowed`.
-pub fn Memory.excess(self, allowed: Size) -> Size { @storage.excess(allowed) }
-
-// Gives back the room that dropped blocks have left, unless that would take a long copy.
-pub fn Memory.shrink_to_fit(edit self) {
-  proved require @is_valid()
-  claim @is_valid() and @has_tables_of(old self) and @keeps_all(old self)
-  claim @stays_open(old self) and @empties_no_page(old self)
-  claim @frames_held() == (old self).frames_held()
-  claim @spare_count() == (old self).spare_count()
-  claim 0 <= @bytes_moved() - (old self).bytes_moved() <= 2 << 20
-
-  @storage.shrink_to_fit()
-}
-
-// Leaves one spare block fewer, which may move one frame's bytes.
-pub fn Memory.drop_block(edit self) {
-  proved require @is_valid() and @spare_count() > 0
-  claim @is_valid() and @has_tables_of(old self) and @keeps_all(old self)
-  claim @stays_open(old self) and @empties_no_page(old self)
-  claim @frames_held() == (old self).frames_held()
-  claim @spare_count() == (old self).spare_count() - 1
-  claim 0 <= @bytes_moved() - (old self).bytes_moved() <= page_size
-
-  if @storage.drop_block() is some(move) { @point_pages(move.owner, move.block) }
-  proof contents_are_kept(old self, self)
-}
-
-// Points all of a frame's pages at the block that its bytes have moved to.
-fn Memory.point_pages(edit self, frame: Size, block: Block) {
-  proved require lists_are_valid(@links, @homes) and @entries.size == @links.size
-  claim identical(self, Memory { ..old self, entries: @entries })
-    and @entries.size == old @entries.size
-  claim every page: Int {
-    was = (old self).entry_at(page)
-    @entry_at(page) == if @frame_at(page) == frame { Entry { ..was, block } } else { was }
-  }
-
-  var next = @homes[frame]
-  while next is some(page) {
-    invariant if next is some(page) { @frame_at(Int(page)) == frame }
-    invariant every other: Int {
-      was = (old self).entry_at(other)
-      is_left = next is some(page) and rank_in(@links, other) <= rank_in(@links, Int(page))
-      @entry_at(other)
-        == if @frame_at(other) == frame and not is_left { Entry { ..was, block } } else { was }
-    }
-
-    @entries[page].block = block
-    next = (@links[Int(page)] else panic("a frame lists only mapped pages")).next
-  }
 }
 
 // Returns a range of an object's bytes, which has to pass `slot_has`. It asks for all the bytes at
@@ -560,27 +352,3 @@ fn page_number(address: Address) -> Int { Int(u64(address) / page_size) }
 fn page_offset(address: Address) -> Int { Int(u64(address) % page_size) }
 
 fn granule_of(address: Address) -> Granule { page_offset(address) / granule_size }
-
-// Drops just the blocks that are over the limit. A release adds a spare block and lowers the limit
-// by one, so it pays for two moves at most.
-pub fn Memory.limit_spare(edit self) {
-  proved require @is_valid()
-  claim @is_valid() and @has_tables_of(old self) and @keeps_all(old self)
-  claim @stays_open(old self) and @empties_no_page(old self)
-  claim @frames_held() == (old self).frames_held()
-  claim @is_trimmed(@frames_held() + spare_allowance) and @over_limit() <= 0
-  claim 0
-    <= @bytes_moved() - (old self).bytes_moved()
-    <= max((old self).over_limit(), 0) * page_size
-
-  while @spare_count() > @frame_count() + spare_allowance {
-    invariant 0
-      <= @bytes_moved() - (old self).bytes_moved()
-      <= ((old self).over_limit() - @over_limit()) * page_size
-    decreases @spare_count()
-
-    @drop_block()
-  }
-
-  proof spare_is_counted(self)
-}
