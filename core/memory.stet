@@ -1,16 +1,18 @@
 // The simulated machine: physical frames, a page table that maps virtual pages to them, and a
-// record of where the objects are. The caller chooses the slots.
+// record of where the objects are. This file has the types, and finds an object by its address.
 //
 // One of a frame's pages is its home, and any others are guests. New objects get addresses in the
 // home unless the caller asks for a guest, so that the guests empty over time. The home also keeps
 // what's known about the frame's slots, so the usual call looks at one page and nothing else.
-part memory_pages
-part memory_large
-part memory_slots
-part memory_merging
-part memory_spare
-part memory_rules
-part memory_contents
+part memory_pages     // The page table
+part memory_slots     // Small objects
+part memory_large     // Large objects
+part memory_merging   // Merging two frames
+part memory_spare     // Giving memory back
+part memory_bytes     // Reading and writing an object's bytes
+part memory_prefetch  // Prefetching
+part memory_rules     // What's always true of the tables
+part memory_contents  // What the objects hold, for the claims
 
 import ./bitmap { Bitmap, Granule }
 import ./room
@@ -23,8 +25,6 @@ pub type Address = distinct u64
 
 pub type FrameId = index of Memory.homes
 pub type PageId = index of Memory.entries
-
-const cache_line_size = 64
 
 // The bytes that a page takes in `entries`, `slots` and `links`.
 const page_row_size = 8 + 64 + 24
@@ -85,9 +85,6 @@ pub type Memory {
 // A live object, as it was found in the page table. Any edit can make `entry` out of date.
 pub type Object { pub readonly address: Address, pub readonly entry: Entry }
 
-// Some consecutive bytes of one frame.
-data Piece { block: Block, start: Int, size: Int }
-
 pub inline fn Object.page(self) -> PageId { PageId(page_number(@address)) }
 
 // Says whether a range is all inside the object, and all in its first page.
@@ -122,31 +119,6 @@ pub fn Memory.table_bytes(self) -> Int {
     + @runs.table_bytes()
 }
 
-pub inline fn Memory.prefetch_page(self, page: PageId) {
-  @entries.prefetch(Int(page))
-  @slots.prefetch(Int(page))
-}
-
-// Starts to fetch all that a pass reads about a home.
-pub inline fn Memory.prefetch_home(self, home: PageId) {
-  @prefetch_page(home)
-  @links.prefetch(Int(home))
-}
-
-pub inline fn Memory.prefetch_frame(self, frame: FrameId) {
-  if @homes[frame] is some(home) { @prefetch_home(home) }
-}
-
-pub inline fn Memory.prefetch_vacant(self, home: PageId) { @prefetch_slots(home, @vacant(home)) }
-
-// Starts to fetch the bytes in some of a home's slots.
-pub inline fn Memory.prefetch_slots(self, home: PageId, slots: Bitmap) {
-  entry = @entries[home]
-  slots.each(granule => {
-    prefetch(@storage.bytes(entry.block, granule * granule_size, entry.slot_size))
-  })
-}
-
 // Returns the live object that starts at this address.
 pub inline fn Memory.find(self, address: Address) -> Object? {
   proved require @is_valid()
@@ -164,187 +136,6 @@ pub fn Memory.size_of(self, object: Object) -> Size {
 
   if object.entry.role != :large { return object.entry.slot_size }
   Int(@link(object.page()).page_count) * page_size
-}
-
-// Returns a range of an object's bytes, which has to pass `slot_has`. It asks for all the bytes at
-// once, where a copy would ask for a few at a time.
-pub inline fn Memory.fetch(self, object: Object, at: Int, size: Int) -> [u8] {
-  proved require @is_valid()
-    and @is_current(object)
-    and 0 <= at <= at + size <= object.entry.slot_size
-  claim @has_range(object.address, at, size) and result.size == size
-  claim every i in 0..size { result[i] == @byte(object.address, at + i) }
-
-  start = page_offset(object.address) + at
-  proof slot_is_a_piece(self, object, at, size)
-  bytes = @storage.bytes(object.entry.block, start, size)
-  prefetch(bytes)
-  bytes
-}
-
-// Does what `store` does, for a range that passes `slot_has`.
-pub inline fn Memory.write_slot(edit self, object: Object, at: Int, bytes: [u8]) {
-  proved require @is_valid()
-    and @is_current(object)
-    and 0 <= at
-    and at + bytes.size <= object.entry.slot_size
-  claim @is_valid()
-    and @has_range(object.address, at, bytes.size)
-    and @differs_only_in(old self, object.address, at, at + bytes.size)
-  claim every i in at..at + bytes.size { @byte(object.address, i) == bytes[i - at] }
-
-  start = page_offset(object.address) + at
-  proof slot_is_a_piece(self, object, at, bytes.size)
-  @storage.write(object.entry.block, start, bytes)
-  proof edit_is_confined(
-    old self,
-    self,
-    object.address,
-    at,
-    bytes.size,
-    page_number(object.address),
-    start,
-  )
-}
-
-// Replaces all of a small object's bytes with these, followed by zeros.
-pub inline fn Memory.replace_slot(edit self, object: Object, bytes: [u8]) {
-  proved require @is_valid() and @is_current(object) and object.entry.role != :large
-  claim @is_valid() and @differs_only_in(old self, object.address, 0, object.entry.slot_size)
-  claim every i in 0..object.entry.slot_size { @byte(object.address, i) == (bytes.get(i) else 0) }
-
-  Entry { block, slot_size, .. } = object.entry
-  start = page_offset(object.address)
-  proof slot_is_a_piece(self, object, 0, slot_size)
-  @storage.write_padded(block, start, slot_size, bytes)
-  proof edit_is_confined(
-    old self,
-    self,
-    object.address,
-    0,
-    slot_size,
-    page_number(object.address),
-    start,
-  )
-}
-
-// Sets all of a small object's bytes to zero.
-pub inline fn Memory.clear_slot(edit self, object: Object) {
-  proved require @is_valid() and @is_current(object) and object.entry.role != :large
-  claim @is_valid() and @differs_only_in(old self, object.address, 0, object.entry.slot_size)
-  claim every i in 0..object.entry.slot_size { @byte(object.address, i) == 0 }
-
-  Entry { block, slot_size, .. } = object.entry
-  start = page_offset(object.address)
-  proof slot_is_a_piece(self, object, 0, slot_size)
-  @storage.clear(block, start, slot_size)
-  proof edit_is_confined(
-    old self,
-    self,
-    object.address,
-    0,
-    slot_size,
-    page_number(object.address),
-    start,
-  )
-}
-
-// Copies bytes into an object, starting `at` bytes into it.
-pub fn Memory.store(edit self, object: Object, at: Size, bytes: [u8]) {
-  proved require @is_valid() and @is_current(object) and @has_range(object.address, at, bytes.size)
-  claim @is_valid() and @differs_only_in(old self, object.address, at, at + bytes.size)
-  claim every i in at..at + bytes.size { @byte(object.address, i) == bytes[i - at] }
-
-  var done = 0
-  while done < bytes.size {
-    invariant @is_valid() and @differs_only_in(old self, object.address, at, at + done)
-    invariant every i in at..at + done { @byte(object.address, i) == bytes[i - at] }
-    decreases bytes.size - done
-
-    Piece { block, start, size } = @piece(object, at + done, bytes.size - done)
-    spec before = self
-    @storage.write(block, start, bytes[done..done + size])
-    proof edit_is_confined(
-      before,
-      self,
-      object.address,
-      at + done,
-      size,
-      page_for(object.address, at + done),
-      start,
-    )
-    done += size
-  }
-}
-
-// Sets an object's bytes to zero, from `start` up to `end`.
-pub fn Memory.clear(edit self, object: Object, start: Size, end: Size) {
-  proved require @is_valid() and @is_current(object) and end <= @size_at(object.address)
-  claim @is_valid() and @differs_only_in(old self, object.address, start, end)
-  claim every i in start..end { @byte(object.address, i) == 0 }
-
-  var at = start
-  while at < end {
-    invariant start <= at
-    invariant @is_valid() and @differs_only_in(old self, object.address, start, end)
-    invariant every i in start..min(at, end) { @byte(object.address, i) == 0 }
-    decreases end - at
-
-    piece = @piece(object, at, end - at)
-    spec before = self
-    @storage.clear(piece.block, piece.start, piece.size)
-    proof edit_is_confined(
-      before,
-      self,
-      object.address,
-      at,
-      piece.size,
-      page_for(object.address, at),
-      piece.start,
-    )
-    at += piece.size
-  }
-}
-
-// Fills `out` from an object, starting `at` bytes into it.
-pub fn Memory.load(self, object: Object, at: Size, edit out: [u8]) {
-  proved require @is_valid() and @is_current(object) and @has_range(object.address, at, out.size)
-  claim every i in 0..out.size { out[i] == @byte(object.address, at + i) }
-
-  var done = 0
-  while done < out.size {
-    invariant every i in 0..done { out[i] == @byte(object.address, at + i) }
-    decreases out.size - done
-
-    Piece { block, start, size } = @piece(object, at + done, out.size - done)
-    out[done..done + size].copy_from(@storage.bytes(block, start, size))
-    done += size
-  }
-}
-
-// Looks up a range of an object's bytes in the page table, as far as the end of its first page.
-inline fn Memory.piece(self, object: Object, at: Size, size: Size) -> Piece {
-  spec page = page_for(object.address, at)
-
-  proved require @is_valid() and size >= 1 and @has_range(object.address, at, size)
-  claim 1 <= result.size <= size and result.block == @entry_at(page).block
-  claim @is_piece(object.address, at, result.size, page, result.start)
-
-  proof bytes_are_placed(self)
-  address = object.address + Address(at)
-  start = page_offset(address)
-  Piece { block: @entries[page_number(address)].block, start, size: min(size, page_size - start) }
-}
-
-// Starts to fetch all of some bytes. Most objects are short, and skip the loop, at the risk of
-// missing one line.
-inline fn prefetch(bytes: [u8]) {
-  bytes.prefetch(0)
-  bytes.prefetch(bytes.size >> 1)
-  bytes.prefetch(bytes.size - 1)
-  if bytes.size > 3 * cache_line_size {
-    for at in cache_line_size..bytes.size by cache_line_size { bytes.prefetch(at) }
-  }
 }
 
 fn page_number(address: Address) -> Int { Int(u64(address) / page_size) }
