@@ -466,13 +466,13 @@ inline fn Allocator.allocate_small(edit self, class: SizeClass) -> Address {
 
   // The slot is random, since pages that all filled from the front would always overlap.
   if vacant_count > 1 {
-    return @memory.occupy(home, vacant.nth(@rng.below(vacant_count)), is_last: false)
+    return @memory.occupy(home, home, vacant.nth(@rng.below(vacant_count)), is_last: false)
   }
 
   @open.remove_last(class)
   @filled_since_free += 1
   if @filled_since_free > warm_frame_count { @prefetch_next_frames(class) }
-  @memory.occupy(home, vacant.only(), is_last: true)
+  @memory.occupy(home, home, vacant.only(), is_last: true)
 }
 
 // Uses a random one of a frame's vacant slots, for an object in any one of its pages.
@@ -493,8 +493,7 @@ inline fn Allocator.allocate_in(
   granule = if is_last { vacant.only() } else { vacant.nth(@rng.below(vacant.count())) }
   @object_bytes += size_class.slot_size(class)
   if is_last { @open.remove(class, home) }
-  if page == home { return @memory.occupy(home, granule, is_last) }
-  @memory.occupy_guest(page, granule, is_last)
+  @memory.occupy(home, page, granule, is_last)
 }
 
 // Starts to fetch the slots that a size class will use next, and the bitmaps that will say which

@@ -5,7 +5,8 @@ fn Memory.new_frame(edit self, slot_size: Size) -> FrameId {
 fn Memory.object(self, address: Address) -> Object { @find(address) else panic("it's live") }
 
 fn Memory.add(edit self, frame: FrameId, granule: Granule) -> Address {
-  @occupy(@home(frame), granule, is_last: @vacant(@home(frame)).count() == 1)
+  home = @home(frame)
+  @occupy(home, home, granule, is_last: @vacant(home).count() == 1)
 }
 
 fn Memory.vacate(edit self, object: Object) {
@@ -96,12 +97,12 @@ test "a guest's new object takes its slot from the whole frame, until it's remov
   _ = memory.merge(source, target)
   home = memory.home(target)
 
-  added = memory.occupy_guest(guest, 128, is_last: false)
+  added = memory.occupy(home, guest, 128, is_last: false)
   expect added == Address(Int(guest) * 4096 + 2048)
   expect memory.find(added) is not none and memory.find(in_home + 2048) is none
   expect memory.vacant(home).only() == 192 and memory.role(home) == :open_home
 
-  _ = memory.occupy_guest(guest, 192, is_last: true)
+  _ = memory.occupy(home, guest, 192, is_last: true)
   expect memory.vacant(home).is_empty() and memory.role(home) == :full_home
 
   memory.vacate(memory.object(added))

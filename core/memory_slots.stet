@@ -56,39 +56,28 @@ pub fn Memory.map_slots(edit self, class: SizeClass) -> PageId? {
   page
 }
 
-// Creates an object in a vacant slot, and leaves its bytes as they were. `is_last` says that it's
-// the frame's only one.
-pub inline fn Memory.occupy(edit self, home: PageId, granule: Granule, is_last: Bool) -> Address {
-  proved require @is_valid()
+// Creates an object in a vacant slot of a home's frame, and leaves its bytes as they were. Its
+// address is in `page`, which is that home or one of its guests. `is_last` says that the frame has
+// no other vacant slot.
+pub inline fn Memory.occupy(
+  edit self,
+  home: PageId,
+  page: PageId,
+  granule: Granule,
+  is_last: Bool,
+) -> Address {
+  proved require @is_valid() and @home_at(@frame_at(Int(page))) == Int(home)
   claim @is_valid() and @others_stay_open(old self, if is_last { Int(home) } else { -1 })
-  claim @has_added(old self, result)
-  claim @size_at(result) == size_class.slot_size((old self).entry_at(Int(home)).class)
-  claim @empties_no_page(old self) and not @is_empty_page(Int(home))
+  claim @has_added(old self, result) and page_number(result) == Int(page)
+  claim @size_at(result) == size_class.slot_size((old self).entry_at(Int(page)).class)
+  claim @empties_no_page(old self) and not @is_empty_page(Int(page))
 
   edit slots = @slots[Int(home)]
   if not slots.usable.has(granule) or slots.objects.has(granule) {
     panic("a new object's slot is vacant")
   }
 
-  slots.objects.add(granule)
-  if is_last { @entries[home].role = :full_home }
-  proof contents_are_kept(old self, self)
-  Address(Int(home) * page_size + granule * granule_size)
-}
-
-// Does what `occupy` does, but gives the object an address in a guest. Its home gives up the slot.
-pub fn Memory.occupy_guest(edit self, page: PageId, granule: Granule, is_last: Bool) -> Address {
-  spec frame = (old self).frame_at(Int(page))
-
-  proved require @is_valid() and @entry_at(Int(page)).role == :guest
-  claim @is_valid() and @others_stay_open(old self, if is_last { @home_at(frame) } else { -1 })
-  claim @has_added(old self, result) and page_number(result) == Int(page)
-  claim @size_at(result) == size_class.slot_size((old self).entry_at(Int(page)).class)
-  claim @empties_no_page(old self)
-
-  home = @home(@frame_of(page))
-  if not @vacant(home).has(granule) { panic("a new object's slot is vacant") }
-  @slots[Int(home)].usable.remove(granule)
+  if page != home { slots.usable.remove(granule) }  // A home gives up the slot that a guest takes.
   @slots[Int(page)].objects.add(granule)
   if is_last { @entries[home].role = :full_home }
   proof contents_are_kept(old self, self)

@@ -17,7 +17,9 @@ fn Heap.new(pages: [Page], seed: Int = 0) -> Heap {
     home = heap.memory.map_slots(eight_slots) else panic("there are page numbers left")
     heap.open.add_new(eight_slots, home)
     for slot in 0..8 {
-      if (page >> slot) & 1 == 1 { _ = heap.memory.occupy(home, 32 * slot, is_last: false) }
+      if (page >> slot) & 1 == 1 {
+        _ = heap.memory.occupy(home, home, 32 * slot, is_last: false)
+      }
     }
   }
 
@@ -106,7 +108,8 @@ fn Heap.pass_with_target(edit self) -> Pass {
 }
 
 fn Heap.occupy(edit self, frame: Int, slot: Int) {
-  _ = @memory.occupy(@memory.home(FrameId(frame)), 32 * slot, is_last: false)
+  home = @memory.home(FrameId(frame))
+  _ = @memory.occupy(home, home, 32 * slot, is_last: false)
 }
 
 test "a target with a new object in a source's way is passed over, and still takes in another" {
