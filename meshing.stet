@@ -9,7 +9,7 @@ pub module
 part meshing_rules
 
 import random
-import ./core/bitmap { Granule }
+import ./core/bitmap { Bitmap, Granule }
 import ./core/memory { Memory, Object, PageId }
 import ./core/open_frames { OpenFrames }
 import ./core/pass { Pass, lists_open_homes, pairs_searched }
@@ -149,12 +149,10 @@ pub simd fn Allocator.allocate(edit self, size: Size) -> Address fails AllocateE
   claim if succeeds { pages_for(@size(result)) == pages_for(size) }
 
   // This has no loop, but `simd` lets it use the newer instructions for shifting and counting bits.
-  if @blank != no_address { @clear_blank() }
+  @clear_blank()
   if size > max_small_size { return @allocate_large(size.ceil_div(page_size)) }
   address = @allocate_small(size_class.of(size))
   proof memory.zero_is_not_live(@memory)
-  @objects += 1
-  @blank = address
   address
 }
 
@@ -187,13 +185,12 @@ pub simd fn Allocator.allocate_beside(edit self, size: Size, neighbor: Address) 
   object = @find(neighbor)
   if not object.has_class_for(size) { return @allocate(size) }
   home = @memory.home(@memory.frame_of(object.page()))
-  if @memory.vacant(home).is_empty() { return @allocate(size) }
+  vacant = @memory.vacant(home)
+  if vacant.is_empty() { return @allocate(size) }
 
-  if @blank != no_address { @clear_blank() }
-  address = @allocate_in(object.page(), home, object.entry.class)
-  @objects += 1
-  @blank = address
-  address
+  @clear_blank()
+  if vacant.count() == 1 { @open.remove(object.entry.class, home) }
+  @create_in_slot(home, object.page(), object.entry.class, vacant)
 }
 
 // Ends an object's life. A later object may be given the same address.
@@ -441,12 +438,14 @@ simd fn Allocator.read_any_into(self, address: Address, edit out: [u8], at: Int)
   if address == @blank { out.fill(0) } else { @memory.load(object, at, edit out) }
 }
 
-fn Allocator.clear_blank(edit self) {
+// Every allocation starts with this, since only the newest object can be blank.
+inline fn Allocator.clear_blank(edit self) {
   claim @blank == no_address and every address: Address { @keeps(old self, address) }
   claim @memory.empties_no_page(old @memory)
   claim @footprint() == (old self).footprint()
 
   proof memory.zero_is_not_live(@memory)
+  if @blank == no_address { return }
   object = @memory.find(replace(edit @blank, no_address)) else return
   @memory.clear_slot(object)
 }
@@ -454,46 +453,56 @@ fn Allocator.clear_blank(edit self) {
 // Uses the frame at the end of the open list. That's usually one that was full a moment ago, which
 // leaves the sparse frames to empty or to be meshed.
 inline fn Allocator.allocate_small(edit self, class: SizeClass) -> Address {
-  claim if succeeds { @has_added(old self, result, size_class.slot_size(class)) }
+  proved require @blank == no_address
+  claim if succeeds {
+    @has_added(old self, result, size_class.slot_size(class)) and @blank == result
+  }
+
   claim @pages_left() >= (old self).pages_left() - 1
   claim if (old @memory).can_reuse(1) { succeeds and @pages_left() == (old self).pages_left() }
   claim if fails { @pages_left() < 2 and identical(self, old self) }
 
   home = @open.of_class(class).last() else { @add_frame(class) }
   vacant = @memory.vacant(home)
-  vacant_count = vacant.count()
-  @object_bytes += size_class.slot_size(class)
 
-  // The slot is random, since pages that all filled from the front would always overlap.
-  if vacant_count > 1 {
-    return @memory.occupy(home, home, vacant.nth(@rng.below(vacant_count)), is_last: false)
-  }
+  // The call is written twice for speed, so that each copy is compiled for its own case.
+  if vacant.count() > 1 { return @create_in_slot(home, home, class, vacant) }
 
   @open.remove_last(class)
   @filled_since_free += 1
   if @filled_since_free > warm_frame_count { @prefetch_next_frames(class) }
-  @memory.occupy(home, home, vacant.only(), is_last: true)
+  @create_in_slot(home, home, class, vacant)
 }
 
-// Uses a random one of a frame's vacant slots, for an object in any one of its pages.
-inline fn Allocator.allocate_in(
+// Creates a blank object in one of a frame's `vacant` slots, with an address in `page`. If that
+// fills the frame, the caller first takes it off the open list.
+inline fn Allocator.create_in_slot(
   edit self,
-  page: PageId,
   home: PageId,
+  page: PageId,
   class: SizeClass,
+  vacant: Bitmap,
 ) -> Address {
   proved require @memory.home_at(@memory.frame_at(Int(page))) == Int(home)
   proved require @memory.frame_class(@memory.frame_at(Int(page))) == class
-  claim @has_added(old self, result, size_class.slot_size(class))
-  claim Int(result) / page_size == Int(page)
+  proved require @blank == no_address and (vacant.count() > 1 or not @open.has(class, home))
+  claim every other: Address { other == result or @keeps(old self, other) }
+  claim @has_added(old self, result, size_class.slot_size(class)) and @blank == result
+  claim Int(result) / page_size == Int(page) and not @memory.is_empty_page(Int(page))
   claim @frames_held() == (old self).frames_held() and @pages_left() == (old self).pages_left()
 
-  vacant = @memory.vacant(home)
-  is_last = vacant.count() == 1
+  // The slot is random, since pages that all filled from the front would always overlap.
+  is_last = vacant.count() <= 1
   granule = if is_last { vacant.only() } else { vacant.nth(@rng.below(vacant.count())) }
-  @object_bytes += size_class.slot_size(class)
-  if is_last { @open.remove(class, home) }
-  @memory.occupy(home, page, granule, is_last)
+  address = @memory.occupy(home, page, granule, is_last)
+  @blank = address
+  @count_object(size_class.slot_size(class))
+  address
+}
+
+inline fn Allocator.count_object(edit self, size: Size) {
+  @objects += 1
+  @object_bytes += size
 }
 
 // Starts to fetch the slots that a size class will use next, and the bitmaps that will say which
@@ -523,6 +532,7 @@ fn Allocator.allocate_large(edit self, page_count: Size) -> Address {
   proved require page_count >= 1 and @blank == no_address
   claim if succeeds {
     @has_added(old self, result, page_count * page_size)
+      and @blank == no_address
       and every at in 0..page_count * page_size { @byte(result, at) == 0 }
   }
 
@@ -535,8 +545,7 @@ fn Allocator.allocate_large(edit self, page_count: Size) -> Address {
 
   address = @memory.map_large(page_count) else fail AllocateError.out_of_addresses
   @memory.clear(@memory.find(address) else panic("a new object is live"), 0, page_count * page_size)
-  @objects += 1
-  @object_bytes += page_count * page_size
+  @count_object(page_count * page_size)
   address
 }
 

@@ -124,10 +124,10 @@ spec fn Allocator.is_rearranged(self, before: Allocator) -> Bool {
     and @blank == before.blank
 }
 
-// Says whether the only change is a new object of this size, whose bytes may be anything.
+// Says whether the only change to the memory is a new object of this size, whose bytes may be
+// anything.
 spec fn Allocator.has_added(self, before: Allocator, address: Address, size: Int) -> Bool {
   @memory.has_added(before.memory, address)
     and @size(address) == size
     and @memory.empties_no_page(before.memory)
-    and @blank == before.blank
 }
