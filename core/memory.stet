@@ -26,12 +26,9 @@ pub type Address = distinct u64
 pub type FrameId = index of Memory.homes
 pub type PageId = index of Memory.entries
 
-// The bytes that a page takes in `entries`, `slots` and `links`.
-const page_row_size = 8 + 64 + 24
-
-// The bytes that a frame takes in `homes`, in `spare_frames` and in the storage's two tables. Those
-// keep room for the most frames that there have been, which is as many as `homes` has.
-const frame_row_size = 8 + 4 + 4 + 4
+// These, and the like below, are what a row of each type takes in a table.
+const frame_id_bytes = 4
+const home_bytes = 8  // This is for a `PageId?`.
 
 pub type Role =
   | open_home  // Its frame has a vacant slot.
@@ -49,6 +46,8 @@ pub data Entry {
   role: Role,
 }
 
+const entry_bytes = 8
+
 // This is one cache line. A call only tests it, so it can be fetched at the same time as the bytes.
 type Slots {
   // The objects whose addresses are in this page. Without this, an object in a shared frame could
@@ -58,6 +57,8 @@ type Slots {
   usable: Bitmap = Bitmap.empty(),
 }
 
+const slots_bytes = 64
+
 // What's needed about a page less often.
 type Link {
   frame: FrameId,
@@ -66,6 +67,8 @@ type Link {
   first: ProofOnly<Int>,  // This is the first page of its run.
   rank: ProofOnly<Rank> = proof_only(Rank { value: 0 }),
 }
+
+const link_bytes = 24  // This is for a `Link?`.
 
 const unmapped_entry = Entry { block: Block(0), slot_size: 0, class: 0, role: :unmapped }
 
@@ -114,8 +117,10 @@ pub fn Memory.frame_count(self) -> Size {
 }
 
 pub fn Memory.table_bytes(self) -> Int {
-  room.rows_for(@entries.size) * page_row_size
-    + room.rows_for(@homes.size) * frame_row_size
+  // `spare_frames` has room for every frame in `homes`.
+  room.rows_for(@entries.size) * (entry_bytes + slots_bytes + link_bytes)
+    + room.rows_for(@homes.size) * (home_bytes + frame_id_bytes)
+    + @storage.table_bytes()
     + @runs.table_bytes()
 }
 

@@ -24,8 +24,12 @@ type Segments = List<List<u8>>
 
 pub type Block = distinct u32
 
+const block_number_bytes = 4
+
 // The number of a frame that has a block.
 pub type Owner = u32
+
+const owner_bytes = 4
 
 // An owner's bytes have been put in another block.
 pub data Move { owner: Owner, block: Block }
@@ -36,6 +40,7 @@ pub type Storage {
   // off that list without a search.
   owners: List<Owner> = [],
   spare: List<Block> = [],
+  most_blocks: Size = 0,  // Those two tables keep room for the most blocks that there have been.
   last_probed: Size = 0,  // The search for a gap carries on from this block.
   // All the bytes that have ever been moved to give memory back.
   pub readonly bytes_moved: Int = 0,
@@ -54,6 +59,10 @@ pub fn Storage.new() -> Storage {
 
 pub fn Storage.spare_count(self) -> Size { @spare.size }
 
+pub fn Storage.table_bytes(self) -> Int {
+  room.rows_for(@most_blocks) * (owner_bytes + block_number_bytes)
+}
+
 // Returns a block for a frame. It may still have the bytes of an earlier one.
 pub fn Storage.acquire(edit self, owner: Owner) -> Block {
   proved require not @blocks.has(owner)
@@ -70,6 +79,7 @@ pub fn Storage.acquire(edit self, owner: Owner) -> Block {
   grow(edit @segments, @owners.size)
   room.grow_to(edit @owners, @owners.size + 1, owner)
   room.reserve(edit @spare, @owners.size)  // A release then never has to grow the list.
+  @most_blocks = max(@most_blocks, @owners.size)
   @blocks = proof_only(@blocks.with_entry(owner, block))
   block
 }

@@ -103,3 +103,13 @@ test "shrinking a segment counts the bytes that it copies" {
   marked.trim()
   expect marked.storage.bytes_moved == 10 * 4096
 }
+
+test "the tables' figure counts the room that dropped blocks leave behind" {
+  var marked = Marked {}
+  marked.acquire(96)
+  expect marked.storage.table_bytes() == 96 * 8
+  marked.release(_ => true)
+  marked.trim()
+  marked.acquire(1)
+  expect marked.storage.table_bytes() == 96 * 8
+}
