@@ -118,7 +118,8 @@ pub fn OpenFrames.remove_released(edit self, class: SizeClass, home: PageId) {
   @remove(class, home)
 }
 
-// Keeps a frame's place in its list when it gets a new home.
+// Keeps a frame's place in its list when it gets a new home. Every page of small objects was once
+// given to `add_new`, so `positions` already has a row for it.
 pub fn OpenFrames.rename(edit self, class: SizeClass, home: PageId, new_home: PageId) {
   proved require not @has(class, new_home)
   claim (old self).has(class, home) and @differs_only_in(old self, class)
@@ -130,6 +131,5 @@ pub fn OpenFrames.rename(edit self, class: SizeClass, home: PageId, new_home: Pa
   position = @positions[Int(home)]
   if homes[position] != home { panic("only an open frame is looked for") }
   homes[position] = new_home
-  @positions.grow_to(Int(new_home) + 1, 0)
   @positions[Int(new_home)] = position
 }

@@ -15,6 +15,9 @@ test "the open frames agree with a plain list" (steps: List<Step>) {
       }
       :remove(pick) => open.remove(3, plain.swap_remove(pick % plain.size))
       :rename(pick) => {
+        // As in a merge, the new home is that of a frame which has been released.
+        open.add_new(3, PageId(number))
+        open.remove_released(3, PageId(number))
         open.rename(3, replace(edit plain[pick % plain.size], PageId(number)), PageId(number))
       }
     }
