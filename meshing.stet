@@ -203,7 +203,8 @@ pub inline fn Allocator.free(edit self, address: Address) fails AccessError {
 
   claim not @is_live(address)
     and every other: Address { other == address or @keeps(old self, other) }
-  claim @frames_held() == (old self).frames_held() or @memory.is_trimmed(@frames_held() + 1024)
+  claim @frames_held() == (old self).frames_held()
+    or @memory.is_trimmed(@frames_held() + promised_spare_frames)
   claim @memory.has_paid_for_moves(old @memory)
 
   // A large object's page numbers can be reused, and so can that of a page that's left empty.
@@ -303,8 +304,10 @@ pub fn Allocator.mesh(edit self, tries_per_frame: Size = 64) -> MeshReport {
   claim pairs_searched() == result.pairs_tried
   claim 0 <= result.frames_released <= result.pairs_tried
   claim @frames_held() == (old self).frames_held() - result.frames_released
-  claim @memory.is_trimmed(@frames_held() / 16)
   claim not @is_in_pass()
+
+  // It leaves about a sixteenth as many spare frames as are held, at most.
+  claim @memory.is_trimmed(@frames_held() / 16)
 
   @unfinished = none
   var whole = Pass.new(@memory, @open)
@@ -329,7 +332,7 @@ pub fn Allocator.mesh_step(edit self, budget: Size, tries_per_frame: Size = 64) 
   // It keeps to its budget.
   claim result.pairs_tried <= budget * tries_per_frame
   claim 0 <= result.frames_released <= budget
-  claim 0 <= result.bytes_moved <= 4 * budget * page_size + (8 << 20)
+  claim 0 <= result.bytes_moved <= 4 * budget * page_size + promised_step_bytes
 
   // It brings the pass nearer to its end by all of its budget, and no frame gets its tries twice.
   claim budget == 0 or result.is_finished or 0 < @budget_left() <= (old self).budget_left() - budget
@@ -338,7 +341,7 @@ pub fn Allocator.mesh_step(edit self, budget: Size, tries_per_frame: Size = 64) 
       * ((old self).turns_left() - if result.is_finished { 0 } else { @turns_left() })
 
   // It leaves no more spare than a free may, and an undisturbed pass ends as a whole one does.
-  claim @memory.is_trimmed(@frames_held() + 1024)
+  claim @memory.is_trimmed(@frames_held() + promised_spare_frames)
   claim if (old self).will_end_trimmed() {
     @will_end_trimmed() and (not result.is_finished or @memory.is_trimmed(@frames_held() / 16))
   }
@@ -553,7 +556,8 @@ fn Allocator.free_large_or_guest(edit self, object: Object) {
   proved require @memory.is_current(object) and object.entry.role is not :open_home | :full_home
   claim @memory.has_removed(old @memory, object.address) and @blank == old @blank
   claim @memory.empties_no_page(old @memory)
-  claim @frames_held() == (old self).frames_held() or @memory.is_trimmed(@frames_held() + 1024)
+  claim @frames_held() == (old self).frames_held()
+    or @memory.is_trimmed(@frames_held() + promised_spare_frames)
   claim @memory.has_paid_for_moves(old @memory)
   claim @can_reuse((old self).size(object.address))
     or (object.entry.role == :guest and @memory.is_mapped(Int(object.address) / page_size))
@@ -570,7 +574,7 @@ fn Allocator.unmap_home(edit self, class: SizeClass, home: PageId) {
   proved require @memory.open_class(Int(home)) == class
   proved require every granule: Granule { not @memory.has_object(Int(home), granule) }
   claim @is_rearranged(old self) and not @memory.is_mapped(Int(home))
-  claim @memory.is_trimmed(@frames_held() + 1024) and @memory.can_reuse(1)
+  claim @memory.is_trimmed(@frames_held() + promised_spare_frames) and @memory.can_reuse(1)
   claim @memory.has_paid_for_moves(old @memory)
 
   match @memory.unmap_home(home) {

@@ -2,6 +2,11 @@
 // allocator by what a caller can see: which addresses have a live object, its size and its bytes.
 part of meshing
 
+// These are limits that README.md promises. Each is written out, and not taken from the code that
+// has to keep to it, so that a change there breaks a claim.
+const promised_spare_frames = 1024   // A free or a step may leave this many more spare than held.
+const promised_step_bytes = 8 << 20  // A step may move this much, on top of what its budget allows.
+
 pub spec fn Allocator.is_live(self, address: Address) -> Bool { @memory.is_live(address) }
 
 pub spec fn Allocator.size(self, address: Address) -> Int { @memory.size_at(address) }

@@ -114,10 +114,20 @@ pub spec fn Memory.can_reuse(self, page_count: Int) -> Bool { @runs.can_reuse(pa
 // Counts the frames that have a block.
 pub spec fn Memory.frames_held(self) -> Int { @storage.blocks.size() }
 
-// Says whether the storage is less than 2 MiB larger than the frames, and this many spare ones. The
-// rest of README.md's 8 MiB is left for the last segment's unused room, which no claim can see.
+// The spare bytes that trimming may leave. The storage shrinks its last segment only if that halves
+// it, so this is half of a 4 MiB segment. The rest of README.md's 8 MiB is left for the segment's
+// unused room, which no claim can see. The public claims rest on this, so it's written out, and a
+// larger segment breaks them.
+pub const max_untrimmed_bytes = 2 << 20
+
+// The bytes that `shrink_to_fit` may move. It copies the last segment only if that's at most half
+// full, so this is half of a segment too.
+pub const max_shrink_bytes = 2 << 20
+
+// Says whether the storage is smaller than the frames, this many spare ones, and what trimming may
+// leave.
 pub spec fn Memory.is_trimmed(self, allowed: Int) -> Bool {
-  @storage.total_size() < (@frames_held() + allowed) * page_size + (2 << 20)
+  @storage.total_size() < (@frames_held() + allowed) * page_size + max_untrimmed_bytes
 }
 
 // Counts the spare blocks beyond those that a free or a step may leave.

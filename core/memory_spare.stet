@@ -3,7 +3,8 @@
 part of memory
 
 // Freeing may leave this many more spare blocks than frames, so that a small heap that fills and
-// empties isn't trimmed each time.
+// empties isn't trimmed each time. The public claims don't follow this, and have a limit of their
+// own.
 const spare_allowance = 1024
 
 // Counts the blocks that are kept from released frames.
@@ -84,7 +85,7 @@ pub fn Memory.shrink_to_fit(edit self) {
   claim @stays_open(old self) and @empties_no_page(old self)
   claim @frames_held() == (old self).frames_held()
   claim @spare_count() == (old self).spare_count()
-  claim 0 <= @bytes_moved() - (old self).bytes_moved() <= 2 << 20
+  claim 0 <= @bytes_moved() - (old self).bytes_moved() <= max_shrink_bytes
 
   @storage.shrink_to_fit()
 }

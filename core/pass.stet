@@ -14,7 +14,7 @@ part pass_rules
 import random
 import ./bitmap { Bitmap }
 import ./groups { Groups }
-import ./memory { FrameId, Memory }
+import ./memory { FrameId, Memory, max_shrink_bytes, max_untrimmed_bytes }
 import ./open_frames { OpenFrames }
 import ./pairing { Candidate }
 import ./size_class { SizeClass, class_count, page_size }
@@ -64,7 +64,9 @@ pub simd fn Pass.run(
   claim is_rearranged(memory, old memory, result.frames_released)
   claim pairs_searched() == result.pairs_tried
   claim is_within(result, (old self).turns_left() - @turns_left(), budget, tries)
-  claim 0 <= memory.bytes_moved() - (old memory).bytes_moved() <= budget * page_size + (2 << 20)
+  claim 0
+    <= memory.bytes_moved() - (old memory).bytes_moved()
+    <= budget * page_size + max_shrink_bytes
   claim @is_finished() or 0 < @units_left() <= (old self).units_left() - budget
   claim if (old self).will_trim(old memory) { @will_trim(memory) }
 
@@ -76,7 +78,7 @@ pub simd fn Pass.run(
     invariant is_within(report, (old self).turns_left() - @turns_left(), done, tries)
     invariant 0
       <= memory.bytes_moved() - (old memory).bytes_moved()
-      <= done * page_size + if @is_finished() { 2 << 20 } else { 0 }
+      <= done * page_size + if @is_finished() { max_shrink_bytes } else { 0 }
     invariant @units_left() <= (old self).units_left() - done
     invariant if (old self).will_trim(old memory) { @will_trim(memory) }
 

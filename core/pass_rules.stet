@@ -20,12 +20,13 @@ pub spec fn Pass.units_left(self) -> Int {
   frames + (class_count - @classes_done) + @drops_left
 }
 
-// Says whether the pass may drop enough blocks to leave under a sixteenth spare, plus 2 MiB.
+// Says whether the pass may drop enough blocks to leave under a sixteenth spare, plus what
+// trimming may leave.
 pub spec fn Pass.will_trim(self, memory: Memory) -> Bool {
   if @classes_done < class_count {
     memory.frames_held() + memory.spare_count() <= @drops_left
   } else {
-    memory.spare_count() - @drops_left < memory.frames_held() / 16 + (2 << 20) / page_size
+    memory.spare_count() - @drops_left < memory.frames_held() / 16 + max_untrimmed_bytes / page_size
   }
 }
 
