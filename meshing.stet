@@ -573,7 +573,7 @@ fn Allocator.free_large_or_guest(edit self, object: Object) {
 fn Allocator.unmap_home(edit self, class: SizeClass, home: PageId) {
   proved require @memory.open_class(Int(home)) == class
   proved require every granule: Granule { not @memory.has_object(Int(home), granule) }
-  claim @is_rearranged(old self) and not @memory.is_mapped(Int(home))
+  claim @has_same_objects(old self) and not @memory.is_mapped(Int(home))
   claim @memory.is_trimmed(@frames_held() + promised_spare_frames) and @memory.can_reuse(1)
   claim @memory.has_paid_for_moves(old @memory)
 

@@ -123,7 +123,7 @@ proof fn open_homes_differ(heap: Allocator, class: Int) {
 }
 
 // Says whether objects may have changed frames, but are otherwise as they were.
-spec fn Allocator.is_rearranged(self, before: Allocator) -> Bool {
+spec fn Allocator.has_same_objects(self, before: Allocator) -> Bool {
   @memory.keeps_all(before.memory)
     and @memory.empties_no_page(before.memory)
     and @blank == before.blank

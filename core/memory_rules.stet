@@ -460,16 +460,6 @@ pub proof fn zero_is_not_live(memory: Memory) {
   claim not memory.is_live(Address(0))
 }
 
-// An open page is its frame's home, and so no two of them have the same frame.
-pub proof fn open_pages_are_homes(memory: Memory) {
-  require memory.is_valid()
-  claim every page: Int {
-    if memory.open_class(page) >= 0 {
-      memory.is_mapped(page) and memory.home_at(memory.frame_at(page)) == page
-    }
-  }
-}
-
 proof fn objects_are_taken(memory: Memory) {
   require memory.is_valid()
   claim every page: Int {
