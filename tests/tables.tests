@@ -1,54 +1,34 @@
 // Checks the tables against what the runtime charges the program, which includes the room that they
 // have reserved. This sees only what a user of the package does.
-import meshing { Address, Allocator, Footprint }
+import meshing { Allocator, Footprint }
 import random
 import runtime
-import tasks
+import ./charged_heap { ChargedHeap, memory_left, with_heap }
 
 const small_sizes: List<Size> = [
   16, 32, 48, 64, 80, 96, 112, 128, 160, 192, 224, 256,
   288, 336, 400, 448, 512, 576, 672, 816, 1024, 1360, 2048,
 ]
 
-type Heap { allocator: Allocator = Allocator.new(), left_at_start: Int, highest_page: Int = 0 }
-
-fn memory_left() -> Int {
-  runtime.read(:memory_left) else panic("the work has a limit")
-}
-
-// Gives some work an empty heap. The work has to drop its own lists before it asks for the charge.
-fn with_heap(work: fn(edit Heap)) {
-  tasks.isolated(limits: tasks.Limits { memory: 1 << 30 }, () => {
-    var heap = Heap { left_at_start: memory_left() }
-    work(edit heap)
-  })
-}
-
 // Returns what the program is charged beyond the frames, once a pass has given back the spare ones.
-fn Heap.charge(edit self) -> Int {
+fn ChargedHeap.charge(edit self) -> Int {
   _ = @allocator.mesh()
-  @left_at_start - memory_left() - @allocator.footprint().physical_bytes()
+  @overhead()
 }
 
 fn is_close(figure: Int, charge: Int) -> Bool {
   figure <= 2 * charge + (64 << 10) and charge <= 2 * figure + (64 << 10)
 }
 
-fn Heap.allocate(edit self, size: Size) -> Address {
-  address = @allocator.allocate(size)
-  @highest_page = max(@highest_page, (Int(address) + size - 1) / 4096)
-  address
-}
-
 // A copy has none of the room that the original reserved.
-fn Heap.swap_for_copy(edit self) {
+fn ChargedHeap.swap_for_copy(edit self) {
   duplicate = copy @allocator
   original = replace(edit @allocator, duplicate)
   expect original.footprint() == @allocator.footprint()
 }
 
 // Fills some frames with small objects, and frees all but the last few, oldest first.
-fn Heap.fill_and_free(edit self, size: Size, frames: Size, kept: Size) {
+fn ChargedHeap.fill_and_free(edit self, size: Size, frames: Size, kept: Size) {
   addresses = List.filled_by(frames * (4096 / size), _ => @allocate(size))
   for address in addresses[..addresses.size - kept] { @allocator.free(address) }
 }
@@ -73,18 +53,36 @@ test "the tables keep to their limit while every size class still has an object"
   })
 }
 
+// Growing a table may copy it, which takes longer on a larger heap.
+test "a free grows no table" {
+  size = each(2048, 4096)
+  with_heap((edit heap) => {
+    for _ in 0..1000 { heap.add(size) }
+    left = memory_left()
+    for index in reverse 0..500 { heap.free(2 * index) }
+    while not heap.live.is_empty() { heap.free(0) }
+    expect memory_left() == left
+  })
+}
+
+test "a free grows no table after another size class has taken back its class's room" {
+  with_heap((edit heap) => {
+    for _ in 0..2000 { heap.add(2048) }
+    while heap.live.size > 400 { heap.free(heap.live.size - 1) }
+    for _ in 0..100 { heap.add(1024) }
+
+    // Each of these puts a full frame on its class's list.
+    left = memory_left()
+    for index in reverse 0..200 { heap.free(2 * index) }
+    expect memory_left() == left
+  })
+}
+
 // Fills some more frames with objects of one size, and then leaves a random few of all the objects.
-fn Heap.churn(
-  edit self,
-  edit live: List<Address>,
-  size: Size,
-  frames: Size,
-  kept: Size,
-  edit rng: random.Rng,
-) {
+fn ChargedHeap.churn(edit self, size: Size, frames: Size, kept: Size, edit rng: random.Rng) {
   count = if size <= 2048 { frames * (4096 / size) } else { frames.ceil_div(size.ceil_div(4096)) }
-  for _ in 0..count { live.push(@allocate(size)) }
-  while live.size > kept { @allocator.free(live.swap_remove(rng.below(live.size))) }
+  for _ in 0..count { @add(size) }
+  while @live.size > kept { @allocator.free(@live.swap_remove(rng.below(@live.size))) }
 }
 
 // Half of these only just need their run, and so leave the most page numbers unused.
@@ -107,11 +105,11 @@ test "whichever sizes are used and kept, the tables keep to their limit and thei
 ) {
   set_time_limit(120s)
   with_heap((edit heap) => {
-    var rng = random.new(seed), live = List<Address>()
+    var rng = random.new(seed)
     frames = rng.between(1, 1400)
     kept = [0, 1, 30, 2000][rng.below(4)]
     for size in draw_sizes(edit rng) {
-      heap.churn(edit live, size, frames, kept, edit rng)
+      heap.churn(size, frames, kept, edit rng)
       match rng.below(20) {
         0 | 1 => _ = heap.allocator.mesh()
         2 | 3 => _ = heap.allocator.mesh_step(100)
@@ -121,7 +119,7 @@ test "whichever sizes are used and kept, the tables keep to their limit and thei
     }
 
     figure = heap.allocator.table_bytes()
-    for address in take live { heap.allocator.free(address) }
+    for address in heap.live { heap.allocator.free(address) }
     charge = heap.charge()
     expect charge <= 256 * heap.highest_page + (64 << 10)
     expect is_close(figure, charge) and heap.allocator.table_bytes() == figure
