@@ -1,58 +1,23 @@
 // Checks meshing in steps against the limits that README.md gives, whatever its search. Every step
 // here is checked against all of them.
-import meshing { Address, Allocator, Footprint, MeshReport, StepReport }
-import random
+import meshing { Footprint, MeshReport, StepReport }
+import ./stamped_heap { StampedHeap }
 
 const mib = 1 << 20
 
 const nothing_done = MeshReport { pairs_tried: 0, frames_released: 0, bytes_copied: 0 }
 
-// Each object starts and ends with its own address.
-type Heap { allocator: Allocator, rng: random.Rng, live: List<Address> = [] }
-
 // What a pass's steps have done in all.
 data Totals { steps: Int = 0, report: MeshReport = nothing_done }
 
-fn Heap.new(seed: Int = 0) -> Heap {
-  Heap { allocator: Allocator.new(seed), rng: random.stream(seed, 1) }
-}
+fn StampedHeap.add(edit self, count: Size, size: Size) { @add_some(count, size, _ => true) }
 
-// Allocates some objects, and then frees those that aren't kept, which it asks by their position.
-fn Heap.add_some(edit self, count: Size, size: Size, is_kept: fn(Int) -> Bool) {
-  for index, address in List.filled_by(count, _ => @allocator.allocate(size)) {
-    if is_kept(index) { @keep(address) } else { @allocator.free(address) }
-  }
-}
-
-fn Heap.add(edit self, count: Size, size: Size) { @add_some(count, size, _ => true) }
-
-fn Heap.add_thinned(edit self, count: Size, size: Size) {
-  is_kept = List.filled_by(count, _ => @rng.below(10) == 0)
-  @add_some(count, size, index => is_kept[index])
-}
-
-fn Heap.keep(edit self, address: Address) {
-  size = @allocator.size_of(address)
-  for at in [0, size - 8] { @allocator.write(address, u64(address).le_bytes(), at) }
-  @live.push(address)
-}
-
-fn Heap.free_any(edit self, count: Size) {
+fn StampedHeap.free_any(edit self, count: Size) {
   for _ in 0..count { @allocator.free(@live.swap_remove(@rng.below(@live.size))) }
 }
 
-fn Heap.frames(self) -> Int { @allocator.footprint().frames }
-
-fn Heap.check_contents(self) {
-  for address in @live {
-    var expected = List.filled(@allocator.size_of(address), u8(0))
-    for at in [0, expected.size - 8] { expected[at..at + 8].copy_from(u64(address).le_bytes()) }
-    expect @allocator.read(address, expected.size) == expected
-  }
-}
-
 // Takes a step, with the default tries unless they're given.
-fn Heap.step(edit self, budget: Size, tries: Size? = none) -> StepReport {
+fn StampedHeap.step(edit self, budget: Size, tries: Size? = none) -> StepReport {
   before = @allocator.footprint()
   report = match tries {
     some(given) => @allocator.mesh_step(budget, given)
@@ -68,10 +33,10 @@ fn Heap.step(edit self, budget: Size, tries: Size? = none) -> StepReport {
 }
 
 // Steps through a pass, and calls `between` after each step but the last.
-fn Heap.run_pass(
+fn StampedHeap.run_pass(
   edit self,
   budget: Size,
-  between: fn(edit Heap, Totals),
+  between: fn(edit StampedHeap, Totals),
   tries: Size? = none,
 ) -> ignorable Totals {
   frames = @frames()
@@ -92,12 +57,12 @@ fn Heap.run_pass(
   totals
 }
 
-fn Heap.run_quiet_pass(edit self, budget: Size, tries: Size? = none) -> ignorable Totals {
+fn StampedHeap.run_quiet_pass(edit self, budget: Size, tries: Size? = none) -> ignorable Totals {
   @run_pass(budget, (edit _heap, _) => {}, tries)
 }
 
 test "on a new allocator, a step reports zeros, and finishes unless its budget is 0" {
-  var heap = Heap.new()
+  var heap = StampedHeap.new()
   zeros = StepReport {
     pairs_tried: 0,
     frames_released: 0,
@@ -113,7 +78,7 @@ test "on a new allocator, a step reports zeros, and finishes unless its budget i
 
 // If the first step had started a pass, that pass would leave out all the frames.
 test "a step with a budget of 0 doesn't start a pass, or disturb one" {
-  var heap = Heap.new(), plain = Heap.new()
+  var heap = StampedHeap.new(), plain = StampedHeap.new()
   _ = heap.step(0)
   heap.add_thinned(3000, 256)
   plain.add_thinned(3000, 256)
@@ -123,7 +88,7 @@ test "a step with a budget of 0 doesn't start a pass, or disturb one" {
 
 test "steps win back most of an evenly thinned heap" {
   set_time_limit(120s)
-  var heap = Heap.new()
+  var heap = StampedHeap.new()
   heap.add_thinned(1_562_500, 64)
   budget = each(256, 1)
   expect heap.run_quiet_pass(budget).steps <= 826 * 256 / budget
@@ -132,14 +97,14 @@ test "steps win back most of an evenly thinned heap" {
 
 test "steps with no tries finish their pass too" {
   set_time_limit(120s)
-  var heap = Heap.new()
+  var heap = StampedHeap.new()
   heap.add_thinned(1_562_500, 64)
   expect heap.run_quiet_pass(256, tries: 0).report == nothing_done
 }
 
 test "light traffic between the steps doesn't spoil a pass" {
   set_time_limit(120s)
-  var heap = Heap.new(each(0..3))
+  var heap = StampedHeap.new(each(0..3))
   heap.add_thinned(1_562_500, 64)
   totals = heap.run_pass(256, (edit paused, _) => {
     paused.free_any(10)
@@ -151,7 +116,7 @@ test "light traffic between the steps doesn't spoil a pass" {
 
 test "steps merge sparse frames among nearly full ones" {
   set_time_limit(120s)
-  var heap = Heap.new(each(0..3))
+  var heap = StampedHeap.new(each(0..3))
   heap.add_some(44_000 * 16, 256, index => index % 16 >= if index / 16 % 11 == 0 { 14 } else { 1 })
   totals = heap.run_quiet_pass(16)
   expect totals.steps <= 23_000 and totals.report.frames_released >= 3200
@@ -165,7 +130,7 @@ test "undisturbed steps do just what a whole pass does" (
   extra_budget: u8,
   tries: u8?,
 ) {
-  var heap = Heap.new(seed)
+  var heap = StampedHeap.new(seed)
   for size in sizes { heap.add_thinned(1000, size) }
   var whole = copy heap.allocator
   totals = heap.run_quiet_pass(1 + Int(extra_budget), tries.map(given => Size(given)))
@@ -178,14 +143,14 @@ test "undisturbed steps do just what a whole pass does" (
 }
 
 // Returns 200 frames that each have one object, in one of their two slots.
-fn half_full_heap() -> Heap {
-  var heap = Heap.new()
+fn half_full_heap() -> StampedHeap {
+  var heap = StampedHeap.new()
   heap.add_some(400, 2048, index => index % 2 == 1)
   heap
 }
 
 // Gives some work a copy of a heap after each step of its pass.
-fn after_each_step(work: fn(edit Heap)) {
+fn after_each_step(work: fn(edit StampedHeap)) {
   var heap = half_full_heap()
   heap.run_pass(1, (edit paused, _) => {
     var disturbed = copy paused
@@ -232,7 +197,7 @@ test "a whole pass drops an unfinished one, and the next step starts another" {
 }
 
 test "a pass ends even if the heap grows faster than it's meshed" {
-  var heap = Heap.new()
+  var heap = StampedHeap.new()
   heap.add_thinned(10_000, 1024)
   expect heap.frames() < 1000
   expect heap.run_pass(16, (edit paused, _) => paused.add_thinned(400, 1024)).steps <= 1500
@@ -240,7 +205,7 @@ test "a pass ends even if the heap grows faster than it's meshed" {
 
 test "a pass isn't made longer by memory that's freed during it" {
   set_time_limit(120s)
-  var heap = Heap.new()
+  var heap = StampedHeap.new()
   heap.run_pass(1, (edit paused, totals) => {
     if totals.steps == 1 { paused.add_some(2, 70 * mib, index => index == 1) }
   })
@@ -248,7 +213,7 @@ test "a pass isn't made longer by memory that's freed during it" {
 
 test "a pass isn't made longer by how large the heap once was" {
   set_time_limit(120s)
-  var heap = Heap.new()
+  var heap = StampedHeap.new()
   heap.add_some(40_000, 2048, index => index == 39_999)
   expect heap.run_quiet_pass(1).steps < 2000
 }
