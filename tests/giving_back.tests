@@ -1,8 +1,9 @@
 // Checks that the program really gets its memory back. Each test runs under the runtime's limit on
 // memory, and then asks for a list that only fits if the allocator has let go of its spare frames.
-import meshing { Address, Allocator }
+import meshing { Allocator }
 import sim
 import tasks
+import ./helpers { fragment }
 
 const mib = 1 << 20
 
@@ -18,14 +19,6 @@ fn leaves_room(room: Size, limit: Size, work: fn(edit Allocator)) -> Bool {
   }) catch e {
     expect e.reason is :memory
     false
-  }
-}
-
-// Fills some frames with objects, and frees all but one in each frame.
-fn fragment(edit heap: Allocator, bytes: Size) {
-  addresses: List<Address> = List.filled_by(bytes / 512, _ => heap.allocate(512))
-  for index, address in addresses {
-    if index % 8 != 0 { heap.free(address) }
   }
 }
 

@@ -1,11 +1,9 @@
 // Checks that a large object slows only the calls that name it. Work is measured in the steps that
 // the runtime counts in a test, which don't depend on the machine.
 import meshing { Address, Allocator }
-import runtime
+import ./helpers { steps_so_far }
 
 const mib = 1 << 20
-
-fn steps_so_far() -> Int { runtime.read(:test_steps) else panic("this is a test") }
 
 // Returns the work of allocating 16 bytes, just after 1 GiB.
 fn work_after_large(is_written: Bool, is_beside: Bool) -> Int {

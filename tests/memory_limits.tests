@@ -1,5 +1,6 @@
 // Checks README.md's limits on spare memory against what the runtime charges the program.
 import ./charged_heap { ChargedHeap, memory_left, with_heap }
+import ./helpers { fragment }
 
 const mib = 1 << 20
 
@@ -76,12 +77,9 @@ test "steps and the frees between them keep to the limits on spare memory" (
   })
 }
 
-// Leaves 48 MiB of frames that each have one object, and room for eight.
-fn ChargedHeap.fragment(edit self) {
-  for _ in 0..48 * mib / 512 { @add(512) }
-  for index in reverse 0..@live.size {
-    if index % 8 != 0 { @free(index) }
-  }
+fn ChargedHeap.add_sparse_frames(edit self) {
+  fragment(edit @allocator, 48 * mib)
+  @highest_page = @allocator.footprint().pages  // The heap was new, so they're numbered from 1.
 }
 
 // These stop while the pass is listing frames, merging them and giving memory back.
@@ -90,7 +88,7 @@ test "steps that release most of a heap keep to the limits, and so does a pass t
   steps = each(50, 230, 270)
   is_dropped = each(false, true)
   with_heap((edit heap) => {
-    heap.fragment()
+    heap.add_sparse_frames()
     for _ in 0..steps { expect not heap.step(100) }
     if is_dropped {
       heap.mesh()
@@ -106,7 +104,7 @@ test "an unfinished pass keeps little for itself, and gives it back however it e
   set_time_limit(120s)
   is_dropped = each(false, true)
   with_heap((edit heap) => {
-    heap.fragment()
+    heap.add_sparse_frames()
     frames = heap.allocator.footprint().frames
     left = memory_left()
 

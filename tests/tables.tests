@@ -2,8 +2,8 @@
 // have reserved. This sees only what a user of the package does.
 import meshing { Allocator, Footprint }
 import random
-import runtime
 import ./charged_heap { ChargedHeap, memory_left, with_heap }
+import ./helpers { steps_so_far }
 
 const small_sizes: List<Size> = [
   16, 32, 48, 64, 80, 96, 112, 128, 160, 192, 224, 256,
@@ -156,9 +156,9 @@ test "the figure stays at its peak when the frames' memory has been given back" 
 
 // Returns the steps that the runtime counts while the figure is worked out.
 fn work_for_figure(allocator: Allocator) -> Int {
-  start = runtime.read(:test_steps) else panic("this is a test")
+  start = steps_so_far()
   expect allocator.table_bytes() > 0
-  (runtime.read(:test_steps) else panic("this is a test")) - start
+  steps_so_far() - start
 }
 
 test "the figure takes constant time, whatever the heap has" {
