@@ -1,4 +1,4 @@
-// Measures the longest step and the longest free on large heaps, for README.md's table.
+// Measures the longest step and the longest free on large heaps, for README.md.
 import cli
 import meshing { Address, Allocator }
 import random
